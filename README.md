@@ -1,0 +1,3 @@
+# The Last Dice Standing
+
+A cut-and-choose wagering game over a hundred dice, served over TCP, a line at a time.

@@ -1,0 +1,87 @@
+// Handles one connection: it asks for a name, and then reads commands and sends the player's mail.
+import net
+import shared_state
+import tasks
+import server/listener
+import ./command
+import ./guide
+import ./hall { Shared }
+import ./mail
+
+const max_line_size = 256
+
+pub const options: listener.Options = listener.Options {
+  shutdown_timeout: 4s,
+  files_per_connection: 0,
+  memory_per_connection: 2 * mail.max_outbox_size,
+  limits: tasks.Limits { cpu: :per_slice(10s), memory: 4 << 20 },
+}
+
+// However the connection ends, even in a panic, its Guest is dropped, and that frees the name.
+unique type Guest { name: Text } cleanup sign_out(name)
+
+fn sign_out(name: Str) {
+  shared_state.change(Shared, (hall, _) => hall.sign_out(name))
+}
+
+pub fn handle_connection(edit connection: listener.Connection) {
+  guest = sign_in(edit connection)
+  connection.idle_timeout = 1h  // A player may wait a long time for friends, or for their turn.
+  loop {
+    outbox = shared_state.change(Shared, (hall, _) => hall.mail.collect(guest.name))
+    connection.send(outbox.text)
+    if outbox.is_last { return }
+
+    connection.mark_idle()
+    line = connection.read_line_or(
+      max_line_size,
+      mail.arrival_for(guest.name),
+      () => shared_state.read(Shared, hall => hall.mail.is_waiting_for(guest.name)),
+    ) catch :too_long {
+      connection.skip_line()
+      tell(guest, "! That line is too long.")
+      none
+    }
+
+    if line is some(bytes) { answer(guest, bytes.utf8_lossy()) }
+  }
+}
+
+fn sign_in(edit connection: listener.Connection) -> Guest {
+  connection.send("{guide.banner}\n")
+  loop {
+    connection.mark_idle()
+    name = command.parse_name(connection.read_line(max_line_size).utf8_lossy()) else {
+      connection.send("! A name is 1 to 12 letters or digits. What's yours?\n")
+      continue
+    }
+
+    if shared_state.change(Shared, (hall, tx) => hall.sign_in(edit tx, name)) {
+      return Guest { name }
+    }
+
+    connection.send("! That name is taken. Try another.\n")
+  }
+}
+
+// A mistyped line doesn't close the connection, since that would cost a player their game.
+fn answer(guest: Guest, line: Str) {
+  if line.is_blank() { return }
+  wanted = command.parse(line) else return tell(guest, "! I don't understand that. Try 'help'.")
+  shared_state.change(Shared, (hall, tx) => hall.obey(edit tx, guest.name, wanted))
+}
+
+fn tell(guest: Guest, line: Str) {
+  shared_state.change(Shared, (hall, tx) => hall.mail.tell(edit tx, guest.name, line))
+}
+
+// The listener calls this whenever a connection ends, unless handle_connection returned normally.
+pub fn send_goodbye(socket: net.Conn, reason: listener.EndReason) {
+  match reason {
+    :full => _ = Net.write(socket, "The server is full.\n")
+    :draining => _ = Net.write(socket, "The server is shutting down.\n")
+    :idle => _ = Net.write(socket, "You were silent for too long.\n")
+    :too_long => _ = Net.write(socket, "That line is too long.\n")
+    :stopped(_) | :closed | :aborted => {}
+  }
+}
