@@ -1,5 +1,7 @@
 // Helpers for tests that play games.
-import ./game { Face, Game }
+import random { Rng }
+import ./deeds { Side }
+import ./game { Cut, Face, Game }
 
 pub fn game_for(players: Int) -> Game {
   names: List<Text> = ["ann", "bob", "cy", "di", "ed", "flo"]
@@ -10,4 +12,24 @@ pub fn roll_sixes(edit game: Game, sixes: Int) {
   game.roll(
     List.filled_by(game.dice_left(), die => Face(if die < sixes { 6 } else { 1 + die % 5 }))
   )
+}
+
+// Plays one step with fair dice and any legal move.
+pub fn step_at_random(edit game: Game, edit rng: Rng) {
+  match game.phase {
+    :rolling => game.roll(List.filled_by(game.dice_left(), _ => Face(1 + rng.below(6))))
+    :cutting(turn) => {
+      own = game.register.deeds.filter(
+        deed => deed.holder == turn.cutter and deed.places.size() > 1
+      )
+      places = own[rng.below(own.size)].places
+      _ = game.cut(turn.cutter, Cut {
+        after: places.first + rng.below(places.size() - 1),
+        chips: rng.below(game.players[turn.cutter].chips + 1),
+        sweetened: Side.all[rng.below(2)],
+      })
+    }
+    :choosing(offer) => _ = game.choose(offer.turn.chooser, Side.all[rng.below(2)])
+    :over => panic("the game is over")
+  }
 }
