@@ -1,6 +1,6 @@
 // Reads the lines that players type. Case and extra spaces don't matter.
 
-pub type Command = help | quit
+pub type Command = help | quit | tables | join(table_name: Text) | leave
 
 // Other players see a name, so it mustn't be able to pass for a message or move their cursor.
 fn is_name(word: Str) -> Bool {
@@ -17,11 +17,15 @@ pub fn parse(line: Str) -> Command? {
   match lower.words().list() {
     ["help"] => :help
     ["quit"] => :quit
+    ["tables"] => :tables
+    ["join", name] => :join(try parse_name(name))
+    ["leave"] => :leave
     else => none
   }
 }
 
 expect parse("  HELP ") == :help
-expect parse("help me") is none
+expect parse("join Den") == :join("den")
+expect parse(each("help me", "join", "join a!")) is none
 expect parse_name(" Ann2 ") == "ann2"
 expect parse_name(each("", "ann lee", "thirteenchars", "a\rb", "é")) is none

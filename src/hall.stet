@@ -1,15 +1,28 @@
 // The state that all connections share, and what each command does to it. A change runs on a draft,
 // so if it fails or panics, the state stays as it was and the other connections carry on.
-import shared_state { SharedState, Tx, Visitor }
+import shared_state { SharedState, Table, Tx, Visitor }
 import ./command { Command }
 import ./guide
 import ./mail { Mail }
+import ./refusal { Refusal }
+import ./room { Room }
+
+const max_tables_listed = 20
 
 pub shared port Shared = SharedState<Hall>
 
-pub type Hall { pub mail: Mail }
+// A room lasts only while a connected player sits in it, so connections limit all of this.
+pub type Hall {
+  pub mail: Mail,
+  rooms: Table<Text, Room> = Table(),
+  room_names: Table<Text, Text> = Table(),  // by the name of each player who is seated
+}
 
-fn Hall.visit_tables(edit self, edit visitor: Visitor) { @mail.visit_tables(edit visitor) }
+fn Hall.visit_tables(edit self, edit visitor: Visitor) {
+  @mail.visit_tables(edit visitor)
+  @rooms.visit(edit visitor)
+  @room_names.visit(edit visitor)
+}
 
 pub fn new() -> SharedState<Hall> { shared_state.new(Hall { mail: Mail() }, Hall.visit_tables) }
 
@@ -20,11 +33,43 @@ pub fn Hall.sign_in(edit self, edit tx: Tx, name: Str) -> Bool {
   true
 }
 
-pub fn Hall.sign_out(edit self, name: Str) { @mail.close(name) }
+pub fn Hall.sign_out(edit self, edit tx: Tx, name: Str) {
+  if @room_names.get(name) is some(room_name) { @leave(edit tx, name, copy room_name) }
+  @mail.close(name)
+}
 
 pub fn Hall.obey(edit self, edit tx: Tx, name: Str, command: Command) {
   match command {
     :help => @mail.tell(edit tx, name, guide.help)
     :quit => @mail.say_goodbye(edit tx, name)
+    :tables => @mail.tell(edit tx, name, @open_tables())
+    :join(room_name) => @join(edit tx, name, room_name)
+    :leave => @leave(edit tx, name, @room_name_of(name))
   }
+}
+
+fn Hall.room_name_of(self, name: Str) -> Text { @room_names.get(name) else fail Refusal.not_seated }
+
+fn Hall.open_tables(self) -> Text {
+  names = @rooms.keys_where((_, room) => room.is_open()).sorted()
+  if names.is_empty() {
+    return "No table has a free seat. Type 'join' and any name to open one."
+  }
+
+  var lines =
+    names.first_items(max_tables_listed).map(name => "  {name}: {@rooms.at(name).roster()}")
+  if names.size > lines.size { lines.push("  and {names.size - lines.size} more") }
+  "Tables with a free seat:\n{lines.join("\n")}"
+}
+
+fn Hall.join(edit self, edit tx: Tx, name: Str, room_name: Str) {
+  if @room_names.has(name) { fail Refusal.already_seated }
+  @rooms.get_or_insert(room_name, Room()).join(edit @mail, edit tx, name)
+  @room_names.put(name, room_name)
+}
+
+fn Hall.leave(edit self, edit tx: Tx, name: Str, room_name: Str) {
+  @rooms.at_to_edit(room_name).leave(edit @mail, edit tx, name)
+  if @rooms.at(room_name).is_deserted() { @rooms.remove(room_name) }
+  @room_names.remove(name)
 }

@@ -59,3 +59,34 @@ test "a shutdown doesn't wait for an idle player" with scenarios {
     expect receive("ann") == "The server is shutting down.\n"
   })
 }
+
+test "players meet at a table, which closes when the last one goes" with scenarios {
+  with_server(() => {
+    for name in ["ann", "bob"] { sign_in(name) }
+    expect send("ann", "leave\n").starts_with("! You aren't at a table.")
+    expect send("ann", "join den\n").starts_with("ann sits down. At the table: ann.\n")
+    expect send("ann", "join attic\n").starts_with("! You're at a table already.")
+    expect send("bob", "tables\n") == "Tables with a free seat:\n  den: ann\n"
+
+    _ = send("bob", "join den\n")
+    expect receive("ann") == "bob sits down. At the table: ann, bob.\n"
+    close("ann")
+    expect receive("bob") == "ann leaves the table.\n"
+    expect send("bob", "leave\ntables\n").starts_with("bob leaves the table.\nNo table has")
+  })
+}
+
+test "when seven players rush for a table, six get a seat" with scenarios {
+  with_server(() => {
+    replies = simulate(only: [], () => tasks.map_index(7, i => send("p{i}", "p{i}\njoin den\n")))
+    expect replies.count(reply => reply.contains("sits down")) == 6
+    expect replies.count(reply => reply.contains("! That table is full.")) == 1
+  })
+}
+
+test "a long list of tables is cut short" with scenarios {
+  with_server(() => {
+    for i in 10..33 { _ = send("p{i}", "p{i}\njoin t{i}\n") }
+    expect send("p10", "tables\n").ends_with("  t29: p29\n  and 3 more\n")
+  })
+}

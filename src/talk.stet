@@ -21,7 +21,7 @@ pub const options: listener.Options = listener.Options {
 unique type Guest { name: Text } cleanup sign_out(name)
 
 fn sign_out(name: Str) {
-  shared_state.change(Shared, (hall, _) => hall.sign_out(name))
+  shared_state.change(Shared, (hall, tx) => hall.sign_out(edit tx, name))
 }
 
 pub fn handle_connection(edit connection: listener.Connection) {
@@ -68,7 +68,9 @@ fn sign_in(edit connection: listener.Connection) -> Guest {
 fn answer(guest: Guest, line: Str) {
   if line.is_blank() { return }
   wanted = command.parse(line) else return tell(guest, "! I don't understand that. Try 'help'.")
-  shared_state.change(Shared, (hall, tx) => hall.obey(edit tx, guest.name, wanted))
+  shared_state.change(Shared, (hall, tx) => hall.obey(edit tx, guest.name, wanted)) catch refusal {
+    tell(guest, "! {refusal.message}")
+  }
 }
 
 fn tell(guest: Guest, line: Str) {

@@ -1,0 +1,7 @@
+// Why a player's command was turned down, apart from the rules of play.
+
+pub table Refusal | message: Str {
+  not_seated      | "You aren't at a table. Type 'join' and a table's name."
+  already_seated  | "You're at a table already. Type 'leave' first."
+  table_full      | "That table is full."
+}
