@@ -13,6 +13,9 @@ pub fn Places.has(self, place: Int) -> Bool { @first <= place <= @last }
 
 pub fn Places.size(self) -> Int { @last - @first + 1 }
 
+// The last place of the first half.
+pub fn Places.middle(self) -> Place { (@first + @last) / 2 }
+
 pub data Deed { places: Places, holder: Seat }
 
 pub type Side = early | late

@@ -1,5 +1,5 @@
 // The rules of play. A Game holds only what every player can see, and no expected value.
-import ./deeds { DiceCount, Division, Place, Register, Seat, Side, dice_count, max_players }
+import ./deeds { DiceCount, Division, Place, Places, Register, Seat, Side, dice_count, max_players }
 
 pub const starting_chips = 100
 
@@ -70,6 +70,12 @@ pub fn Game.mover(self) -> Seat? {
     :choosing(offer) => offer.turn.chooser
     :rolling | :over => none
   }
+}
+
+// For a player who holds a deed, as a cutter always does.
+pub fn Game.widest_deed(self, seat: Seat) -> Places {
+  own = @register.deeds.filter(deed => deed.holder == seat).map(deed => deed.places)
+  own.max_by(places => (places.size(), places.last)) else panic("the player holds no deed")
 }
 
 // Retires the sixes, pays rent on the places that are still unfilled, and passes the turn on.
