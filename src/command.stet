@@ -1,6 +1,12 @@
 // Reads the lines that players type. Case and extra spaces don't matter.
 
-pub type Command = help | quit | tables | join(table_name: Text) | leave
+import ./deeds { Place, Side }
+import ./game { Cut }
+
+pub type Command = help | quit | tables | join(table_name: Text) | leave | play(Play)
+
+// The commands that only concern the player's own table.
+pub type Play = look | start | cut(Cut) | choose(Side)
 
 // Other players see a name, so it mustn't be able to pass for a message or move their cursor.
 fn is_name(word: Str) -> Bool {
@@ -20,12 +26,26 @@ pub fn parse(line: Str) -> Command? {
     ["tables"] => :tables
     ["join", name] => :join(try parse_name(name))
     ["leave"] => :leave
+    ["look"] => :play(:look)
+    ["start"] => :play(:start)
+    ["cut", after] => :play(:cut(Cut { after: try parse_place(after) }))
+    ["cut", after, side, chips] => :play(:cut(Cut {
+      after: try parse_place(after),
+      chips: try Size.of(try chips.parse_digits(10)),
+      sweetened: try Side.from_name(side),
+    }))
+    ["take", side] => :play(:choose(try Side.from_name(side)))
     else => none
   }
 }
 
+fn parse_place(word: Str) -> Place? { Place.of(try word.parse_digits(10)) }
+
 expect parse("  HELP ") == :help
 expect parse("join Den") == :join("den")
 expect parse(each("help me", "join", "join a!")) is none
+expect parse("cut 60 late 7") == :play(:cut(Cut { after: 60, chips: 7, sweetened: :late }))
+expect parse(each("cut 0", "cut 101", "cut 60 7", "cut 60 late -7", "take both")) is none
+expect parse("cut 60 late 99999999999999999999999") is none
 expect parse_name(" Ann2 ") == "ann2"
 expect parse_name(each("", "ann lee", "thirteenchars", "a\rb", "é")) is none

@@ -6,6 +6,11 @@ pub const help = """
   Commands:
     tables            list the tables that have a free seat
     join NAME         sit at a table, or open a new one
+    start             begin a game at your table
+    cut 60            divide your deed, so that its early part ends at place 60
+    cut 60 early 15   the same, and add 15 chips to the early (or late) part
+    take early        choose the early (or late) part
+    look              show the table again
     leave             get up from your table
     help              show this list
     quit              disconnect

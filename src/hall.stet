@@ -1,11 +1,11 @@
 // The state that all connections share, and what each command does to it. A change runs on a draft,
 // so if it fails or panics, the state stays as it was and the other connections carry on.
 import shared_state { SharedState, Table, Tx, Visitor }
-import ./command { Command }
+import ./command { Command, Play }
 import ./guide
 import ./mail { Mail }
 import ./refusal { Refusal }
-import ./room { Room }
+import ./room { Pace, Room }
 
 const max_tables_listed = 20
 
@@ -14,6 +14,7 @@ pub shared port Shared = SharedState<Hall>
 // A room lasts only while a connected player sits in it, so connections limit all of this.
 pub type Hall {
   pub mail: Mail,
+  pace: Pace,
   rooms: Table<Text, Room> = Table(),
   room_names: Table<Text, Text> = Table(),  // by the name of each player who is seated
 }
@@ -24,7 +25,9 @@ fn Hall.visit_tables(edit self, edit visitor: Visitor) {
   @room_names.visit(edit visitor)
 }
 
-pub fn new() -> SharedState<Hall> { shared_state.new(Hall { mail: Mail() }, Hall.visit_tables) }
+pub fn new(pace: Pace) -> SharedState<Hall> {
+  shared_state.new(Hall { mail: Mail(), pace }, Hall.visit_tables)
+}
 
 // Returns false if the name is taken.
 pub fn Hall.sign_in(edit self, edit tx: Tx, name: Str) -> Bool {
@@ -45,7 +48,34 @@ pub fn Hall.obey(edit self, edit tx: Tx, name: Str, command: Command) {
     :tables => @mail.tell(edit tx, name, @open_tables())
     :join(room_name) => @join(edit tx, name, room_name)
     :leave => @leave(edit tx, name, @room_name_of(name))
+    :play(play) => @play(edit tx, name, play)
   }
+}
+
+fn Hall.play(edit self, edit tx: Tx, name: Str, play: Play) {
+  room_name = @room_name_of(name)
+  edit room = @rooms.at_to_edit(room_name)
+  match play {
+    :look => @mail.tell(edit tx, name, room.look(name))
+    :start => room.start(edit @mail, edit tx, name)
+    :cut(cut) => room.cut(edit @mail, edit tx, name, cut)
+    :choose(side) => room.choose(edit @mail, edit tx, name, side)
+  }
+}
+
+pub fn Hall.rooms_due(self, now: MonotonicTime) -> List<Text> {
+  @rooms.keys_where((_, room) => room.is_due(now))
+}
+
+// Players may have moved or left since `rooms_due` named the room, so this looks again.
+pub fn Hall.advance(edit self, edit tx: Tx, room_name: Str) {
+  edit room = @rooms.get_to_edit(room_name) else return
+  if room.is_due(Clock.monotonic()) { room.advance(edit @mail, edit tx) }
+}
+
+pub fn Hall.abandon_game(edit self, edit tx: Tx, room_name: Str) {
+  edit room = @rooms.get_to_edit(room_name) else return
+  room.abandon_game(edit @mail, edit tx)
 }
 
 fn Hall.room_name_of(self, name: Str) -> Text { @room_names.get(name) else fail Refusal.not_seated }
@@ -64,7 +94,7 @@ fn Hall.open_tables(self) -> Text {
 
 fn Hall.join(edit self, edit tx: Tx, name: Str, room_name: Str) {
   if @room_names.has(name) { fail Refusal.already_seated }
-  @rooms.get_or_insert(room_name, Room()).join(edit @mail, edit tx, name)
+  @rooms.get_or_insert(room_name, Room(@pace)).join(edit @mail, edit tx, name)
   @room_names.put(name, room_name)
 }
 

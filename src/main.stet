@@ -3,17 +3,22 @@ import cli
 import net
 import tasks
 import server/listener
+import ./clockwork
 import ./hall { Shared }
+import ./room { Pace }
 import ./talk
+
+type Pause = Duration where it >= 0s
 
 data Options is cli.Cli {
   listen: net.Address,  // where players connect
+  pause: Pause = 1s,    // the wait before each roll
 }
 
 // The exit code is 2 for a bad option, and 1 for any other failure.
 fn main() {
-  Options { listen: address } = cli.read<Options>("last-dice")
-  with Shared = hall.new() {
+  Options { listen: address, pause } = cli.read<Options>("last-dice")
+  with Shared = hall.new(Pace { pause }) {
     has_listened = listener.serve(
       address.host,
       address.port,
@@ -21,6 +26,7 @@ fn main() {
       port => Console.line("listening on {address.line_with_port(port)}"),
       connection => talk.handle_connection(edit connection),
       talk.send_goodbye,
+      background: clockwork.run,
     )
     if not has_listened { tasks.quit(1) }
   }

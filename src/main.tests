@@ -90,3 +90,83 @@ test "a long list of tables is cut short" with scenarios {
     expect send("p10", "tables\n").ends_with("  t29: p29\n  and 3 more\n")
   })
 }
+
+// Seats ann and bob at one table, and waits until ann is to cut.
+fn start_game() {
+  for name in ["ann", "bob"] { _ = send(name, "{name}\njoin den\n") }
+  expect send("bob", "start\n").contains("  ann  100 chips  1-25, 51-75\n")
+  wait(1s)
+  expect receive("ann").contains("> Your cut, for bob.")
+  expect receive("bob").ends_with("ann is cutting for bob.\n")
+}
+
+// Answers a prompt by typing its example.
+fn example_move(heard: Str) -> Text {
+  (_, prompt) = heard.cut('>')
+  move = prompt?.split('\'').get(1) else return ""
+  "{move}\n"
+}
+
+// Has each player follow the prompts until the game is over, and returns all that each was sent.
+fn play_to_the_end(names: [Str]) -> List<Text> {
+  var transcripts = names.map(_ => Text("")), moves = names.map(_ => Text("look\n"))
+  while not transcripts.all(transcript => transcript.contains("play again")) {
+    for i, name in names {
+      heard = send(name, moves[i])
+      transcripts[i].add(heard)
+      moves[i] = example_move(heard)
+    }
+  }
+
+  transcripts
+}
+
+test "one player cuts, the other chooses, and nobody can move for another" with scenarios {
+  with_server(() => {
+    start_game()
+    expect send("bob", "cut 80\n") == "! It isn't your turn to cut.\n"
+    expect send("ann", "cut 80\n") == "! That place isn't in a deed of yours.\n"
+    expect send("ann", "cut 60 early 999\n") == "! You don't have that many chips.\n"
+    expect send("ann", "cut 60 early 15\n").ends_with("bob is choosing.\n")
+    expect receive("bob").contains("  early: places 51-60 and 15 chips\n  late:  places 61-75\n>")
+
+    expect send("ann", "take late\n") == "! It isn't your turn to choose.\n"
+    news = "bob takes places 51-60 and 15 chips. ann keeps places 61-75.\n"
+    expect send("bob", "take early\n") == news
+    expect receive("ann") == news
+    expect send("bob", "look\n").contains("26-50, 51-60, 76-100\n")
+  })
+}
+
+test "a game shows no expected value until its reckoning, and can be played again" with scenarios {
+  with_server(() => {
+    start_game()
+    for transcript in play_to_the_end(["ann", "bob"]) {
+      (during, reckoning) = transcript.cut_text("THE RECKONING")
+      expect during.ends_with("No rent is paid.\n\n")
+      expect not has_decimal(during) and has_decimal(reckoning else "")
+    }
+
+    expect send("ann", "take late\n") == "! No game is going on. Type 'start'.\n"
+    expect send("ann", "start\n").contains("  ann  100 chips  1-25, 51-75\n")
+  })
+}
+
+fn has_decimal(text: Str) -> Bool {
+  text.split('.').list()[1..].any(piece => piece.get(0)?.is_digit() else false)
+}
+
+test "players who act at once start one game, and latecomers are kept out of it" with scenarios {
+  with_server(() => {
+    names = ["ann", "bob", "cy"]
+    for name in names { sign_in(name) }
+    expect send("ann", "join den\nstart\n").contains("! A game needs two players.")
+    _ = send("bob", "join den\n")
+
+    lines = ["start\n", "start\n", "join den\n"]
+    heard = simulate(only: [], () => tasks.map_index(3, i => send(names[i], lines[i])))
+    expect heard[0].count("starts the game") == 1
+    expect heard[..2].count(reply => reply.contains("! A game is going on")) == 1
+    expect heard[0].contains("  cy ") != heard[2].contains("! A game is going on")
+  })
+}

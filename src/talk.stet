@@ -4,9 +4,12 @@ import shared_state
 import tasks
 import server/listener
 import ./command
+import ./game
 import ./guide
 import ./hall { Shared }
 import ./mail
+import ./refusal { Refusal }
+import ./screen
 
 const max_line_size = 256
 
@@ -68,8 +71,13 @@ fn sign_in(edit connection: listener.Connection) -> Guest {
 fn answer(guest: Guest, line: Str) {
   if line.is_blank() { return }
   wanted = command.parse(line) else return tell(guest, "! I don't understand that. Try 'help'.")
-  shared_state.change(Shared, (hall, tx) => hall.obey(edit tx, guest.name, wanted)) catch refusal {
-    tell(guest, "! {refusal.message}")
+  shared_state.change(Shared, (hall, tx) => hall.obey(edit tx, guest.name, wanted)) catch e {
+    message = match e {
+      Refusal(reason) => reason.message
+      game.Refusal(reason) => screen.refusal(reason)
+    }
+
+    tell(guest, "! {message}")
   }
 }
 

@@ -1,0 +1,23 @@
+// Moves each game on when its time comes.
+import shared_state
+import tasks
+import ./hall { Shared }
+
+const tick = 100ms
+
+pub fn run() {
+  while tasks.sleep(tick) is :woke {
+    now = Clock.monotonic()
+    for room_name in shared_state.read(Shared, hall => hall.rooms_due(now)) { advance(room_name) }
+  }
+}
+
+// A bug in one game ends only that game.
+fn advance(room_name: Str) {
+  tasks.isolated(() => {
+    shared_state.change(Shared, (hall, tx) => hall.advance(edit tx, room_name))
+  }) catch why {
+    Log.line("the game at table {room_name} was abandoned: {why}")
+    shared_state.change(Shared, (hall, tx) => hall.abandon_game(edit tx, room_name))
+  }
+}
