@@ -6,7 +6,7 @@ import ./game { Cut }
 pub type Command = help | quit | tables | join(table_name: Text) | leave | play(Play)
 
 // The commands that only concern the player's own table.
-pub type Play = look | start | cut(Cut) | choose(Side)
+pub type Play = look | add_bot | start | cut(Cut) | choose(Side)
 
 // Other players see a name, so it mustn't be able to pass for a message or move their cursor.
 fn is_name(word: Str) -> Bool {
@@ -27,6 +27,7 @@ pub fn parse(line: Str) -> Command? {
     ["join", name] => :join(try parse_name(name))
     ["leave"] => :leave
     ["look"] => :play(:look)
+    ["bot"] => :play(:add_bot)
     ["start"] => :play(:start)
     ["cut", after] => :play(:cut(Cut { after: try parse_place(after) }))
     ["cut", after, side, chips] => :play(:cut(Cut {

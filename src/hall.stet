@@ -57,9 +57,10 @@ fn Hall.play(edit self, edit tx: Tx, name: Str, play: Play) {
   edit room = @rooms.at_to_edit(room_name)
   match play {
     :look => @mail.tell(edit tx, name, room.look(name))
+    :add_bot => room.add_bot(edit @mail, edit tx)
     :start => room.start(edit @mail, edit tx, name)
-    :cut(cut) => room.cut(edit @mail, edit tx, name, cut)
-    :choose(side) => room.choose(edit @mail, edit tx, name, side)
+    :cut(cut) => room.cut(edit @mail, edit tx, room.seat_of(name), cut)
+    :choose(side) => room.choose(edit @mail, edit tx, room.seat_of(name), side)
   }
 }
 

@@ -12,7 +12,7 @@ type Pause = Duration where it >= 0s
 
 data Options is cli.Cli {
   listen: net.Address,  // where players connect
-  pause: Pause = 1s,    // the wait before each roll
+  pause: Pause = 1s,    // the wait before each roll, and each move by a bot
 }
 
 // The exit code is 2 for a bad option, and 1 for any other failure.

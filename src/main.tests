@@ -170,3 +170,38 @@ test "players who act at once start one game, and latecomers are kept out of it"
     expect heard[0].contains("  cy ") != heard[2].contains("! A game is going on")
   })
 }
+
+test "one player can fill a table with bots and play them" with scenarios {
+  with_server(() => {
+    heard = send("ann", "ann\njoin den\n{"bot\n".repeat(6)}start\n")
+    expect heard.count("-bot sits down") == 5 and heard.contains("! That table is full.")
+    expect play_to_the_end(["ann"])[0].contains("Winner: ")
+    expect send("ann", "leave\ntables\n").contains("No table has a free seat.")
+  })
+}
+
+test "a bot plays on for someone who leaves, and their name doesn't win the seat back"
+    with scenarios {
+  with_server(() => {
+    start_game()
+    close("ann")
+    expect receive("bob") == "ann leaves the table.\nA bot will play out ann's hand.\n"
+    expect send("ann", "ann\njoin den\ncut 60\n").ends_with(
+      "! A game is going on at that table.\n! You aren't at a table. Type 'join' and a table's name.\n"
+    )
+
+    wait(1s)
+    expect receive("bob").contains("> Your choice")
+    expect play_to_the_end(["bob"])[0].contains("Winner: ")
+    expect receive("ann") == ""
+    expect send("bob", "look\n") == "At the table: bob.\n"
+  })
+}
+
+test "a game ends when its last person leaves" with scenarios {
+  with_server(() => {
+    _ = send("ann", "ann\njoin den\nbot\nstart\nleave\n")
+    wait(5s)
+    expect send("ann", "join den\n").starts_with("ann sits down. At the table: ann.\n")
+  })
+}

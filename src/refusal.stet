@@ -6,5 +6,5 @@ pub table Refusal | message: Str {
   table_full      | "That table is full."
   game_is_on      | "A game is going on at that table."
   no_game         | "No game is going on. Type 'start'."
-  too_few_players | "A game needs two players."
+  too_few_players | "A game needs two players. Type 'bot' to add one."
 }

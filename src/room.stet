@@ -1,5 +1,6 @@
 // One gaming table, and those who sit at it. It's called a room here, since a Table is a map.
 import shared_state { Tx }
+import ./bot
 import ./deeds { Seat, Side, max_players }
 import ./game { Cut, Face, Game }
 import ./mail { Mail }
@@ -7,10 +8,16 @@ import ./refusal { Refusal }
 import ./report
 import ./screen
 
-// `pause` comes before each roll, so that people can follow the game.
+// `pause` comes before each roll and each bot's move, so that people can follow the game.
 pub data Pace { pause: Duration }
 
-data Sitter { name: Text }
+// A bot plays on for a person who has `departed`, so that nobody can spoil a game by leaving it.
+type Kind = person | bot | departed
+
+data Sitter { name: Text, kind: Kind }
+
+// No person's name has a hyphen.
+const bot_names: List<Text> = ["ada-bot", "blaise-bot", "carl-bot", "pierre-bot", "thomas-bot"]
 
 // While a game is on, `sitters` is in the order of its seats. A game that's over is dropped.
 pub type Room {
@@ -24,32 +31,60 @@ pub fn Room.new(pace: Pace) -> Room { Room { pace } }
 
 pub fn Room.is_open(self) -> Bool { @game is none and @sitters.size < max_players }
 
-pub fn Room.is_deserted(self) -> Bool { @sitters.is_empty() }
+pub fn Room.is_deserted(self) -> Bool { not @sitters.any(sitter => sitter.kind is :person) }
 
 pub fn Room.is_due(self, now: MonotonicTime) -> Bool { @due <= now }
 
 pub fn Room.roster(self) -> Text { @sitters.map(sitter => sitter.name).join(", ") }
 
-fn Room.seat_of(self, name: Str) -> Seat {
-  @sitters.find_where(sitter => sitter.name == name) else panic("the hall knows who sits where")
+pub fn Room.seat_of(self, name: Str) -> Seat {
+  @sitters.find_where(sitter => sitter.kind is :person and sitter.name == name)
+    else panic("the hall knows who sits where")
 }
 
 fn Room.announce(self, edit mail: Mail, edit tx: Tx, lines: Str) {
-  for sitter in @sitters { mail.tell(edit tx, sitter.name, lines) }
+  for sitter in @sitters {
+    if sitter.kind is :person { mail.tell(edit tx, sitter.name, lines) }
+  }
 }
 
 pub fn Room.join(edit self, edit mail: Mail, edit tx: Tx, name: Str) {
+  @require_free_seat()
+  @sit(edit mail, edit tx, Sitter { name, kind: :person })
+  mail.tell(
+    edit tx,
+    name,
+    "Type 'bot' to add a computer player, and 'start' when everyone is here.",
+  )
+}
+
+pub fn Room.add_bot(edit self, edit mail: Mail, edit tx: Tx) {
+  @require_free_seat()
+  name = bot_names[@sitters.count(sitter => sitter.kind is :bot)]
+  @sit(edit mail, edit tx, Sitter { name, kind: :bot })
+}
+
+fn Room.require_free_seat(self) {
   if @game is not none { fail Refusal.game_is_on }
   if @sitters.size == max_players { fail Refusal.table_full }
-  @sitters.push(Sitter { name })
-  @announce(edit mail, edit tx, "{name} sits down. At the table: {@roster()}.")
-  mail.tell(edit tx, name, "Type 'start' when everyone is here.")
+}
+
+fn Room.sit(edit self, edit mail: Mail, edit tx: Tx, sitter: Sitter) {
+  @sitters.push(sitter)
+  @announce(edit mail, edit tx, "{sitter.name} sits down. At the table: {@roster()}.")
 }
 
 pub fn Room.leave(edit self, edit mail: Mail, edit tx: Tx, name: Str) {
   @announce(edit mail, edit tx, "{name} leaves the table.")
-  @sitters.remove(@seat_of(name))
-  if @game is not none { @abandon_game(edit mail, edit tx) }
+  seat = @seat_of(name)
+  if @game is none {
+    @sitters.remove(seat)
+    return
+  }
+
+  @sitters[seat].kind = :departed
+  @announce(edit mail, edit tx, "A bot will play out {name}'s hand.")
+  if @game?.mover() == seat { @due = Clock.monotonic() + @pace.pause }
 }
 
 pub fn Room.look(self, name: Str) -> Text {
@@ -66,22 +101,37 @@ pub fn Room.start(edit self, edit mail: Mail, edit tx: Tx, name: Str) {
   @continue_with(edit mail, edit tx, game)
 }
 
-pub fn Room.cut(edit self, edit mail: Mail, edit tx: Tx, name: Str, cut: Cut) {
+pub fn Room.cut(edit self, edit mail: Mail, edit tx: Tx, seat: Seat, cut: Cut) {
   var game = @game.take() else fail Refusal.no_game
-  _ = game.cut(@seat_of(name), cut)
+  _ = game.cut(seat, cut)
   @continue_with(edit mail, edit tx, game)
 }
 
-pub fn Room.choose(edit self, edit mail: Mail, edit tx: Tx, name: Str, side: Side) {
+pub fn Room.choose(edit self, edit mail: Mail, edit tx: Tx, seat: Seat, side: Side) {
   var game = @game.take() else fail Refusal.no_game
-  trade = game.choose(@seat_of(name), side)
+  trade = game.choose(seat, side)
   @announce(edit mail, edit tx, screen.trade(game, trade))
   @continue_with(edit mail, edit tx, game)
 }
 
 // Takes the step that has fallen due.
 pub fn Room.advance(edit self, edit mail: Mail, edit tx: Tx) {
-  var game = @game.take() else panic("only a room with a game falls due")
+  @make_own_move(edit mail, edit tx) catch _ { panic("the server's own move was refused") }
+}
+
+fn Room.make_own_move(edit self, edit mail: Mail, edit tx: Tx) {
+  game = @game else panic("only a room with a game falls due")
+  match game.phase {
+    :rolling => @roll(edit mail, edit tx)
+    :cutting(turn) => @cut(edit mail, edit tx, turn.cutter, bot.cut(game, turn.cutter))
+    :choosing(offer) =>
+      @choose(edit mail, edit tx, offer.turn.chooser, bot.choose(offer, game.dice_left()))
+    :over => panic("a game that's over is dropped")
+  }
+}
+
+fn Room.roll(edit self, edit mail: Mail, edit tx: Tx) {
+  var game = @game.take() else fail Refusal.no_game
   faces = List.filled_by(game.dice_left(), _ => Face(1 + Random.below(6)))
   game.roll(faces)
   @announce(edit mail, edit tx, screen.roll(game, faces))
@@ -97,13 +147,16 @@ fn Room.continue_with(edit self, edit mail: Mail, edit tx: Tx, take game: Game) 
   }
 
   for seat, sitter in @sitters {
-    if screen.prompt(game, seat) is some(prompt) { mail.tell(edit tx, sitter.name, prompt) }
+    if sitter.kind is :person and screen.prompt(game, seat) is some(prompt) {
+      mail.tell(edit tx, sitter.name, prompt)
+    }
   }
 
-  @due = if game.mover() is none {
-    Clock.monotonic() + @pace.pause
-  } else {
+  is_person_to_move = game.mover() is some(seat) and @sitters[seat].kind is :person
+  @due = if is_person_to_move {
     MonotonicTime.distant_future()
+  } else {
+    Clock.monotonic() + @pace.pause
   }
 
   @game = game
@@ -116,6 +169,7 @@ pub fn Room.abandon_game(edit self, edit mail: Mail, edit tx: Tx) {
 
 fn Room.clear_table(edit self, edit mail: Mail, edit tx: Tx) {
   @game = none
+  @sitters.retain(sitter => sitter.kind is not :departed)
   @due = MonotonicTime.distant_future()
   @announce(edit mail, edit tx, "\nType 'start' to play again, or 'leave'.")
 }
