@@ -49,3 +49,13 @@ pub fn choose(offer: Offer, dice_left: Int) -> Side {
   late = guess_worth(offer.division.part(:late), dice_left) + F64(offer.chips_on(:late))
   if early > late { :early } else { :late }
 }
+
+// The moves for a person who runs out of time are careless on purpose. If they were a bot's, it
+// could pay to keep everyone waiting.
+pub fn careless_cut(game: Game, seat: Seat) -> Cut {
+  Cut { after: game.widest_deed(seat).middle() }
+}
+
+pub fn careless_choice() -> Side {
+  if Random.below(2) == 0 { :early } else { :late }
+}

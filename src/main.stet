@@ -9,16 +9,18 @@ import ./room { Pace }
 import ./talk
 
 type Pause = Duration where it >= 0s
+type TurnTime = Duration where it > 0s
 
 data Options is cli.Cli {
-  listen: net.Address,  // where players connect
-  pause: Pause = 1s,    // the wait before each roll, and each move by a bot
+  listen: net.Address,       // where players connect
+  pause: Pause = 1s,         // the wait before each roll, and each move by a bot
+  turn_time: TurnTime = 2m,  // how long a player has for a move
 }
 
 // The exit code is 2 for a bad option, and 1 for any other failure.
 fn main() {
-  Options { listen: address, pause } = cli.read<Options>("last-dice")
-  with Shared = hall.new(Pace { pause }) {
+  Options { listen: address, pause, turn_time } = cli.read<Options>("last-dice")
+  with Shared = hall.new(Pace { pause, turn_time }) {
     has_listened = listener.serve(
       address.host,
       address.port,

@@ -205,3 +205,29 @@ test "a game ends when its last person leaves" with scenarios {
     expect send("ann", "join den\n").starts_with("ann sits down. At the table: ann.\n")
   })
 }
+
+test "a player who stalls is moved for, and other commands don't buy them time" with scenarios {
+  with_server(() => {
+    start_game()
+    wait(115s)
+    _ = send("ann", "look\ncut 75\nstart\n")
+    expect receive("bob") == ""
+    wait(5s)
+    expect receive("bob").starts_with(
+      "ann is out of time, so a deed is halved.\nann cuts 51-75:\n  early: places 51-63\n"
+    )
+
+    wait(115s)
+    expect receive("bob") == ""
+    wait(5s)
+    expect receive("bob").starts_with("bob is out of time, so a coin chooses.\nbob takes places ")
+  })
+}
+
+test "a game ends even if nobody ever moves" with scenarios {
+  scenarios.run(main, settings: ["--listen", "127.0.0.1:8090", "--turn-time", "1s"], () => {
+    for name in ["ann", "bob"] { _ = send(name, "{name}\njoin den\nstart\n") }
+    wait(4m)
+    expect receive("ann").contains("Winner: ")
+  })
+}

@@ -2,14 +2,15 @@
 import shared_state { Tx }
 import ./bot
 import ./deeds { Seat, Side, max_players }
-import ./game { Cut, Face, Game }
+import ./game { Cut, Face, Game, Turn }
 import ./mail { Mail }
 import ./refusal { Refusal }
 import ./report
 import ./screen
 
 // `pause` comes before each roll and each bot's move, so that people can follow the game.
-pub data Pace { pause: Duration }
+// `turn_time` is how long a person has for a move.
+pub data Pace { pause: Duration, turn_time: Duration }
 
 // A bot plays on for a person who has `departed`, so that nobody can spoil a game by leaving it.
 type Kind = person | bot | departed
@@ -97,7 +98,8 @@ pub fn Room.start(edit self, edit mail: Mail, edit tx: Tx, name: Str) {
   if @game is not none { fail Refusal.game_is_on }
   if @sitters.size < 2 { fail Refusal.too_few_players }
   game = Game(@sitters.map(sitter => sitter.name))
-  @announce(edit mail, edit tx, "\n{name} starts the game. The deal:\n{screen.board(game)}")
+  @announce(edit mail, edit tx, "\n{name} starts the game, with {@pace.turn_time} for each move.")
+  @announce(edit mail, edit tx, screen.board(game))
   @continue_with(edit mail, edit tx, game)
 }
 
@@ -123,9 +125,31 @@ fn Room.make_own_move(edit self, edit mail: Mail, edit tx: Tx) {
   game = @game else panic("only a room with a game falls due")
   match game.phase {
     :rolling => @roll(edit mail, edit tx)
-    :cutting(turn) => @cut(edit mail, edit tx, turn.cutter, bot.cut(game, turn.cutter))
-    :choosing(offer) =>
-      @choose(edit mail, edit tx, offer.turn.chooser, bot.choose(offer, game.dice_left()))
+    :cutting(Turn { cutter, .. }) => {
+      cut = if @sitters[cutter].kind is :person {
+        @announce(
+          edit mail,
+          edit tx,
+          "{@sitters[cutter].name} is out of time, so a deed is halved.",
+        )
+        bot.careless_cut(game, cutter)
+      } else {
+        bot.cut(game, cutter)
+      }
+
+      @cut(edit mail, edit tx, cutter, cut)
+    }
+    :choosing(offer) => {
+      chooser = offer.turn.chooser
+      side = if @sitters[chooser].kind is :person {
+        @announce(edit mail, edit tx, "{@sitters[chooser].name} is out of time, so a coin chooses.")
+        bot.careless_choice()
+      } else {
+        bot.choose(offer, game.dice_left())
+      }
+
+      @choose(edit mail, edit tx, chooser, side)
+    }
     :over => panic("a game that's over is dropped")
   }
 }
@@ -153,12 +177,7 @@ fn Room.continue_with(edit self, edit mail: Mail, edit tx: Tx, take game: Game) 
   }
 
   is_person_to_move = game.mover() is some(seat) and @sitters[seat].kind is :person
-  @due = if is_person_to_move {
-    MonotonicTime.distant_future()
-  } else {
-    Clock.monotonic() + @pace.pause
-  }
-
+  @due = Clock.monotonic() + if is_person_to_move { @pace.turn_time } else { @pace.pause }
   @game = game
 }
 
