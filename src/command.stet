@@ -3,7 +3,7 @@
 import ./deeds { Place, Side }
 import ./game { Cut }
 
-pub type Command = help | quit | tables | join(table_name: Text) | leave | play(Play)
+pub type Command = help | rules | quit | tables | join(table_name: Text) | leave | play(Play)
 
 // The commands that only concern the player's own table.
 pub type Play = look | add_bot | start | cut(Cut) | choose(Side)
@@ -22,6 +22,7 @@ pub fn parse(line: Str) -> Command? {
   lower = line.lower_ascii()
   match lower.words().list() {
     ["help"] => :help
+    ["rules"] => :rules
     ["quit"] => :quit
     ["tables"] => :tables
     ["join", name] => :join(try parse_name(name))

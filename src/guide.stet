@@ -2,6 +2,26 @@
 
 pub const banner = "THE LAST DICE STANDING\nWhat's your name?"
 
+pub const rules = """
+  A hundred dice are rolled again and again, and each six leaves the table.
+  The first die to leave fills place 1, and the last die standing fills 100.
+
+  RENT   You hold deeds to runs of places, such as 40-60. After each roll, every
+         place that's still unfilled pays its holder one chip. Early places are
+         soon filled. The last few go on paying for a long time.
+  CUT    Between rolls, one player divides a deed of their own into an early
+         part and a late part, and may add some of their chips to either.
+  CHOOSE Another player takes one part, with any chips on it. The cutter keeps
+         the other. So cut evenly, and take the part that's worth more.
+  BILLS  Nothing is free. You pay what your dealt deeds are worth, and a chooser
+         pays the cutter half of what the two parts are worth together. The
+         server works out these prices, and keeps them sealed until the end.
+
+  When the last die leaves, the bills are opened and the best result wins. It's
+  split into judgment, which is what your cuts and choices were worth with the
+  dice that were left at the time, and luck, which is what the dice did next.
+  """
+
 pub const help = """
   Commands:
     tables            list the tables that have a free seat
@@ -13,6 +33,7 @@ pub const help = """
     take early        choose the early (or late) part
     look              show the table again
     leave             get up from your table
+    rules             explain the game
     help              show this list
     quit              disconnect
   """

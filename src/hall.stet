@@ -32,7 +32,11 @@ pub fn new(pace: Pace) -> SharedState<Hall> {
 // Returns false if the name is taken.
 pub fn Hall.sign_in(edit self, edit tx: Tx, name: Str) -> Bool {
   if not @mail.open(name) { return false }
-  @mail.tell(edit tx, name, "Welcome, {name}. Type 'help' for the commands.")
+  @mail.tell(
+    edit tx,
+    name,
+    "Welcome, {name}. Type 'rules' to learn the game, 'join den' to play, or 'help'.",
+  )
   true
 }
 
@@ -44,6 +48,7 @@ pub fn Hall.sign_out(edit self, edit tx: Tx, name: Str) {
 pub fn Hall.obey(edit self, edit tx: Tx, name: Str, command: Command) {
   match command {
     :help => @mail.tell(edit tx, name, guide.help)
+    :rules => @mail.tell(edit tx, name, guide.rules)
     :quit => @mail.say_goodbye(edit tx, name)
     :tables => @mail.tell(edit tx, name, @open_tables())
     :join(room_name) => @join(edit tx, name, room_name)

@@ -42,6 +42,7 @@ test "a bad line is refused, and only quit ends the connection" with scenarios {
     expect send("ann", "\ndance\n") == "! I don't understand that. Try 'help'.\n"
     expect send("ann", "{"x".repeat(5000)}\n") == "! That line is too long.\n"
     expect send("ann", "help\n").starts_with("Commands:")
+    expect send("ann", "rules\n").starts_with("A hundred dice")
 
     reply = write_bytes("ann", "quit\nhelp\n", 1s)
     expect reply.bytes() == "Goodbye.\n"
