@@ -53,7 +53,8 @@ pub fn roll(game: Game, faces: [Face]) -> Text {
     "{sixes.with_noun("six fills", "sixes fill")} {named_range(filled)}"
   }
 
-  "\nRoll {game.rolls}: {outcome}, leaving {dice_count(game.dice_left())}.\n{picture}\n{rent(game)}"
+  left = if game.dice_left() == 1 { "the last die standing" } else { dice_count(game.dice_left()) }
+  "\nRoll {game.rolls}: {outcome}, leaving {left}.\n{picture}\n{rent(game)}"
 }
 
 fn rent(game: Game) -> Text {

@@ -21,7 +21,7 @@ test "the last die pays no rent as it leaves" {
   expect board(game) == "  ann  100 chips  no deeds\n  bob  101 chips  100"
 
   game.roll([2])
-  expect roll(game, [2]) == "\nRoll 2: no sixes, leaving 1 die.\n  2\nRent: bob +1."
+  expect roll(game, [2]) == "\nRoll 2: no sixes, leaving the last die standing.\n  2\nRent: bob +1."
   game.roll([6])
   expect roll(game, [6])
     == "\nRoll 3: 1 six fills place 100, leaving 0 dice.\n  *\nNo rent is paid."
