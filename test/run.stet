@@ -1,22 +1,70 @@
-// Checks the built server over real sockets. It runs in an empty folder, with the program's path in
-// PROGRAM and a free port in PORT.
+// Plays a hundred full tables at once against the built server, over real sockets. It runs in an
+// empty folder, with the program's path in PROGRAM and a free port in PORT.
 import exec
 import net
 import settings
+import tasks
+
+const tables = 100
+const seats = 6
+
+type Chips = Decimal(2)
 
 fn main() {
   program = Env.get("PROGRAM") else panic("PROGRAM isn't set")
   port = settings.port("PORT") else panic("PORT isn't set")
-  command = exec.any_program(program, ["--listen", "127.0.0.1:{port}"])
+  command = exec.any_program(program, ["--listen", "127.0.0.1:{port}", "--pause", "0s"])
   :started(server) = exec.start(command, exec.Start { output: :pipe, error: :inherit })
     else panic("the server didn't start")
   if Exec.stream(server, :output)?.next() is none { panic("the server didn't start") }
 
-  client = net.connect("127.0.0.1", port)
-  client.add("ann\nquit\n".bytes)
-  var heard = ""
-  while client.next() is some(bytes) { heard.add(bytes.utf8_lossy()) }
-  if not heard.contains("Welcome, ann.") { panic("ann wasn't welcomed") }
+  transcripts = tasks.map_index(tables * seats, player => {
+    play(net.connect("127.0.0.1", port), "p{player}", "t{player / seats}")
+  })
+
+  for transcript in transcripts { check_results(transcript) }
 
   if exec.stop(server, :term, 10s) is not :exited(0) { panic("the server didn't stop cleanly") }
+}
+
+// Types the example in each prompt, and returns all that the server sent.
+fn play(client: net.Conn, name: Str, table_name: Str) -> Text {
+  client.add("{name}\njoin {table_name}\n".bytes)
+  var heard = "", answered = 0
+  while not heard.contains("play again") {
+    heard.add((client.next() else panic("{name} was disconnected")).utf8_lossy())
+    end = 1 + (heard.find_last('\n') else continue)
+    for line in heard[answered..end].lines() {
+      if line.starts_with("{name} sits down") and line.count(",") == seats - 1 {
+        client.add("start\n".bytes)
+      } else if line.starts_with("> ") {
+        client.add("{line.split('\'').get(1) else panic("a prompt has no example")}\n".bytes)
+      } else if line.starts_with("! ") {
+        panic("{name} was refused: {line}")
+      }
+    }
+
+    answered = end
+  }
+
+  heard
+}
+
+fn chips(word: Str) -> Chips {
+  Chips.read(word.trim_prefix("+")) else panic("not a number: {word}")
+}
+
+// Checks the figures as they were printed.
+fn check_results(transcript: Str) {
+  (_, results) = transcript.cut_text("judgment  +")
+  rows = (results else panic("there's no reckoning")).lines()[1..=seats]
+  var all_judgment: Chips = 0
+  for row in rows {
+    [_, purse, bill, net, judgment, luck] = row.words().list() else panic("a bad row: {row}")
+    if chips(net) != chips(purse) - 100 - chips(bill) { panic("a wrong result: {row}") }
+    if chips(net) != chips(judgment) + chips(luck) { panic("a wrong split: {row}") }
+    all_judgment += chips(judgment)
+  }
+
+  if all_judgment != 0 { panic("one player's good judgment wasn't another's bad") }
 }
