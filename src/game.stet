@@ -1,5 +1,7 @@
 // The rules of play. A Game holds only what every player can see, and no expected value.
-import ./deeds { DiceCount, Division, Place, Places, Register, Seat, Side, dice_count, max_players }
+import ./deeds {
+  Deed, DiceCount, Division, Place, Places, Register, Seat, Side, dice_count, max_players,
+}
 
 pub const starting_chips = 100
 
@@ -43,6 +45,13 @@ pub type Game {
 }
   claim 2 <= @players.size <= max_players
   claim (@phase is :over) == (@register.filled == dice_count)
+
+  // An offer on the table is of the cutter's own deed, and of chips that they can pay.
+  claim if @phase is :choosing(offer) {
+    offer.turn.cutter < @players.size
+      and offer.chips <= @players[offer.turn.cutter].chips
+      and @register.deeds.has(Deed { places: offer.division.whole, holder: offer.turn.cutter })
+  }
 
   // Chips come only from rent and trades.
   claim every seat, player in @players {
@@ -143,6 +152,15 @@ pub fn Game.cut(edit self, seat: Seat, cut: Cut) -> Offer fails Refusal {
 
   claim @players == old @players and @register == old @register and @trades == old @trades
 
+  // The cutter may divide any deed of theirs anywhere, and add any chips that they have.
+  claim if (old @phase) is :cutting(turn) and turn.cutter == seat {
+    succeeds
+      == (@register.deed_at(cut.after) is some(deed)
+        and deed.holder == seat
+        and cut.after < deed.places.last
+        and cut.chips <= @players[seat].chips)
+  }
+
   // A player offers only their own places and their own chips.
   claim if succeeds { cut.chips <= @players[seat].chips }
   claim every place: Int {
@@ -192,6 +210,11 @@ pub fn Game.choose(edit self, seat: Seat, taken: Side) -> Trade fails Refusal {
     if succeeds {
       player.chips == (old @players)[other].chips + result.chips_gained(other)
     }
+  }
+
+  claim if succeeds {
+    @players[seat].chips - (old @players)[seat].chips
+      == if taken == result.offer.sweetened { result.offer.chips } else { 0 }
   }
 
   claim @players.sum(player => player.chips) == (old @players).sum(player => player.chips)
