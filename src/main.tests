@@ -232,3 +232,13 @@ test "a game ends even if nobody ever moves" with scenarios {
     expect receive("ann").contains("Winner: ")
   })
 }
+
+test "a waiting player stays connected, and a client that gives no name doesn't" with scenarios {
+  with_server(() => {
+    sign_in("ann")
+    _ = receive("stranger")
+    wait(2h, jumps: 10)
+    expect receive("stranger") == "You were silent for too long.\n"
+    expect send("ann", "help\n").starts_with("Commands:")
+  })
+}

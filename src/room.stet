@@ -21,6 +21,7 @@ data Sitter { name: Text, kind: Kind }
 const bot_names: List<Text> = ["ada-bot", "blaise-bot", "carl-bot", "pierre-bot", "thomas-bot"]
 
 // While a game is on, `sitters` is in the order of its seats. A game that's over is dropped.
+// A method that fails may leave a Room half changed, and relies on the hall's draft being dropped.
 pub type Room {
   pace: Pace,
   sitters: List<Sitter> = [],

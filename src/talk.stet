@@ -15,6 +15,7 @@ const max_line_size = 256
 
 pub const options: listener.Options = listener.Options {
   shutdown_timeout: 4s,
+  read_timeout: 60s,
   files_per_connection: 0,
   memory_per_connection: 2 * mail.max_outbox_size,
   limits: tasks.Limits { cpu: :per_slice(10s), memory: 4 << 20 },
@@ -29,7 +30,9 @@ fn sign_out(name: Str) {
 
 pub fn handle_connection(edit connection: listener.Connection) {
   guest = sign_in(edit connection)
-  connection.idle_timeout = 1h  // A player may wait a long time for friends, or for their turn.
+
+  // A player may wait any time for friends, or for their turn. TCP keepalive drops a dead one.
+  connection.idle_timeout = forever
   loop {
     outbox = shared_state.change(Shared, (hall, _) => hall.mail.collect(guest.name))
     connection.send(outbox.text)
