@@ -22,3 +22,28 @@ SPEC.md is a brief, so these are decided here. The owner may want them otherwise
 5. My result is exactly my judgment plus my luck.
 6. Nobody is shown an expected value until the last die has left.
 7. No other player can move for me or spend my chips, and nobody can hold up my game for ever.
+
+## Other rules
+- Everyone starts with 100 chips and two deeds of about the same length, dealt round the table in
+  the order of joining. The game opens with a roll.
+- There's one cut between two rolls, and a cutter can't pass. Both parts have at least one place,
+  and deeds never merge.
+- The cut goes round the table, past anyone who has no deed of two places. When nobody has one, the
+  dice roll on by themselves. Each cutter offers to the other players in turn.
+- The chooser's judgment gains half of the amount by which their part was the better, and the
+  cutter's loses the same. Values are in hundredths of a chip, and an odd one goes to the chooser.
+- Luck is the rent that a player got, less what their places were expected to earn while they held
+  them. The best result wins, and a tie is shared. A result may be negative.
+- A cutter who runs out of time has their widest deed halved with no chips, and a coin chooses for a
+  chooser. Those moves are judged as the player's own.
+- A bot plays on for someone who leaves or is disconnected, and they can't get the seat back, since
+  a name proves nothing. A table closes when its last person leaves.
+- Bots go by a rule of thumb, which they misjudge by up to a fifth. They stay for the next game.
+- Anyone at a table may add a bot or start the game. Nobody can join during a game.
+- The name of a player or a table is 1 to 12 ASCII letters or digits, and is put in lower case. A
+  player's name is theirs only while they're connected.
+- `tables` lists the first 20 that have a free seat, by name.
+- A line may have 256 bytes. A bad or longer one gets a reply that begins with `!`, but one that's
+  too long before a name is given ends the connection.
+- A client is disconnected if it's silent for a minute before giving a name or partway through a
+  line, or if 64 KB of news piles up behind what it hasn't read.
