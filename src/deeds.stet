@@ -48,6 +48,7 @@ pub type Register { pub readonly filled: DiceCount, pub readonly deeds: List<Dee
 pub fn Register.new(players: Int) -> Register {
   require 2 <= players <= max_players
   claim result.filled == 0
+  claim every deed in result.deeds { deed.holder < players }
 
   count = 2 * players
   var deeds = List<Deed>(), dealt = 0
@@ -69,6 +70,11 @@ pub fn Register.deed_at(self, place: Int) -> Deed? {
 
 pub spec fn Register.holds(self, seat: Int, place: Int) -> Bool {
   @deeds.any(deed => deed.holder == seat and deed.places.has(place))
+}
+
+// Whether the player has a deed of at least two places.
+pub spec fn Register.can_divide(self, seat: Int) -> Bool {
+  @deeds.any(deed => deed.holder == seat and deed.places.first < deed.places.last)
 }
 
 // Replaces a deed with its two parts. One goes to `receiver`, and its holder keeps the other.

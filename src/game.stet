@@ -12,6 +12,8 @@ pub data Player { name: Text, chips: Size = starting_chips, rent: Size = 0 }
 
 pub data Turn { cutter: Seat, chooser: Seat } where cutter != chooser
 
+pub spec fn Turn.is_among(self, players: Int) -> Bool { @cutter < players and @chooser < players }
+
 // The cutter's move: the early part ends at `after`, and `chips` go with the `sweetened` part.
 pub data Cut { after: Place, chips: Size = 0, sweetened: Side = :early }
 
@@ -46,9 +48,20 @@ pub type Game {
   claim 2 <= @players.size <= max_players
   claim (@phase is :over) == (@register.filled == dice_count)
 
+  // Every place is held by someone in the game, and every trade was between two of them.
+  claim every seat: Int, place: Int {
+    if @register.holds(seat, place) { seat < @players.size }
+  }
+  claim every trade in @trades { trade.offer.turn.is_among(@players.size) }
+
+  // The game never waits for an empty seat, or for a cutter who has nothing to divide.
+  claim if @phase is :cutting(turn) {
+    turn.is_among(@players.size) and @register.can_divide(turn.cutter)
+  }
+
   // An offer on the table is of the cutter's own deed, and of chips that they can pay.
   claim if @phase is :choosing(offer) {
-    offer.turn.cutter < @players.size
+    offer.turn.is_among(@players.size)
       and offer.chips <= @players[offer.turn.cutter].chips
       and @register.deeds.has(Deed { places: offer.division.whole, holder: offer.turn.cutter })
   }
@@ -104,6 +117,11 @@ pub fn Game.roll(edit self, faces: [Face]) {
         .count(place => @register.holds(seat, place))
   }
 
+  // A cut follows, unless nobody has a deed to divide.
+  claim @phase is not :choosing(_)
+  claim (@phase is :cutting(_)) == any seat in 0..@players.size { @register.can_divide(seat) }
+  claim if @phase is :cutting(turn) { next_turn(@register, @trades, @players.size) == turn }
+
   @register.fill(faces.count(face => face == 6))
   for seat in 0..@players.size {
     rent = @register.places_held(seat)
@@ -124,8 +142,38 @@ pub fn Game.roll(edit self, faces: [Face]) {
 // The cut goes round the table, past anyone who has no deed of two places. Each cutter offers to
 // the others in turn, so that nobody profits from sitting beside a weak player.
 fn next_turn(register: Register, trades: [Trade], players: Int) -> Turn? {
+  require 2 <= players <= max_players
+  claim every seat in 0..players {
+    if register.can_divide(seat) { result is not none }
+  }
+
+  claim if result is some(turn) { turn.is_among(players) and register.can_divide(turn.cutter) }
+
+  // Nobody who could cut is passed over.
+  spec first = if trades.last() is some(trade) {
+    (trade.offer.turn.cutter + 1) % players
+  } else {
+    0
+  }
+
+  claim every seat in 0..players {
+    if result is some(turn) and register.can_divide(seat) {
+      seats_between(first, turn.cutter, players) <= seats_between(first, seat, players)
+    }
+  }
+
+  // Each of a cutter's offers goes one seat further round than their last.
+  claim if result is some(turn) {
+    seats_between(turn.cutter, turn.chooser, players)
+      == 1 + trades.count(trade => trade.offer.turn.cutter == turn.cutter) % (players - 1)
+  }
+
   start = if trades.last() is some(trade) { trade.offer.turn.cutter + 1 } else { 0 }
   for step in 0..players {
+    invariant every seat in 0..players {
+      if seats_between(first, seat, players) < step { not register.can_divide(seat) }
+    }
+
     cutter = (start + step) % players
     if register.deeds.any(deed => deed.holder == cutter and deed.places.size() > 1) {
       cuts = trades.count(trade => trade.offer.turn.cutter == cutter)
@@ -134,6 +182,11 @@ fn next_turn(register: Register, trades: [Trade], players: Int) -> Turn? {
   }
 
   none
+}
+
+// How many steps round the table it is from one seat to another.
+spec fn seats_between(from: Int, to: Int, players: Int) -> Int {
+  if from <= to { to - from } else { to + players - from }
 }
 
 // Makes an offer. Nothing changes hands until the chooser has chosen.
@@ -192,6 +245,9 @@ pub fn Game.choose(edit self, seat: Seat, taken: Side) -> Trade fails Refusal {
       and result.dice_left == (old self).dice_left()
       and @trades == old @trades + [result]
   }
+
+  // There's one cut between two rolls.
+  claim if succeeds { @phase is :rolling }
 
   // The chosen part and its chips change hands, and nothing else does.
   claim @register.filled == old @register.filled and @players.size == old @players.size
