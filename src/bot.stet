@@ -25,6 +25,10 @@ fn guess_worth(places: Places, dice_left: Int) -> F64 {
 // Cuts the richest-looking deed somewhere in its later half, where the value is, and evens up the
 // parts with chips as far as the purse allows.
 pub fn cut(game: Game, seat: Seat) -> Cut {
+  proved require game.is_to_cut(seat)
+  claim never panics
+  claim game.allows(seat, result)
+
   dice_left = game.dice_left()
   whole = game.register.deeds
       .filter(deed => deed.holder == seat and deed.places.size() > 1)
@@ -45,6 +49,8 @@ pub fn cut(game: Game, seat: Seat) -> Cut {
 }
 
 pub fn choose(offer: Offer, dice_left: Int) -> Side {
+  claim never panics
+
   early = guess_worth(offer.division.part(:early), dice_left) + F64(offer.chips_on(:early))
   late = guess_worth(offer.division.part(:late), dice_left) + F64(offer.chips_on(:late))
   if early > late { :early } else { :late }
@@ -53,6 +59,10 @@ pub fn choose(offer: Offer, dice_left: Int) -> Side {
 // The moves for a person who runs out of time are careless on purpose. If they were a bot's, it
 // could pay to keep everyone waiting.
 pub fn careless_cut(game: Game, seat: Seat) -> Cut {
+  proved require game.is_to_cut(seat)
+  claim never panics
+  claim game.allows(seat, result) and result.chips == 0
+
   Cut { after: game.widest_deed(seat).middle() }
 }
 

@@ -64,6 +64,9 @@ pub fn Register.new(players: Int) -> Register {
 pub fn Register.deed_at(self, place: Int) -> Deed? {
   claim (result is not none) == (@filled < place <= dice_count)
   claim if result is some(deed) { @deeds.has(deed) and deed.places.has(place) }
+  claim every deed in @deeds {
+    if deed.places.has(place) { result == deed }
+  }
 
   @deeds.first_where(deed => deed.places.has(place))
 }

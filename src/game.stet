@@ -94,8 +94,14 @@ pub fn Game.mover(self) -> Seat? {
   }
 }
 
-// For a player who holds a deed, as a cutter always does.
 pub fn Game.widest_deed(self, seat: Seat) -> Places {
+  proved require @is_to_cut(seat)
+  claim never panics
+  claim @register.deeds.has(Deed { places: result, holder: seat }) and result.size() > 1
+  claim every deed in @register.deeds {
+    if deed.holder == seat { deed.places.size() <= result.size() }
+  }
+
   own = @register.deeds.filter(deed => deed.holder == seat).map(deed => deed.places)
   own.max_by(places => (places.size(), places.last)) else panic("the player holds no deed")
 }
@@ -189,6 +195,18 @@ spec fn seats_between(from: Int, to: Int, players: Int) -> Int {
   if from <= to { to - from } else { to + players - from }
 }
 
+pub spec fn Game.is_to_cut(self, seat: Int) -> Bool {
+  @phase is :cutting(turn) and turn.cutter == seat
+}
+
+// Whether the cut falls inside a deed of this player's, and they have the chips for it.
+pub spec fn Game.allows(self, seat: Int, cut: Cut) -> Bool {
+  @register.deed_at(cut.after) is some(deed)
+    and deed.holder == seat
+    and cut.after < deed.places.last
+    and cut.chips <= @players[seat].chips
+}
+
 // Makes an offer. Nothing changes hands until the chooser has chosen.
 pub fn Game.cut(edit self, seat: Seat, cut: Cut) -> Offer fails Refusal {
   claim if fails { identical(self, old self) }
@@ -206,13 +224,7 @@ pub fn Game.cut(edit self, seat: Seat, cut: Cut) -> Offer fails Refusal {
   claim @players == old @players and @register == old @register and @trades == old @trades
 
   // The cutter may divide any deed of theirs anywhere, and add any chips that they have.
-  claim if (old @phase) is :cutting(turn) and turn.cutter == seat {
-    succeeds
-      == (@register.deed_at(cut.after) is some(deed)
-        and deed.holder == seat
-        and cut.after < deed.places.last
-        and cut.chips <= @players[seat].chips)
-  }
+  claim if (old self).is_to_cut(seat) { succeeds == (old self).allows(seat, cut) }
 
   // A player offers only their own places and their own chips.
   claim if succeeds { cut.chips <= @players[seat].chips }

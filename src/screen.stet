@@ -77,6 +77,8 @@ pub fn prompt(game: Game, seat: Seat) -> Text? {
 }
 
 fn cutting_prompt(game: Game, turn: Turn, seat: Seat) -> Text {
+  proved require game.phase == :cutting(turn)
+
   chooser = game.players[turn.chooser].name
   if seat != turn.cutter {
     return "{game.players[turn.cutter].name} is cutting for {chooser}."
