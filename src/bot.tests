@@ -28,3 +28,12 @@ test "a bot judges far better than chance" {
   for seed in 0..50 { judgment += reckon(play(2, 1, seed)).accounts[0].judgment }
   expect judgment > Worth.units(50 * 100_00)
 }
+
+test "a bot misjudges a part by up to a fifth, either way" {
+  places = Places { first: 51, last: 75 }
+  percents = List.filled_by(2000, _ => {
+    (100.0 * guess_worth(places, 80) / rough_worth(places, 80)).round().to_int_clamped(0, 1000)
+  })
+
+  expect Set.of(percents) == Set.of(List.filled_by(41, step => 80 + step))
+}

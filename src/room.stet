@@ -28,6 +28,12 @@ pub type Room {
   game: Game? = none,
   due: MonotonicTime = MonotonicTime.distant_future(),  // when the game moves on by itself
 }
+  claim if @game is some(game) { game.phase is not :over and is_played_by(game, @sitters) }
+
+spec fn is_played_by(game: Game, sitters: [Sitter]) -> Bool {
+  game.players.size == sitters.size
+    and every seat, sitter in sitters { game.players[seat].name == sitter.name }
+}
 
 pub fn Room.new(pace: Pace) -> Room { Room { pace } }
 
@@ -43,6 +49,8 @@ pub fn Room.seat_of(self, name: Str) -> Seat {
   @sitters.find_where(sitter => sitter.kind is :person and sitter.name == name)
     else panic("the hall knows who sits where")
 }
+
+spec fn Room.is_person_in(self, seat: Int) -> Bool { @sitters.get(seat)?.kind == :person }
 
 fn Room.announce(self, edit mail: Mail, edit tx: Tx, lines: Str) {
   for sitter in @sitters {
@@ -72,6 +80,8 @@ fn Room.require_free_seat(self) {
 }
 
 fn Room.sit(edit self, edit mail: Mail, edit tx: Tx, sitter: Sitter) {
+  proved require @game is none
+
   @sitters.push(sitter)
   @announce(edit mail, edit tx, "{sitter.name} sits down. At the table: {@roster()}.")
 }
@@ -123,6 +133,28 @@ pub fn Room.advance(edit self, edit mail: Mail, edit tx: Tx) {
 }
 
 fn Room.make_own_move(edit self, edit mail: Mail, edit tx: Tx) {
+  claim succeeds
+
+  // A bot's seat gets just the move that the bot picked, and a person's gets the careless one.
+  claim before Game.cut(game, seat, cut) {
+    if (old self).is_person_in(seat) {
+      bot.careless_cut(game, seat) returned cut
+    } else {
+      bot.cut(game, seat) returned cut
+    }
+  }
+
+  claim before Game.choose(game, seat, side) {
+    if (old self).is_person_in(seat) {
+      bot.careless_choice returned side
+    } else {
+      game.phase is :choosing(offer) and bot.choose(offer, game.dice_left()) returned side
+    }
+  }
+
+  // It takes exactly one step.
+  claim Game.roll.calls.size + Game.cut.calls.size + Game.choose.calls.size == 1
+
   game = @game else panic("only a room with a game falls due")
   match game.phase {
     :rolling => @roll(edit mail, edit tx)
@@ -166,6 +198,8 @@ fn Room.roll(edit self, edit mail: Mail, edit tx: Tx) {
 
 // Every step ends here, which tells the players what comes next and sets the clock for it.
 fn Room.continue_with(edit self, edit mail: Mail, edit tx: Tx, take game: Game) {
+  proved require is_played_by(game, @sitters)
+
   if game.phase is :over {
     @announce(edit mail, edit tx, report.final_report(game))
     return @clear_table(edit mail, edit tx)

@@ -1,0 +1,59 @@
+// The moves that the server really makes at a table.
+import ./game { Offer }
+import ./plays { game_for, roll_sixes }
+
+// Ann, who is to cut with 80 dice left, and bob.
+fn first_turn() -> Game {
+  var game = game_for(2)
+  roll_sixes(edit game, 20)
+  game
+}
+
+// Has a room take its own step in `game`, with a sitter of this kind in every seat.
+fn after_own_move(game: Game, kind: Kind) -> Game {
+  var mail = Mail(), tx = Tx.for_test()
+  for player in game.players { _ = mail.open(player.name) }
+  var room = Room {
+    pace: Pace { pause: 1s, turn_time: 2m },
+    sitters: game.players.map(player => Sitter { name: player.name, kind }),
+    game,
+  }
+
+  room.advance(edit mail, edit tx)
+  room.game else panic("the game ended")
+}
+
+fn side_taken(cut: Cut, kind: Kind) -> Side {
+  var game = first_turn()
+  _ = game.cut(0, cut)
+  after_own_move(game, kind).trades[0].taken
+}
+
+test "a bot at a table takes the part that's plainly better" {
+  kind = each(Kind.bot, :departed)
+  for _ in 0..20 {
+    expect side_taken(Cut { after: 74 }, kind) == :early
+    expect side_taken(Cut { after: 51 }, kind) == :late
+    expect side_taken(Cut { after: 51, chips: 130, sweetened: :early }, kind) == :early
+    expect side_taken(Cut { after: 74, chips: 130, sweetened: :late }, kind) == :late
+  }
+}
+
+fn offer_made(game: Game, kind: Kind) -> Offer {
+  :choosing(offer) = after_own_move(game, kind).phase else panic("no cut was made")
+  offer
+}
+
+test "a bot at a table cuts its richest deed, in the later half" {
+  kind = each(Kind.bot, :departed)
+  cuts = List.filled_by(100, _ => Int(offer_made(first_turn(), kind).division.after))
+  expect Set.of(cuts) == Set.of([63, 64, 65, 66, 67, 68])
+}
+
+// With two dice left, place 100 is worth about five and a half chips more than place 99.
+test "a bot at a table adds chips to the poorer part" {
+  kind = each(Kind.bot, :departed)
+  var game = game_for(2)
+  roll_sixes(edit game, 98)
+  for _ in 0..20 { expect offer_made(game, kind).chips_on(:early) is 4..=8 }
+}
