@@ -67,5 +67,11 @@ pub fn careless_cut(game: Game, seat: Seat) -> Cut {
 }
 
 pub fn careless_choice() -> Side {
+  // It's one toss of a fair coin.
+  claim Random.below.calls.size == 1
+  claim any Random.below(chances) returned toss {
+    chances == 2 and (toss == 0) == (result is :early)
+  }
+
   if Random.below(2) == 0 { :early } else { :late }
 }

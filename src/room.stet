@@ -188,6 +188,19 @@ fn Room.make_own_move(edit self, edit mail: Mail, edit tx: Tx) {
 }
 
 fn Room.roll(edit self, edit mail: Mail, edit tx: Tx) {
+  // Each die has a draw of its own, from six equal chances, and nothing is drawn again. The prices
+  // in src/sealed/ take that for granted.
+  claim before Random.below(chances) { chances == 6 }
+  claim before Game.roll(_, faces) {
+    Random.below.calls.size == faces.size
+      and every die, face in faces { Random.below.calls[die].result == face - 1 }
+  }
+
+  // The players are shown the dice that counted.
+  claim before screen.roll(_, shown) {
+    any Game.roll(_, faces) returned _ { faces == shown }
+  }
+
   var game = @game.take() else fail Refusal.no_game
   faces = List.filled_by(game.dice_left(), _ => Face(1 + Random.below(6)))
   game.roll(faces)

@@ -57,3 +57,18 @@ test "a bot at a table adds chips to the poorer part" {
   roll_sixes(edit game, 98)
   for _ in 0..20 { expect offer_made(game, kind).chips_on(:early) is 4..=8 }
 }
+
+// Each bound on a count of random events is about five standard deviations from its mean.
+test "a coin chooses for a person who is out of time" {
+  sides = List.filled_by(1000, _ => side_taken(Cut { after: 74 }, :person))
+  expect sides.count(side => side is :early) is 420..=580
+}
+
+test "a die leaves on one roll in six" {
+  sixes = List.filled_by(600, _ => Int(after_own_move(game_for(2), :person).register.filled))
+  expect sixes.sum() is 9550..=10_450
+
+  // If the dice fall independently, the variance of a roll's sixes is 100 * 1/6 * 5/6, or 13.9.
+  variance = sixes.sum(count => (F64(count) - 100.0 / 6.0).powi(2)) / 600.0
+  expect 10.0 < variance < 18.0
+}
