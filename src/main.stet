@@ -4,9 +4,20 @@ import net
 import tasks
 import server/listener
 import ./clockwork
+import ./game { Game }
 import ./hall { Shared }
-import ./room { Pace }
+import ./report
+import ./room { Pace, Room }
+import ./sealed/odds
+import ./sealed/reckoning
 import ./talk
+
+// An expected value is only looked up for the report that ends a game. Only a table's own rolls can
+// end one, so no copy of a game can be played out early to get its prices.
+claim never uses odds.worth except [reckoning.reckon]
+claim never uses reckoning.reckon except [report.final_report]
+claim never uses report.final_report except [Room.continue_with]
+claim never uses Game.roll except [Room.roll]
 
 type Pause = Duration where it >= 0s
 type TurnTime = Duration where it > 0s

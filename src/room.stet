@@ -212,6 +212,8 @@ fn Room.roll(edit self, edit mail: Mail, edit tx: Tx) {
 // Every step ends here, which tells the players what comes next and sets the clock for it.
 fn Room.continue_with(edit self, edit mail: Mail, edit tx: Tx, take game: Game) {
   proved require is_played_by(game, @sitters)
+  claim if (old game).phase is :over { @game is none } else { @game == old game }
+  claim before report.final_report(reported) { reported == old game }
 
   if game.phase is :over {
     @announce(edit mail, edit tx, report.final_report(game))
