@@ -1,0 +1,276 @@
+// Plays whole games against the real main, beside a plain model that's written from NOTES.md and
+// uses none of the server's code. The model only learns the dice and the bots' moves by listening.
+// From those it has to account for every byte that each person is sent before the reckoning, so
+// nothing there can tell of an expected value.
+import random { Rng }
+import unicode
+import server/scenarios { write_bytes }
+import ./main
+
+// `unread` is what has reached this player and hasn't been accounted for.
+type Sitter { name: Text, is_person: Bool, chips: Int = 100, offers: Int = 0, unread: Text = "" }
+
+type Deed { first: Int, last: Int, holder: Int, chips: Int = 0 }  // Only a part on offer has chips.
+
+type Referee {
+  rng: Rng,
+  sitters: List<Sitter> = [],
+  deeds: List<Deed> = [],
+  dice: Int = 100,
+  rolls: Int = 0,
+  next_cutter: Int = 0,
+}
+
+const sides = ["early", "late"]
+
+fn Deed.range(self) -> Text {
+  if @first == @last { "{@first}" } else { "{@first}-{@last}" }
+}
+
+fn Deed.text(self) -> Text {
+  places = "{if @first == @last { "place" } else { "places" }} {@range()}"
+  if @chips == 0 { places } else { "{places} and {@chips.with_noun("chip", "chips")}" }
+}
+
+fn Referee.name(self, seat: Int) -> Text { @sitters[seat].name }
+
+fn Referee.people(self) -> List<Int> {
+  List.filled_by(@sitters.size, seat => seat).filter(seat => @sitters[seat].is_person)
+}
+
+fn Referee.dice_left(self) -> Text { @dice.with_noun("die", "dice") }
+
+fn Referee.board(self) -> Text {
+  rows = List.filled_by(@sitters.size, seat => {
+    held = @deeds.filter(deed => deed.holder == seat).map(deed => deed.range()).join(", ")
+    chips = @sitters[seat].chips.with_noun("chip", "chips")
+    row: List<Text> = [@name(seat), chips, if held == "" { "no deeds" } else { held }]
+    row
+  })
+
+  lines = unicode.format_table(rows, [:left, :right, :left]).lines()
+  lines.map(line => "  {line.trim_end()}").join("\n")
+}
+
+fn Referee.send(edit self, seat: Int, text: Str) {
+  arrived = write_bytes(@name(seat), text, 15s).bytes().utf8_lossy()
+  expect arrived != ""
+  @sitters[seat].unread.add(arrived)
+}
+
+// The next lines that a person is sent, which stay unread.
+fn Referee.peek(edit self, seat: Int, count: Int) -> List<Text> {
+  while @sitters[seat].unread.count("\n") < count { @send(seat, "") }
+  @sitters[seat].unread.lines()[..count].map(line => Text(line))
+}
+
+fn Referee.hears(edit self, seat: Int, lines: Str) {
+  expect @peek(seat, lines.count("\n") + 1).join("\n") == lines
+  @sitters[seat].unread = Text(@sitters[seat].unread[lines.size + 1..])
+}
+
+fn Referee.all_hear(edit self, lines: Str) {
+  for seat in @people() { @hears(seat, lines) }
+}
+
+fn Referee.start(edit self, players: Int, people: Int) {
+  bots = ["ada-bot", "blaise-bot", "carl-bot", "pierre-bot", "thomas-bot"]
+  for seat in 0..players {
+    is_person = seat < people
+    name = if is_person { "p{seat}" } else { Text(bots[seat - people]) }
+    @sitters.push(Sitter { name, is_person })
+    if is_person { @send(seat, "{name}\njoin den\n") } else { @send(0, "bot\n") }
+  }
+
+  @send(0, "start\n")
+  for seat in @people() {
+    while @peek(seat, 1) != [""] { @hears(seat, @peek(seat, 1)[0]) }
+  }
+
+  // The first deeds get the places that are left over.
+  count = 2 * players
+  for index in 0..count {
+    first = (@deeds.last()?.last else 0) + 1
+    size = 100 / count + Int(index < 100 % count)
+    @deeds.push(Deed { first, last: first + size - 1, holder: index % players })
+  }
+
+  @all_hear("\np0 starts the game, with 10s for each move.\n{@board()}")
+}
+
+fn Referee.roll(edit self) {
+  picture = @peek(0, 2 + @dice.ceil_div(50))[2..].join("\n")
+  faces = picture.replace(" ", "").replace("\n", "")
+  expect faces.size == @dice and faces.bytes.all(face => face is '1'..='5' | '*')
+
+  sixes = faces.count("*")
+  filled = Deed { first: 101 - @dice, last: 100 - @dice + sixes, holder: 0 }
+  @dice -= sixes
+  @rolls += 1
+  @deeds.retain(deed => deed.last > filled.last)
+  for edit deed in @deeds { deed.first = max(deed.first, filled.last + 1) }
+
+  var rents = List<Text>()
+  for seat in 0..@sitters.size {
+    rent = @deeds.filter(deed => deed.holder == seat).sum(deed => deed.last - deed.first + 1)
+    @sitters[seat].chips += rent
+    if rent > 0 { rents.push("{@name(seat)} +{rent}") }
+  }
+
+  outcome = if sixes == 0 {
+    "no sixes"
+  } else {
+    "{sixes.with_noun("six fills", "sixes fill")} {filled.text()}"
+  }
+
+  left = if @dice == 1 { "the last die standing" } else { @dice_left() }
+  @all_hear("\nRoll {@rolls}: {outcome}, leaving {left}.\n{picture}")
+  @all_hear(if rents.is_empty() { "No rent is paid." } else { "Rent: {rents.join(", ")}." })
+}
+
+fn Referee.dividable(self, seat: Int) -> List<Deed> {
+  @deeds.filter(deed => deed.holder == seat and deed.first < deed.last)
+}
+
+fn Referee.take_turn(edit self) {
+  players = @sitters.size
+  cutter = List
+      .filled_by(players, step => (@next_cutter + step) % players)
+      .first_where(seat => not @dividable(seat).is_empty())
+    else return
+  chooser = (cutter + 1 + @sitters[cutter].offers % (players - 1)) % players
+  @next_cutter = cutter + 1
+  @sitters[cutter].offers += 1
+
+  @all_hear(@board())
+  parts = @cut(cutter, chooser)
+  side = @choose(cutter, chooser, parts)
+  (taken, kept) = (parts[side], parts[1 - side])
+  @all_hear("{@name(chooser)} takes {taken.text()}. {@name(cutter)} keeps {kept.text()}.")
+
+  @sitters[cutter].chips -= taken.chips
+  @sitters[chooser].chips += taken.chips
+  @deeds.retain(deed => deed.first != parts[0].first)
+  @deeds.extend([Deed { ..taken, holder: chooser, chips: 0 }, Deed { ..kept, chips: 0 }])
+  @deeds.sort_by(deed => deed.first)
+}
+
+// Who ends up making a move.
+type Mover = person | clock | bot
+
+// While the game waits for a person, everyone looks at the table, and the others try `move` for
+// them. Then that person may leave or stall. The first one stays, to keep the table open.
+fn Referee.wait_for(edit self, mover: Int, prompts: [Text], move: Str, refusal: Str) -> Mover {
+  for seat in @people() { @hears(seat, prompts[seat]) }
+  if not @sitters[mover].is_person { return :bot }
+
+  for seat in @people() {
+    @send(seat, if seat == mover { "look\n" } else { "look\n{move}\n" })
+    @hears(seat, "{@dice_left()} left.\n{@board()}\n{prompts[seat]}")
+    if seat != mover { @hears(seat, refusal) }
+  }
+
+  match @rng.below(12) {
+    0 if mover != 0 => {
+      @send(mover, "leave\n")
+      @all_hear("{@name(mover)} leaves the table.")
+      @sitters[mover].is_person = false
+      @all_hear("A bot will play out {@name(mover)}'s hand.")
+      :bot
+    }
+    1 | 2 => :clock
+    else => {
+      @send(mover, "{move}\n")
+      :person
+    }
+  }
+}
+
+// Returns the early part and the late one.
+fn Referee.cut(edit self, cutter: Int, chooser: Int) -> List<Deed> {
+  own = @dividable(cutter)
+  widest = own.max_by(deed => (deed.last - deed.first, deed.last)) else panic("no deed")
+  half = (widest.first + widest.last) / 2
+  prompts = List.filled_by(@sitters.size, seat => if seat == cutter {
+    "> Your cut, for {@name(chooser)}. Type e.g. 'cut {half}', or 'cut {half} early 5' to add chips."
+  } else {
+    "{@name(cutter)} is cutting for {@name(chooser)}."
+  })
+
+  wanted = own[@rng.below(own.size)]
+  at = wanted.first + @rng.below(wanted.last - wanted.first)
+  (side, chips) = (@rng.below(2), @rng.below(@sitters[cutter].chips + 1))
+  move = "cut {at} {sides[side]} {chips}"
+  (after, on_early, on_late) = match @wait_for(
+    cutter,
+    prompts,
+    move,
+    "! It isn't your turn to cut.",
+  ) {
+    :person => if side == 0 { (at, chips, 0) } else { (at, 0, chips) }
+    :clock => {
+      @all_hear("{@name(cutter)} is out of time, so a deed is halved.")
+      (half, 0, 0)
+    }
+    :bot => {
+      lines = @peek(0, 3)
+      (early, late) = (read_part(lines[1]), read_part(lines[2]))
+      (early.0, early.1, late.1)
+    }
+  }
+
+  whole = own.first_where(deed => deed.first <= after < deed.last) else panic("not their deed")
+  expect min(on_early, on_late) == 0 and on_early + on_late <= @sitters[cutter].chips
+  [
+    Deed { ..whole, last: after, chips: on_early },
+    Deed { ..whole, first: after + 1, chips: on_late },
+  ]
+}
+
+// The last place and the chips in a line such as "  early: places 51-60 and 15 chips".
+fn read_part(line: Str) -> (Int, Int) {
+  words = line.words().list()
+  last = words[2].split('-').last()?.to_int() else panic("not a part: {line}")
+  (last, words.get(4)?.to_int() else 0)
+}
+
+// Returns 0 if the early part is taken, and 1 if the late one is.
+fn Referee.choose(edit self, cutter: Int, chooser: Int, parts: [Deed]) -> Int {
+  whole = Deed { ..parts[0], last: parts[1].last }
+  offer =
+    "{@name(cutter)} cuts {whole.range()}:\n  early: {parts[0].text()}\n  late:  {parts[1].text()}"
+  prompts = List.filled_by(@sitters.size, seat => if seat == chooser {
+    "{offer}\n> Your choice, with {@dice_left()} left. Type 'take early' or 'take late'."
+  } else {
+    "{offer}\n{@name(chooser)} is choosing."
+  })
+
+  side = @rng.below(2)
+  match @wait_for(chooser, prompts, "take {sides[side]}", "! It isn't your turn to choose.") {
+    :person => return side
+    :clock => @all_hear("{@name(chooser)} is out of time, so a coin chooses.")
+    :bot => {}
+  }
+
+  if @peek(0, 1)[0].contains("takes {parts[0].text()}.") { 0 } else { 1 }
+}
+
+test "everyone is sent just what the plain model expects, at a table of any size" with scenarios {
+  players = each(2..=6)
+  people = each(1..=players)
+  scenarios.run(main.main, settings: ["--listen", "127.0.0.1:8090", "--turn-time", "10s"], () => {
+    var referee = Referee { rng: random.new(10 * players + people) }
+    referee.start(players, people)
+    while referee.dice > 0 {
+      referee.roll()
+      referee.take_turn()
+    }
+
+    referee.all_hear("\nTHE RECKONING")
+
+    // Those who left have been sent nothing since.
+    for sitter in referee.sitters[..people].filter(sitter => not sitter.is_person) {
+      expect sitter.unread == "" and write_bytes(sitter.name, "", 1s).bytes().is_empty()
+    }
+  })
+}
