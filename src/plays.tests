@@ -33,3 +33,20 @@ pub fn step_at_random(edit game: Game, edit rng: Rng) {
     :over => panic("the game is over")
   }
 }
+
+// Each place's expected rent, by a way that shares nothing with src/sealed/. A place is paid for
+// roll t if enough dice survive t rolls, and each does that by itself with the chance (5/6)^t.
+pub fn plain_rents(dice: Int) -> List<F64> {
+  var rents = List.filled(100, 0.0)
+  for roll in 1..=100 {
+    survival = (5.0 / 6.0).powi(roll)
+    var ways = 1.0, chance_unfilled = 0.0
+    for gone in 0..dice {
+      chance_unfilled += ways * (1.0 - survival).powi(gone) * survival.powi(dice - gone)
+      rents[100 - dice + gone] += chance_unfilled
+      ways = ways * F64(dice - gone) / F64(gone + 1)
+    }
+  }
+
+  rents
+}

@@ -6,9 +6,21 @@ import random { Rng }
 import unicode
 import server/scenarios { write_bytes }
 import ./main
+import ./plays { plain_rents }
 
 // `unread` is what has reached this player and hasn't been accounted for.
-type Sitter { name: Text, is_person: Bool, chips: Int = 100, offers: Int = 0, unread: Text = "" }
+type Sitter {
+  name: Text,
+  is_person: Bool,
+  chips: Int = 100,
+  offers: Int = 0,
+  bill: F64 = 0.0,
+  judgment: F64 = 0.0,
+  unread: Text = "",
+}
+
+// A row of the reckoning: its words, with a `#` in place of each figure, and those figures.
+type Row { words: Text, figures: List<F64> }
 
 type Deed { first: Int, last: Int, holder: Int, chips: Int = 0 }  // Only a part on offer has chips.
 
@@ -19,6 +31,7 @@ type Referee {
   dice: Int = 100,
   rolls: Int = 0,
   next_cutter: Int = 0,
+  trades: List<Row> = [],
 }
 
 const sides = ["early", "late"]
@@ -39,6 +52,10 @@ fn Referee.people(self) -> List<Int> {
 }
 
 fn Referee.dice_left(self) -> Text { @dice.with_noun("die", "dice") }
+
+fn Referee.worth(self, deed: Deed) -> F64 {
+  plain_rents(@dice)[deed.first - 1..deed.last].sum() + F64(deed.chips)
+}
 
 fn Referee.board(self) -> Text {
   rows = List.filled_by(@sitters.size, seat => {
@@ -95,6 +112,7 @@ fn Referee.start(edit self, players: Int, people: Int) {
     @deeds.push(Deed { first, last: first + size - 1, holder: index % players })
   }
 
+  for deed in @deeds { @sitters[deed.holder].bill += @worth(deed) }
   @all_hear("\np0 starts the game, with 10s for each move.\n{@board()}")
 }
 
@@ -148,8 +166,21 @@ fn Referee.take_turn(edit self) {
   (taken, kept) = (parts[side], parts[1 - side])
   @all_hear("{@name(chooser)} takes {taken.text()}. {@name(cutter)} keeps {kept.text()}.")
 
-  @sitters[cutter].chips -= taken.chips
-  @sitters[chooser].chips += taken.chips
+  (early, late) = (@worth(parts[0]), @worth(parts[1]))
+  price = (early + late) / 2.0
+  edge = @worth(taken) - price
+  for (seat, sign) in [(chooser, 1), (cutter, -1)] {
+    @sitters[seat].chips += sign * taken.chips
+    @sitters[seat].bill += F64(sign) * price
+    @sitters[seat].judgment += F64(sign) * edge
+  }
+
+  division = "{parts[0].range()}|{parts[1].range()}"
+  @trades.push(Row {
+    words: "{@dice} {@name(cutter)} {division} # # {@name(chooser)} {sides[side]} #",
+    figures: [early, late, edge],
+  })
+
   @deeds.retain(deed => deed.first != parts[0].first)
   @deeds.extend([Deed { ..taken, holder: chooser, chips: 0 }, Deed { ..kept, chips: 0 }])
   @deeds.sort_by(deed => deed.first)
@@ -255,6 +286,47 @@ fn Referee.choose(edit self, cutter: Int, chooser: Int, parts: [Deed]) -> Int {
   if @peek(0, 1)[0].contains("takes {parts[0].text()}.") { 0 } else { 1 }
 }
 
+// Returns the line's figures, which have to be within `rounding` of the row's.
+fn check_row(line: Str, row: Row, rounding: F64) -> List<F64> {
+  words = line.words().list()
+  expect words.map(word => if word.has('.') { "#" } else { word }).join(" ") == row.words
+  figures = words.filter(word => word.has('.')).filter_map(word => word.to_float())
+  for index, figure in row.figures { expect (figures[index] - figure).abs() <= rounding }
+  figures
+}
+
+// The server rounds each worth, and each price, to a hundredth of a chip.
+fn Referee.check_reckoning(edit self) {
+  (trades, players) = (@trades.size, @sitters.size)
+  lines = @peek(0, 14 + trades + players)
+  @all_hear(lines.join("\n"))
+  expect lines[1] == "THE RECKONING" and lines.last() == "Type 'start' to play again, or 'leave'."
+  for index, trade in @trades { _ = check_row(lines[5 + index], trade, 0.015) }
+
+  // Each player's name, and their bill, result, judgment and luck as they were printed.
+  accounts = lines[8 + trades..][..players].map(line => {
+    sitter = @sitters.first_where(each => line.starts_with("  {each.name} "))
+      else panic("not a player: {line}")
+    net = F64(sitter.chips - 100) - sitter.bill
+    row = Row {
+      words: "{sitter.name} {sitter.chips} # # # #",
+      figures: [sitter.bill, net, sitter.judgment, net - sitter.judgment],
+    }
+
+    (sitter.name, check_row(line, row, 0.02 + 0.015 * F64(trades)))
+  })
+
+  expect Set.of(accounts.map(account => account.0)).size == players
+  expect accounts.map(account => -account.1[1]).is_sorted()
+  for index, title in ["Winner", "Best judgment", "Best luck"] {
+    leaders = @sitters.map(sitter => sitter.name).filter(name => accounts.any(own => {
+      own.0 == name and accounts.all(other => other.1[1 + index] <= own.1[1 + index])
+    }))
+
+    expect lines[9 + trades + players + index].starts_with("{title}: {leaders.join(" and ")} (")
+  }
+}
+
 test "everyone is sent just what the plain model expects, at a table of any size" with scenarios {
   players = each(2..=6)
   people = each(1..=players)
@@ -266,7 +338,7 @@ test "everyone is sent just what the plain model expects, at a table of any size
       referee.take_turn()
     }
 
-    referee.all_hear("\nTHE RECKONING")
+    referee.check_reckoning()
 
     // Those who left have been sent nothing since.
     for sitter in referee.sitters[..people].filter(sitter => not sitter.is_person) {

@@ -1,19 +1,4 @@
-// A second way to the same numbers, which shares nothing with the first. A place is paid for roll t
-// if enough dice survive t rolls, and each does that by itself with the chance (5/6)^t.
-fn plain_rents(dice: Int) -> List<F64> {
-  var rents = List.filled(100, 0.0)
-  for roll in 1..=100 {
-    survival = (5.0 / 6.0).powi(roll)
-    var ways = 1.0, chance_unfilled = 0.0
-    for gone in 0..dice {
-      chance_unfilled += ways * (1.0 - survival).powi(gone) * survival.powi(dice - gone)
-      rents[100 - dice + gone] += chance_unfilled
-      ways = ways * F64(dice - gone) / F64(gone + 1)
-    }
-  }
-
-  rents
-}
+import /src/plays { plain_rents }
 
 test "every deed's worth is right to a hundredth of a chip, however many dice are left" {
   for dice in 0..=100 {
