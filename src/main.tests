@@ -1,5 +1,6 @@
 // These tests run the real main on a simulated network and clock, so a wait takes no time and a
 // race can be repeated.
+import sim
 import tasks
 import server/scenarios { checkpoint, close, send_sigterm, wait, write_bytes }
 
@@ -240,5 +241,53 @@ test "a waiting player stays connected, and a client that gives no name doesn't"
     wait(2h, jumps: 10)
     expect receive("stranger") == "You were silent for too long.\n"
     expect send("ann", "help\n").starts_with("Commands:")
+  })
+}
+
+shared port Jam = Switch { set, is_on }
+type Switch { on: Bool = false }
+fn Switch.set(edit self, on: Bool) { @on = on }
+fn Switch.is_on(self) -> Bool { @on }
+
+// Stands in for a bug in a game: while the jam is on, rolling a die panics.
+type JammingDice {}
+
+JammingDice is Random {
+  fn below(self, n: Int) -> Int {
+    if Jam.is_on() and n == 6 { panic("the dice are jammed") }
+    Random.below(n)
+  }
+
+  forward bytes
+}
+
+fn main_with_jamming_dice() -> u8 {
+  with Random = JammingDice {} { main() }
+}
+
+test "a panic ends only the game that it's in" with scenarios, Jam = Switch {} {
+  sim.allow_panics(1)
+  scenarios.run(main_with_jamming_dice, settings: ["--listen", "127.0.0.1:8090"], () => {
+    start_game()
+    for name in ["cy", "di", "ed"] { _ = send(name, "{name}\njoin attic\n") }
+    _ = send("cy", "start\n")
+    _ = send("ed", "leave\n")
+    for name in ["cy", "di"] { _ = receive(name) }
+
+    since = checkpoint()
+    Jam.set(true)
+    wait(5s)
+    Jam.set(false)
+    for name in ["cy", "di"] {
+      expect receive(name) == "The game can't go on.\n\nType 'start' to play again, or 'leave'.\n"
+    }
+
+    expect since.was_logged("was abandoned") and since.exit_codes() == []
+    expect receive("ann") == ""
+    expect send("di", "look\n") == "At the table: cy, di.\n"
+    expect send("di", "start\n").contains("di starts the game")
+    for transcript in play_to_the_end(["ann", "bob", "cy", "di"]) {
+      expect transcript.contains("Winner: ")
+    }
   })
 }
