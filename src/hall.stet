@@ -80,6 +80,8 @@ pub fn Hall.advance(edit self, edit tx: Tx, room_name: Str) {
 }
 
 pub fn Hall.abandon_game(edit self, edit tx: Tx, room_name: Str) {
+  claim never panics
+
   edit room = @rooms.get_to_edit(room_name) else return
   room.abandon_game(edit @mail, edit tx)
 }

@@ -18,9 +18,11 @@ pub fn Mail.visit_tables(edit self, edit visitor: Visitor) { @outboxes.visit(edi
 // What the task of the player with this name waits on.
 pub fn arrival_for(name: Str) -> tasks.Notify { output_added.derive_from_text(name) }
 
+pub fn Mail.is_open(self, name: Str) -> Bool { @outboxes.has(name) }
+
 // Returns false if someone has that name already.
 pub fn Mail.open(edit self, name: Str) -> Bool {
-  if @outboxes.has(name) { return false }
+  if @is_open(name) { return false }
   @outboxes.put(name, Outbox {})
   true
 }

@@ -20,6 +20,8 @@ data Sitter { name: Text, kind: Kind }
 // No person's name has a hyphen.
 const bot_names: List<Text> = ["ada-bot", "blaise-bot", "carl-bot", "pierre-bot", "thomas-bot"]
 
+const play_again = "\nType 'start' to play again, or 'leave'."
+
 // While a game is on, `sitters` is in the order of its seats. A game that's over is dropped.
 // A method that fails may leave a Room half changed, and relies on the hall's draft being dropped.
 pub type Room {
@@ -217,7 +219,8 @@ fn Room.continue_with(edit self, edit mail: Mail, edit tx: Tx, take game: Game) 
 
   if game.phase is :over {
     @announce(edit mail, edit tx, report.final_report(game))
-    return @clear_table(edit mail, edit tx)
+    @clear_table()
+    return @announce(edit mail, edit tx, play_again)
   }
 
   for seat, sitter in @sitters {
@@ -231,14 +234,21 @@ fn Room.continue_with(edit self, edit mail: Mail, edit tx: Tx, take game: Game) 
   @game = game
 }
 
+// This follows a panic, and a second would end the server. A missing outbox may have caused the
+// first, so it doesn't use `announce`.
 pub fn Room.abandon_game(edit self, edit mail: Mail, edit tx: Tx) {
-  @announce(edit mail, edit tx, "The game can't go on.")
-  @clear_table(edit mail, edit tx)
+  claim never panics
+
+  @clear_table()
+  for sitter in @sitters {
+    if mail.is_open(sitter.name) {
+      mail.tell(edit tx, sitter.name, "The game can't go on.\n{play_again}")
+    }
+  }
 }
 
-fn Room.clear_table(edit self, edit mail: Mail, edit tx: Tx) {
+fn Room.clear_table(edit self) {
   @game = none
   @sitters.retain(sitter => sitter.kind is not :departed)
   @due = MonotonicTime.distant_future()
-  @announce(edit mail, edit tx, "\nType 'start' to play again, or 'leave'.")
 }
