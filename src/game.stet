@@ -87,6 +87,11 @@ pub fn Game.dice_left(self) -> DiceCount { dice_count - @register.filled }
 
 // The player whom the game is waiting for.
 pub fn Game.mover(self) -> Seat? {
+  claim every seat: Seat {
+    (result == seat)
+      == (@is_to_cut(seat) or @phase is :choosing(offer) and offer.turn.chooser == seat)
+  }
+
   match @phase {
     :cutting(turn) => turn.cutter
     :choosing(offer) => offer.turn.chooser

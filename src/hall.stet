@@ -58,6 +58,12 @@ pub fn Hall.obey(edit self, edit tx: Tx, name: Str, command: Command) {
 }
 
 fn Hall.play(edit self, edit tx: Tx, name: Str, play: Play) {
+  // A player only makes the move that they typed, and only for their own seat.
+  claim before Room.cut(room, _, _, seat, cut) { play == :cut(cut) and room.is_seat_of(seat, name) }
+  claim before Room.choose(room, _, _, seat, side) {
+    play == :choose(side) and room.is_seat_of(seat, name)
+  }
+
   room_name = @room_name_of(name)
   edit room = @rooms.at_to_edit(room_name)
   match play {
@@ -75,6 +81,10 @@ pub fn Hall.rooms_due(self, now: MonotonicTime) -> List<Text> {
 
 // Players may have moved or left since `rooms_due` named the room, so this looks again.
 pub fn Hall.advance(edit self, edit tx: Tx, room_name: Str) {
+  claim before Room.advance(room, _, _) {
+    any Clock.monotonic() returned now { room.is_due(now) }
+  }
+
   edit room = @rooms.get_to_edit(room_name) else return
   if room.is_due(Clock.monotonic()) { room.advance(edit @mail, edit tx) }
 }

@@ -5,7 +5,7 @@ import tasks
 import server/listener
 import ./clockwork
 import ./game { Game }
-import ./hall { Shared }
+import ./hall { Hall, Shared }
 import ./report
 import ./room { Pace, Room }
 import ./sealed/odds
@@ -18,6 +18,14 @@ claim never uses odds.worth except [reckoning.reckon]
 claim never uses reckoning.reckon except [report.final_report]
 claim never uses report.final_report except [Room.continue_with]
 claim never uses Game.roll except [Room.roll]
+
+// A move comes from the player's own command, or from the server once its time has come.
+claim never uses Game.cut except [Room.cut]
+claim never uses Game.choose except [Room.choose]
+claim never uses Room.cut except [Hall.play, Room.make_own_move]
+claim never uses Room.choose except [Hall.play, Room.make_own_move]
+claim never uses Room.roll except [Room.make_own_move]
+claim never uses Room.make_own_move except [Hall.advance]
 
 type Pause = Duration where it >= 0s
 type TurnTime = Duration where it > 0s

@@ -47,7 +47,14 @@ pub fn Room.is_due(self, now: MonotonicTime) -> Bool { @due <= now }
 
 pub fn Room.roster(self) -> Text { @sitters.map(sitter => sitter.name).join(", ") }
 
+// Whether the person with this name is in that seat, and hasn't left it.
+pub spec fn Room.is_seat_of(self, seat: Int, name: Str) -> Bool {
+  @is_person_in(seat) and @sitters[seat].name == name
+}
+
 pub fn Room.seat_of(self, name: Str) -> Seat {
+  claim @is_seat_of(result, name)
+
   @sitters.find_where(sitter => sitter.kind is :person and sitter.name == name)
     else panic("the hall knows who sits where")
 }
@@ -89,6 +96,14 @@ fn Room.sit(edit self, edit mail: Mail, edit tx: Tx, sitter: Sitter) {
 }
 
 pub fn Room.leave(edit self, edit mail: Mail, edit tx: Tx, name: Str) {
+  // Leaving changes nothing in the game, nor anyone else's seat or time.
+  claim @game == old @game
+  claim every seat, sitter in old @sitters {
+    if @game is some(game) and sitter.name != name {
+      @sitters[seat] == sitter and (game.mover() != seat or @due == old @due)
+    }
+  }
+
   @announce(edit mail, edit tx, "{name} leaves the table.")
   seat = @seat_of(name)
   if @game is none {
@@ -117,12 +132,16 @@ pub fn Room.start(edit self, edit mail: Mail, edit tx: Tx, name: Str) {
 }
 
 pub fn Room.cut(edit self, edit mail: Mail, edit tx: Tx, seat: Seat, cut: Cut) {
+  claim before Game.cut(game, by, made) { old @game == game and by == seat and made == cut }
+
   var game = @game.take() else fail Refusal.no_game
   _ = game.cut(seat, cut)
   @continue_with(edit mail, edit tx, game)
 }
 
 pub fn Room.choose(edit self, edit mail: Mail, edit tx: Tx, seat: Seat, side: Side) {
+  claim before Game.choose(game, by, taken) { old @game == game and by == seat and taken == side }
+
   var game = @game.take() else fail Refusal.no_game
   trade = game.choose(seat, side)
   @announce(edit mail, edit tx, screen.trade(game, trade))
@@ -216,6 +235,14 @@ fn Room.continue_with(edit self, edit mail: Mail, edit tx: Tx, take game: Game) 
   proved require is_played_by(game, @sitters)
   claim if (old game).phase is :over { @game is none } else { @game == old game }
   claim before report.final_report(reported) { reported == old game }
+
+  // A game always has a time at which it moves on, and a person gets all of the turn time.
+  spec waits_for_person = (old game).mover() is some(seat) and (old self).is_person_in(seat)
+  claim if @game is not none {
+    any Clock.monotonic() returned now {
+      @due == now + if waits_for_person { @pace.turn_time } else { @pace.pause }
+    }
+  }
 
   if game.phase is :over {
     @announce(edit mail, edit tx, report.final_report(game))
