@@ -290,6 +290,14 @@ pub fn Game.choose(edit self, seat: Seat, taken: Side) -> Trade fails Refusal {
       == if taken == result.offer.sweetened { result.offer.chips } else { 0 }
   }
 
+  // Only the cutter can lose chips, and no more than they offered.
+  claim every other, player in @players {
+    if succeeds and player.chips < (old @players)[other].chips {
+      other == result.offer.turn.cutter
+        and (old @players)[other].chips - player.chips <= result.offer.chips
+    }
+  }
+
   claim @players.sum(player => player.chips) == (old @players).sum(player => player.chips)
 
   :choosing(offer) = @phase else fail Refusal.not_your_choice

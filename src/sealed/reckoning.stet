@@ -25,6 +25,9 @@ pub fn reckon(game: Game) -> Reckoning {
   claim result.accounts.size == game.players.size
   claim every account in result.accounts { account.net == account.judgment + account.luck }
 
+  // The result and the luck are each worked out for themselves, and neither is just the remainder.
+  claim every seat, account in result.accounts { is_account_of(account, game, seat) }
+
   // Judgment comes from the trades alone, so no roll after a choice can change what it earned.
   claim every seat, account in result.accounts {
     account.judgment.units
@@ -35,6 +38,22 @@ pub fn reckon(game: Game) -> Reckoning {
     verdicts: game.trades.map(trade => judge(trade)),
     accounts: List.filled_by(game.players.size, seat => account_of(game, seat)),
   }
+}
+
+spec fn is_account_of(account: Account, game: Game, seat: Int) -> Bool {
+  player = game.players[seat]
+  dealt = dealt_worth(game.players.size, seat).units
+  paid = game.trades.sum(trade => trade.direction(seat) * judge(trade).price.units)
+  bought = game.trades.sum(trade => trade.direction(seat) * places_worth(trade, trade.taken).units)
+  account.bill.units == dealt + paid
+    and account.net.units == 100 * (player.chips - starting_chips) - account.bill.units
+    and account.luck.units == 100 * player.rent - (dealt + bought)
+}
+
+fn dealt_worth(players: Int, seat: Seat) -> Worth {
+  Register(players).deeds
+    .filter(deed => deed.holder == seat)
+    .sum(deed => worth(deed.places, dice_count))
 }
 
 fn in_chips(chips: Int) -> Worth { Worth.units(100 * chips) }
@@ -52,7 +71,7 @@ fn judge(trade: Trade) -> Verdict {
   claim result.late.units
     == worth(trade.offer.division.part(:late), trade.dice_left).units
       + 100 * trade.offer.chips_on(:late)
-  claim result.edge == taken - result.price
+  claim result.edge == taken - result.price and result.trade == trade
 
   // The edge is half of the difference between the parts, with any odd hundredth to the chooser.
   claim 0 <= 2 * result.edge.units - (taken.units - left.units) <= 1
@@ -76,12 +95,11 @@ fn judge(trade: Trade) -> Verdict {
 fn account_of(game: Game, seat: Seat) -> Account {
   require seat < game.players.size
   claim result.net == result.judgment + result.luck
+  claim is_account_of(result, game, seat)
   claim result.judgment.units
     == game.trades.sum(trade => trade.direction(seat) * judge(trade).edge.units)
 
-  dealt = Register(game.players.size).deeds
-    .filter(deed => deed.holder == seat)
-    .sum(deed => worth(deed.places, dice_count))
+  dealt = dealt_worth(game.players.size, seat)
   var bill = dealt, expected_rent = dealt, judgment: Worth = 0
   for index, trade in game.trades {
     invariant judgment.units
