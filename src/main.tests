@@ -291,3 +291,66 @@ test "a panic ends only the game that it's in" with scenarios, Jam = Switch {} {
     }
   })
 }
+
+test "a choice that races the turn clock and a rival makes just one trade" with scenarios {
+  delay = each(2800ms, 2900ms, 3s)
+  scenarios.run(main, settings: ["--listen", "127.0.0.1:8090", "--turn-time", "3s"], () => {
+    start_game()
+    _ = send("ann", "cut 60 early 15\n")
+    wait(delay)
+    lines = "take late\ntake late\n"
+    heard = simulate(only: [], () => tasks.map(["ann", "bob"], name => send(name, lines)))
+
+    was_late = heard[1].contains("bob is out of time")
+    for news in heard { expect news.count("bob takes ") == 1 }
+    expect was_late or heard[1].contains("bob takes places 61-75.")
+    expect heard[0].count("! It isn't your turn to choose.") == 2
+    expect heard[1].count("! It isn't your turn to choose.") == if was_late { 2 } else { 1 }
+  })
+}
+
+test "a player who stops reading is disconnected, and the others carry on" with scenarios {
+  with_server(() => {
+    start_game()
+    _ = write_bytes("ann", "rules\n".repeat(1000), 0s)
+    wait(90s)
+    expect receive("bob").starts_with("ann leaves the table.\nA bot will play out ann's hand.\n")
+    expect play_to_the_end(["bob"])[0].contains("Winner: ")
+  })
+}
+
+test "a line may have 256 bytes, and can't be left unfinished" with scenarios {
+  with_server(() => {
+    sign_in("ann")
+    expect send("ann", "{"help".pad_end(256)}\n").starts_with("Commands:")
+    expect send("ann", "{"help".pad_end(257)}\n") == "! That line is too long.\n"
+
+    stranger = write_bytes("stranger", "{"bob".pad_end(257)}\n", 1s)
+    expect stranger.bytes().ends_with("name?\nThat line is too long.\n") and stranger.is_closed()
+
+    _ = send("ann", "hel")
+    wait(55s)
+    expect receive("ann") == ""
+    wait(10s)
+    expect receive("ann") == "You were silent for too long.\n"
+  })
+}
+
+test "a table that's full or playing isn't listed" with scenarios {
+  with_server(() => {
+    _ = send("ann", "ann\njoin full\n{"bot\n".repeat(5)}")
+    _ = send("bob", "bob\njoin playing\nbot\nstart\n")
+    _ = send("cy", "cy\njoin open\nbot\n")
+    expect send("cy", "tables\n") == "Tables with a free seat:\n  open: cy, ada-bot\n"
+  })
+}
+
+test "bots stay for the next game, and none can join during one" with scenarios {
+  with_server(() => {
+    heard = send("ann", "ann\njoin den\nbot\ncut 60\nstart\nbot\n")
+    expect heard.contains("! No game is going on.")
+    expect heard.ends_with("! A game is going on at that table.\n")
+    _ = play_to_the_end(["ann"])
+    expect send("ann", "look\n") == "At the table: ann, ada-bot.\n"
+  })
+}
