@@ -38,6 +38,8 @@ SPEC.md is a brief, so these are decided here. The owner may want them otherwise
   chooser. Those moves are judged as the player's own.
 - A bot plays on for someone who leaves or is disconnected, and they can't get the seat back, since
   a name proves nothing. A table closes when its last person leaves.
+- If a bug stops a roll or one of the server's own moves, that game ends with no reckoning. Its
+  players keep their table, and can start again.
 - Bots go by a rule of thumb, which they misjudge by up to a fifth. They stay for the next game.
 - Anyone at a table may add a bot or start the game. Nobody can join during a game.
 - The name of a player or a table is 1 to 12 ASCII letters or digits, and is put in lower case. A

@@ -40,30 +40,59 @@ The other commands are `tables`, `look`, `leave`, `help` and `quit`.
 
 ## What's proved
 
-- Every unfilled place belongs to exactly one deed, and a filled place to none.
+The rules of play:
+
+- Every unfilled place belongs to exactly one deed, held by someone in the game, and a filled place
+  to none.
 - A cut is accepted only from the seat whose turn it is, for its own deed and chips, and every such
-  cut is accepted. Only the chooser's seat can choose. A refused move changes nothing.
-- A choice moves the chosen part and its chips to the chooser. No other place changes hands, and no
-  chip is made or lost.
+  cut is accepted. Only the chooser's seat can choose. A refused move leaves the game as it was.
+- A choice moves the chosen part and its chips to the chooser. No other place changes hands, no chip
+  is made or lost, and only the cutter can lose any.
 - A roll fills one place for each six, and pays a chip for each place that's still unfilled, so a
   place pays nothing on the roll that fills it.
+- After a roll, the cut goes to the next player who has a deed to divide, if anyone has. Their
+  chooser is another seat in the game, and they offer to the others in turn.
+
+The reckoning, whatever the expected values are:
+
 - A trade is judged by its two parts and the number of dice that remained when it was made, and no
   roll changes that. Taking the part that's valued higher never counts against you.
-- Every result is exactly judgment plus luck.
-- The reckoning is only worked out for a game that's over. The compiler keeps the code outside
-  src/sealed/ from getting an expected value any other way.
+- Your result is the chips that you gained less your bill, and your luck is your rent less what was
+  expected. The result is exactly judgment plus luck.
+
+At a table:
+
+- Each die is one draw from six equal chances, and the coin for a late chooser is one from two. That
+  trusts the system's random numbers.
+- A player's command only makes the move that it names, for the seat that has their name. Reading
+  the command, and knowing whose connection it came from, are only tested.
+- The server only moves once the time that it set has come, and it gives a person the whole turn
+  time. Nobody's leaving changes another player's seat or time. That the server does move then, so
+  that every game ends, is only tested.
+- A bot's seat gets just the move that the bot picked, and a late person's gets the careless one.
+  Those moves are always legal, and picking one never panics.
+- The reckoning is only worked out for the report on a game that's over. The compiler keeps the
+  server from calling anything else in src/sealed/, or looking up a deed's worth by another route.
+  It wouldn't stop a new public constant there, or a second formula elsewhere. That no such figure
+  is sent is only tested.
+- Abandoning a game after a panic can't itself panic.
 
 ## What's only tested
 
 - The expected values themselves. They match a second formula to a hundredth of a chip, for every
   deed and every number of dice.
 - That luck is just what the rolls did to your chips and deeds, and averages out.
-- The deal, the order of turns, the bots and the turn clock.
-- Names, tables, matching a connection to its seat, reading commands, and all the text that's sent.
-  test/run.stet plays a hundred full tables at once, and checks the printed results.
+- The deal, and the text that's sent. src/referee.tests plays a game for each mix of people and
+  bots beside a plain model, which has to account for every byte before the reckoning from just the
+  dice and the moves. It then checks the printed figures against the second formula.
+- How well the bots play, and which deed the turn clock halves, and where.
+- Names, tables, slow and silent clients, and commands that race with each other or the clock.
+- That a panic in a roll, or in sending its news, ends only that game.
+- Load: test/run.stet plays a hundred full tables at once, and checks the printed results.
 
-That the code never panics isn't proved. Ranges and lookups are checked at run time, and a failed
-check in a game ends one connection or that game.
+Apart from the two cases above, it isn't proved that the code never panics. Ranges and lookups are
+checked at run time. A failed check in one of the server's own moves ends that game, and one in a
+player's command ends their connection. No test makes a command panic.
 
 ## The code
 
