@@ -67,7 +67,7 @@ At a table:
 - A player's command only makes the move that it names, for the seat that has their name. Reading
   the command, and knowing whose connection it came from, are only tested.
 - The server only moves once the time that it set has come, and it gives a person the whole turn
-  time. Nobody's leaving changes another player's seat or time. That the server does move then, so
+  time. Leaving a game changes no other player's seat or time. That the server does move then, so
   that every game ends, is only tested.
 - A bot's seat gets just the move that the bot picked, and a late person's gets the careless one.
   Those moves are always legal, and picking one never panics.

@@ -43,7 +43,11 @@ pub fn Room.is_open(self) -> Bool { @game is none and @sitters.size < max_player
 
 pub fn Room.is_deserted(self) -> Bool { not @sitters.any(sitter => sitter.kind is :person) }
 
-pub fn Room.is_due(self, now: MonotonicTime) -> Bool { @due <= now }
+pub fn Room.is_due(self, now: MonotonicTime) -> Bool {
+  claim if result { now >= @due }  // Hall.advance's claim relies on this.
+
+  @due <= now
+}
 
 pub fn Room.roster(self) -> Text { @sitters.map(sitter => sitter.name).join(", ") }
 
