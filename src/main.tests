@@ -319,6 +319,19 @@ test "a player who stops reading is disconnected, and the others carry on" with 
   })
 }
 
+test "a stranger who keeps coming and going can't get a waiting player disconnected"
+    with scenarios {
+  with_server(() => {
+    _ = send("ann", "ann\njoin den\n")
+    sign_in("mal")
+
+    // Ann's link is slower than mal's, so she reads none of this until it's over.
+    for _ in 0..10 { _ = send("mal", "join den\nleave\n".repeat(300)) }
+    expect not receive("ann").contains("You fell too far behind.")
+    expect send("ann", "look\n") == "At the table: ann.\n"
+  })
+}
+
 test "a line may have 256 bytes, and can't be left unfinished" with scenarios {
   with_server(() => {
     sign_in("ann")
