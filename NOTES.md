@@ -22,6 +22,7 @@ SPEC.md is a brief, so these are decided here. The owner may want them otherwise
 5. My result is exactly my judgment plus my luck.
 6. Nobody is shown an expected value until the last die has left.
 7. No other player can move for me or spend my chips, and nobody can hold up my game for ever.
+8. No other player can flood me with news, and so get me disconnected.
 
 ## Other rules
 - Everyone starts with 100 chips and two deeds of about the same length, dealt round the table in
@@ -42,6 +43,7 @@ SPEC.md is a brief, so these are decided here. The owner may want them otherwise
   players keep their table, and can start again.
 - Bots go by a rule of thumb, which they misjudge by up to a fifth. They stay for the next game.
 - Anyone at a table may add a bot or start the game. Nobody can join during a game.
+- A table takes at most 20 arrivals in any 10 seconds, and tells anyone else to try again.
 - The name of a player or a table is 1 to 12 ASCII letters or digits, and is put in lower case. A
   player's name is theirs only while they're connected.
 - `tables` lists the first 20 that have a free seat, by name.

@@ -332,6 +332,27 @@ test "a stranger who keeps coming and going can't get a waiting player disconnec
   })
 }
 
+test "a table takes 20 arrivals in 10 seconds, and a busy one affects no other" with scenarios {
+  with_server(() => {
+    _ = send("ann", "ann\njoin den\n")
+    names = ["bob", "cy", "di", "ed", "flo"]
+    for name in names {
+      heard = send(name, "{name}\n{"join den\nleave\n".repeat(3)}")
+      expect heard.count("{name} sits down") == 3
+    }
+
+    heard = send("bob", "join den\nleave\n".repeat(5))
+    expect heard.count("bob sits down") == 4 and heard.count("! Too many people") == 1
+    expect send("bob", "join attic\n").starts_with("bob sits down.")
+    expect send("ann", "bot\n").contains("ada-bot sits down.")
+
+    wait(7s)
+    expect send("cy", "join den\n").starts_with("! Too many people")
+    wait(2s)
+    expect send("cy", "join den\n").starts_with("cy sits down.")
+  })
+}
+
 test "a line may have 256 bytes, and can't be left unfinished" with scenarios {
   with_server(() => {
     sign_in("ann")

@@ -1,4 +1,5 @@
 // One gaming table, and those who sit at it. It's called a room here, since a Table is a map.
+import rate_limit { Window, WindowLimit }
 import shared_state { Tx }
 import ./bot
 import ./deeds { Seat, Side, max_players }
@@ -20,6 +21,10 @@ data Sitter { name: Text, kind: Kind }
 // No person's name has a hyphen.
 const bot_names: List<Text> = ["ada-bot", "blaise-bot", "carl-bot", "pierre-bot", "thomas-bot"]
 
+// Coming and going is the only news that isn't paced by a game or limited by the seats. With no
+// limit, a stranger could fill the outbox of everyone at a table, and so disconnect them.
+const arrival_limit = WindowLimit { n: 20, per: 10s }
+
 const play_again = "\nType 'start' to play again, or 'leave'."
 
 // While a game is on, `sitters` is in the order of its seats. A game that's over is dropped.
@@ -27,6 +32,7 @@ const play_again = "\nType 'start' to play again, or 'leave'."
 pub type Room {
   pace: Pace,
   sitters: List<Sitter> = [],
+  arrivals: Window = Window(),
   game: Game? = none,
   due: MonotonicTime = MonotonicTime.distant_future(),  // when the game moves on by itself
 }
@@ -73,6 +79,7 @@ fn Room.announce(self, edit mail: Mail, edit tx: Tx, lines: Str) {
 
 pub fn Room.join(edit self, edit mail: Mail, edit tx: Tx, name: Str) {
   @require_free_seat()
+  if @arrivals.try_take(arrival_limit, Clock.monotonic()) is :wait(_) { fail Refusal.table_busy }
   @sit(edit mail, edit tx, Sitter { name, kind: :person })
   mail.tell(
     edit tx,
