@@ -63,3 +63,16 @@ test "whatever others do, they send a seated player no more than a modem could c
     expect hall.mail.collect("ann").text.size < 4000
   }
 }
+
+// All games share one core, so they all wait while a command runs.
+test "listing the tables is quick, however many there are" {
+  var hall = new_hall(), tx = Tx.for_test()
+  for i in 0..10_000 {
+    hall.connect("p{i}")
+    hall.obey(edit tx, "p{i}", :join("t{i}"))
+  }
+
+  _ = tasks.isolated(limits: tasks.Limits { cpu: :total(2s) }, () => {
+    for _ in 0..10_000 { expect hall.open_tables().ends_with("and 9980 more") }
+  })
+}
