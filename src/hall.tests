@@ -2,46 +2,61 @@
 import tasks
 import ./game { Cut }
 
+with Shared = new(Pace { pause: 1s, turn_time: 2m })
+
 type Stranger = mal | max
-type Trick = join | leave | reconnect | add_bot | start | cut | choose
 
-fn new_hall() -> Hall {
-  Hall { mail: Mail(), pace: Pace { pause: 1s, turn_time: 2m } }
+type Trick =
+  | join
+  | leave
+  | reconnect
+  | add_bot
+  | start
+  | cut
+  | choose
+  | look
+  | tables
+  | help
+  | rules
+
+fn attempt(name: Str, command: Command) {
+  shared_state.change(Shared, (hall, tx) => hall.obey(edit tx, name, command)) catch _ {}
 }
 
-// As in the server, a command that's refused changes nothing.
-fn Hall.attempt(edit self, name: Str, command: Command) {
-  var draft = copy self, tx = Tx.for_test()
-  draft.obey(edit tx, name, command) catch _ { return }
-  self = draft
+fn connect(name: Str) {
+  expect shared_state.change(Shared, (hall, tx) => hall.sign_in(edit tx, name))
 }
 
-fn Hall.connect(edit self, name: Str) {
-  var tx = Tx.for_test()
-  expect @sign_in(edit tx, name)
+fn news_for(name: Str) -> Text {
+  shared_state.change(Shared, (hall, _) => hall.mail.collect(name)).text
 }
 
-fn Hall.perform(edit self, name: Str, trick: Trick, room_name: Str) {
+fn perform(name: Str, trick: Trick, room_name: Str) {
   match trick {
-    :join => @attempt(name, :join(room_name))
-    :leave => @attempt(name, :leave)
-    :add_bot => @attempt(name, :play(:add_bot))
-    :start => @attempt(name, :play(:start))
-    :cut => @attempt(name, :play(:cut(Cut { after: 90 })))
-    :choose => @attempt(name, :play(:choose(:late)))
+    :join => attempt(name, :join(room_name))
+    :leave => attempt(name, :leave)
+    :add_bot => attempt(name, :play(:add_bot))
+    :start => attempt(name, :play(:start))
+    :cut => attempt(name, :play(:cut(Cut { after: 90 })))
+    :choose => attempt(name, :play(:choose(:late)))
+    :look => attempt(name, :play(:look))
+    :tables => attempt(name, :tables)
+    :help => attempt(name, :help)
+    :rules => attempt(name, :rules)
     :reconnect => {
-      var tx = Tx.for_test()
-      @sign_out(edit tx, name)
-      @connect(name)
+      shared_state.change(Shared, (hall, tx) => hall.sign_out(edit tx, name))
+      connect(name)
     }
   }
 }
 
 // Lets some time pass, and takes the steps that fall due.
-fn Hall.wait(edit self, time: Duration) {
+fn wait(time: Duration) {
   _ = tasks.sleep(time)
-  var tx = Tx.for_test()
-  for room_name in @rooms_due(Clock.monotonic()) { @advance(edit tx, room_name) }
+  now = Clock.monotonic()
+  for room_name in shared_state.read(Shared, hall => hall.rooms_due(now)) {
+    shared_state.change(Shared, (hall, tx) => hall.advance(edit tx, room_name))
+  }
 }
 
 type Routine = List<(Stranger, Trick)> where it.size <= 6
@@ -50,29 +65,50 @@ type Routine = List<(Stranger, Trick)> where it.size <= 6
 test "whatever others do, they send a seated player no more than a modem could carry" (
   routine: Routine,
 ) {
-  var hall = new_hall()
-  for name in ["ann", "mal", "max"] { hall.connect(name) }
-  hall.attempt("ann", :join("den"))
+  for name in ["ann", "mal", "max"] { connect(name) }
+  attempt("ann", :join("den"))
 
   for _ in 0..3 {
     for _ in 0..100 {
-      for (stranger, trick) in routine { hall.perform(stranger.name, trick, "den") }
-      hall.wait(10ms)
+      for (stranger, trick) in routine { perform(stranger.name, trick, "den") }
+      wait(10ms)
     }
 
-    expect hall.mail.collect("ann").text.size < 4000
+    expect news_for("ann").size < 4000
   }
 }
 
-// All games share one core, so they all wait while a command runs.
-test "listing the tables is quick, however many there are" {
-  var hall = new_hall(), tx = Tx.for_test()
-  for i in 0..10_000 {
-    hall.connect("p{i}")
-    hall.obey(edit tx, "p{i}", :join("t{i}"))
+fn open_a_table_each(players: Int) {
+  for i in 0..players {
+    connect("p{i}")
+    attempt("p{i}", :join("t{i}"))
   }
+}
 
-  _ = tasks.isolated(limits: tasks.Limits { cpu: :total(2s) }, () => {
-    for _ in 0..10_000 { expect hall.open_tables().ends_with("and 9980 more") }
+// All games share one core, so they all wait while a command runs. A test counts CPU time in steps,
+// so these limits don't depend on the machine.
+test "listing the tables is quick, however many there are" {
+  open_a_table_each(10_000)
+  tasks.isolated(limits: tasks.Limits { cpu: :total(2s) }, () => {
+    for i in 0..10_000 { attempt("p{i}", :tables) }
   })
+
+  expect news_for("p9999").ends_with("and 9980 more\n")
+}
+
+// The commands need about a seventh of this limit, and merely counting the tables would exceed it.
+test "no command takes longer because there are many tables" {
+  open_a_table_each(10_000)
+  connect("mal")
+  for trick in Trick.all {
+    tasks.isolated(limits: tasks.Limits { cpu: :total(20ms) }, () => {
+      for _ in 0..100 {
+        for step in [trick, :join, trick, :add_bot, trick, :start, trick, :leave] {
+          perform("mal", step, "t")
+        }
+
+        _ = news_for("mal")
+      }
+    })
+  }
 }
