@@ -103,4 +103,5 @@ player's command ends their connection. No test makes a command panic.
 | bot | the moves that the server makes for a seat |
 | command, refusal, guide, screen, report | what players type and read |
 | room, hall, mail | one table, all the tables, and each player's outbox |
+| sorted_names | the index that `tables` reads |
 | talk, clockwork, main | one connection, the timers, and startup |

@@ -6,6 +6,7 @@ import ./guide
 import ./mail { Mail }
 import ./refusal { Refusal }
 import ./room { Pace, Room }
+import ./sorted_names { SortedNames }
 
 const max_tables_listed = 20
 
@@ -17,12 +18,14 @@ pub type Hall {
   pace: Pace,
   rooms: Table<Text, Room> = Table(),
   room_names: Table<Text, Text> = Table(),  // by the name of each player who is seated
+  open_rooms: SortedNames = SortedNames(),  // Call `relist` after any change to a room.
 }
 
 fn Hall.visit_tables(edit self, edit visitor: Visitor) {
   @mail.visit_tables(edit visitor)
   @rooms.visit(edit visitor)
   @room_names.visit(edit visitor)
+  @open_rooms.visit_tables(edit visitor)
 }
 
 pub fn new(pace: Pace) -> SharedState<Hall> {
@@ -73,6 +76,8 @@ fn Hall.play(edit self, edit tx: Tx, name: Str, play: Play) {
     :cut(cut) => room.cut(edit @mail, edit tx, room.seat_of(name), cut)
     :choose(side) => room.choose(edit @mail, edit tx, room.seat_of(name), side)
   }
+
+  @relist(room_name)
 }
 
 pub fn Hall.rooms_due(self, now: MonotonicTime) -> List<Text> {
@@ -87,26 +92,37 @@ pub fn Hall.advance(edit self, edit tx: Tx, room_name: Str) {
 
   edit room = @rooms.get_to_edit(room_name) else return
   if room.is_due(Clock.monotonic()) { room.advance(edit @mail, edit tx) }
+  @relist(room_name)
 }
 
 pub fn Hall.abandon_game(edit self, edit tx: Tx, room_name: Str) {
-  claim never panics
+  // A `put` only panics if its Table has 2^56 rows.
+  claim never panics except [Table.put]
 
   edit room = @rooms.get_to_edit(room_name) else return
   room.abandon_game(edit @mail, edit tx)
+  if room.is_open() { @open_rooms.add(room_name) }  // `relist` isn't proved not to panic.
 }
 
 fn Hall.room_name_of(self, name: Str) -> Text { @room_names.get(name) else fail Refusal.not_seated }
 
+fn Hall.relist(edit self, room_name: Str) {
+  if @rooms.get(room_name) is some(room) and room.is_open() {
+    @open_rooms.add(room_name)
+  } else {
+    @open_rooms.remove(room_name)
+  }
+}
+
 fn Hall.open_tables(self) -> Text {
-  names = @rooms.keys_where((_, room) => room.is_open()).sorted()
+  names = @open_rooms.first(max_tables_listed)
   if names.is_empty() {
     return "No table has a free seat. Type 'join' and any name to open one."
   }
 
-  var lines =
-    names.first_items(max_tables_listed).map(name => "  {name}: {@rooms.at(name).roster()}")
-  if names.size > lines.size { lines.push("  and {names.size - lines.size} more") }
+  var lines = names.map(name => "  {name}: {@rooms.at(name).roster()}")
+  unlisted = @open_rooms.size() - names.size
+  if unlisted > 0 { lines.push("  and {unlisted} more") }
   "Tables with a free seat:\n{lines.join("\n")}"
 }
 
@@ -114,10 +130,12 @@ fn Hall.join(edit self, edit tx: Tx, name: Str, room_name: Str) {
   if @room_names.has(name) { fail Refusal.already_seated }
   @rooms.get_or_insert(room_name, Room(@pace)).join(edit @mail, edit tx, name)
   @room_names.put(name, room_name)
+  @relist(room_name)
 }
 
 fn Hall.leave(edit self, edit tx: Tx, name: Str, room_name: Str) {
   @rooms.at_to_edit(room_name).leave(edit @mail, edit tx, name)
   if @rooms.at(room_name).is_deserted() { @rooms.remove(room_name) }
   @room_names.remove(name)
+  @relist(room_name)
 }

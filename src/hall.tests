@@ -112,3 +112,42 @@ test "no command takes longer because there are many tables" {
     })
   }
 }
+
+type Guest = ann | bob | cy
+type Venue = d | den | dens
+
+type Event =
+  | act(Guest, Trick, Venue)
+  | begin(Guest, Venue)
+  | fill(Guest)
+  | play_out
+  | abandon(Venue)
+
+type Events = List<Event> where it.size <= 30
+
+fn rooms_with_a_free_seat() -> List<Text> {
+  shared_state.read(Shared, hall => hall.rooms.keys_where((_, room) => room.is_open()).sorted())
+}
+
+test "the tables that are listed are always those with a free seat" (events: Events) {
+  connect("viewer")
+  for guest in Guest.all { connect(guest.name) }
+  for event in events {
+    match event {
+      :act(guest, trick, venue) => perform(guest.name, trick, venue.name)
+      :begin(guest, venue) => for trick in [Trick.join, :add_bot, :start] {
+        perform(guest.name, trick, venue.name)
+      }
+      :fill(guest) => for _ in 0..5 { attempt(guest.name, :play(:add_bot)) }
+      :play_out => for _ in 0..150 { wait(2m) }
+      :abandon(venue) => {
+        shared_state.change(Shared, (hall, tx) => hall.abandon_game(edit tx, venue.name))
+      }
+    }
+
+    _ = news_for("viewer")
+    attempt("viewer", :tables)
+    listed = news_for("viewer").lines()[1..].map(line => Text(line.trim().cut(':').0))
+    expect listed == rooms_with_a_free_seat()
+  }
+}

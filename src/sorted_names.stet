@@ -1,0 +1,54 @@
+// A set of names whose first few can be listed in order, without going through the rest. It's a
+// tree of prefixes, kept in Tables, since each change to the hall would copy a whole SortedSet.
+import shared_state { Table, Visitor }
+
+pub type SortedNames {
+  names: Table<Text, ()>,
+  next_letters: Table<Text, List<Char>>,  // what follows each prefix in some name, in order
+}
+
+pub fn SortedNames.new() -> SortedNames { SortedNames { names: Table(), next_letters: Table() } }
+
+pub fn SortedNames.visit_tables(edit self, edit visitor: Visitor) {
+  @names.visit(edit visitor)
+  @next_letters.visit(edit visitor)
+}
+
+pub fn SortedNames.size(self) -> Size { @names.size() }
+
+pub fn SortedNames.add(edit self, name: Str) {
+  if @names.has(name) { return }
+  @names.put(name, ())
+  var prefix = ""
+  for letter in name.chars {
+    var letters: List<Char> = copy (@next_letters.get(prefix) else [])
+    letters.push_unique(letter)
+    @next_letters.put(prefix, letters.sorted())
+    prefix.push_char(letter)
+  }
+}
+
+pub fn SortedNames.remove(edit self, name: Str) {
+  if not @names.has(name) { return }
+  @names.remove(name)
+
+  // Drops each prefix that no longer leads to a name, from the longest.
+  var prefix = Text(name)
+  while not @names.has(prefix) and not @next_letters.has(prefix) {
+    dropped = prefix.pop() else return
+    edit letters = @next_letters.at_to_edit(prefix)
+    letters.retain(letter => letter != dropped)
+    if letters.is_empty() { @next_letters.remove(prefix) }
+  }
+}
+
+pub fn SortedNames.first(self, count: Size) -> List<Text> {
+  var found = List<Text>(), to_visit: List<Text> = [""]
+  while found.size < count and to_visit.pop() is some(prefix) {
+    if @names.has(prefix) { found.push(prefix) }
+    letters = @next_letters.get(prefix) else continue
+    for letter in reverse letters { to_visit.push("{prefix}{letter}") }
+  }
+
+  found
+}
