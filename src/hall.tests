@@ -1,6 +1,10 @@
 // What clients can do to each other, however fast they type.
+import sim
 import tasks
+import server/listener
+import server/scenarios { write_bytes }
 import ./game { Cut }
+import ./talk
 
 with Shared = new(Pace { pause: 1s, turn_time: 2m })
 
@@ -150,4 +154,35 @@ test "the tables that are listed are always those with a free seat" (events: Eve
     listed = news_for("viewer").lines()[1..].map(line => Text(line.trim().cut(':').0))
     expect listed == rooms_with_a_free_seat()
   }
+}
+
+// Stands in for a bug in a command: the list names a table that isn't there, so `tables` panics.
+fn serve_with_a_missing_table() -> u8 {
+  with Shared = new(Pace { pause: 1s, turn_time: 2m }) {
+    shared_state.change(Shared, (hall, _) => hall.open_rooms.add("missing"))
+    _ = listener.serve(
+      "127.0.0.1",
+      8090,
+      talk.options,
+      _ => {},
+      connection => talk.handle_connection(edit connection),
+      talk.send_goodbye,
+    )
+  }
+
+  0
+}
+
+test "a panic in a command ends only that connection, and frees its name" with scenarios {
+  sim.allow_panics(1)
+  scenarios.run(serve_with_a_missing_table, () => {
+    _ = write_bytes("ann", "ann\njoin den\n", 1s)
+    _ = write_bytes("bob", "bob\njoin den\nstart\n", 1s)
+    _ = write_bytes("ann", "tables\n", 1s)
+
+    expect write_bytes("bob", "", 1s).bytes()
+      == "ann leaves the table.\nA bot will play out ann's hand.\n"
+    expect write_bytes("bob", "look\n", 1s).bytes().starts_with("100 dice left.")
+    expect write_bytes("again", "ann\n", 1s).bytes().contains("Welcome, ann.")
+  })
 }
