@@ -10,6 +10,13 @@ SPEC.md is a brief, so these are decided here. The owner may want them otherwise
   values, so they stay on a sealed bill until the end. A result is then exactly judgment plus luck.
 - **Whose deed, and whose chips?** The cutter's own, in both cases.
 - **Does a place pay on the roll that fills it?** No. Rent is paid after the sixes have left.
+- **Should a table be private?** None is. A stranger can sit down and start the game, fill the free
+  seats with bots that nobody can remove, or use up the table's arrivals. Friends can only move to
+  another table. The alternative is that whoever opens a table controls it.
+- **Should a dropped player get their seat back?** They don't, so a brief network fault can cost
+  them the game. The alternative is a secret code, given at the start, to rejoin with.
+- **May someone stay connected for ever without playing?** Yes, once they've given a name, so idle
+  clients can fill the server. The alternative is a time limit for those who aren't in a game.
 
 ## Rules that must always hold
 1. Every unfilled place belongs to exactly one deed, and a filled place belongs to none.

@@ -45,7 +45,8 @@ The rules of play:
 - Every unfilled place belongs to exactly one deed, held by someone in the game, and a filled place
   to none.
 - A cut is accepted only from the seat whose turn it is, for its own deed and chips, and every such
-  cut is accepted. Only the chooser's seat can choose. A refused move leaves the game as it was.
+  cut is accepted. Only the chooser's seat can choose. A refused move leaves the game as it was,
+  though it's only tested that the table still has its game afterward.
 - A choice moves the chosen part and its chips to the chooser. No other place changes hands, no chip
   is made or lost, and only the cutter can lose any.
 - A roll fills one place for each six, and pays a chip for each place that's still unfilled, so a
@@ -58,7 +59,8 @@ The reckoning, whatever the expected values are:
 - A trade is judged by its two parts and the number of dice that remained when it was made, and no
   roll changes that. Taking the part that's valued higher never counts against you.
 - Your result is the chips that you gained less your bill, and your luck is your rent less what was
-  expected. The result is exactly judgment plus luck.
+  expected. The result is exactly judgment plus luck. What you're billed for the deeds that you were
+  dealt is only tested.
 
 At a table:
 
@@ -75,7 +77,7 @@ At a table:
   server from calling anything else in src/sealed/, or looking up a deed's worth by another route.
   It wouldn't stop a new public constant there, or a second formula elsewhere. That no such figure
   is sent is only tested.
-- Abandoning a game after a panic can't itself panic.
+- Abandoning a game after a panic can't itself panic, with any number of tables that fits in memory.
 
 ## What's only tested
 
@@ -87,12 +89,14 @@ At a table:
   dice and the moves. It then checks the printed figures against the second formula.
 - How well the bots play, and which deed the turn clock halves, and where.
 - Names, tables, slow and silent clients, and commands that race with each other or the clock.
-- That a panic in a roll, or in sending its news, ends only that game.
+- That nobody can flood another player with news, and that no command slows down as tables open.
+- That a panic in a roll, or in sending its news, ends only that game, and that one in a player's
+  command ends only their connection.
 - Load: test/run.stet plays a hundred full tables at once, and checks the printed results.
 
 Apart from the two cases above, it isn't proved that the code never panics. Ranges and lookups are
-checked at run time. A failed check in one of the server's own moves ends that game, and one in a
-player's command ends their connection. No test makes a command panic.
+checked at run time. If one failed while a player was being signed out, their name and seat would
+stay taken until a restart.
 
 ## The code
 
