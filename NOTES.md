@@ -1,22 +1,12 @@
 # Notes
 
 ## Open questions about the spec
-SPEC.md is a brief, so these are decided here. The owner may want them otherwise.
+The owner has settled the earlier ones. These are decided here, and the owner may want them otherwise.
 
-- **What does the chooser pay for a part?** The brief doesn't say. If parts were free, a deed would
-  be worth less than its expected rent, since its holder would soon have to give half of it away,
-  and the server would judge good play as bad. So the chooser pays half of what the two parts are
-  worth together, and everyone pays for the deeds that they're dealt. Those prices are expected
-  values, so they stay on a sealed bill until the end. A result is then exactly judgment plus luck.
-- **Whose deed, and whose chips?** The cutter's own, in both cases.
-- **Does a place pay on the roll that fills it?** No. Rent is paid after the sixes have left.
-- **Should a table be private?** None is. A stranger can sit down and start the game, fill the free
-  seats with bots that nobody can remove, or use up the table's arrivals. Friends can only move to
-  another table. The alternative is that whoever opens a table controls it.
-- **Should a dropped player get their seat back?** They don't, so a brief network fault can cost
-  them the game. The alternative is a secret code, given at the start, to rejoin with.
-- **May someone stay connected for ever without playing?** Yes, once they've given a name, so idle
-  clients can fill the server. The alternative is a time limit for those who aren't in a game.
+- **Should wrong guesses at a table's word be limited?** They aren't, so a program can find a short
+  or common word in seconds. A limit for each table would let a stranger lock friends out.
+- **Should a pause that's longer than the turn time be refused?** It isn't. A bot's move then takes
+  the whole pause, even when it plays for someone who is away.
 
 ## Rules that must always hold
 1. Every unfilled place belongs to exactly one deed, and a filled place belongs to none.
@@ -30,8 +20,15 @@ SPEC.md is a brief, so these are decided here. The owner may want them otherwise
 6. Nobody is shown an expected value until the last die has left.
 7. No other player can move for me or spend my chips, and nobody can hold up my game for ever.
 8. No other player can flood me with news, and so get me disconnected.
+9. Only someone with my code can take my seat, and nobody else is ever sent it.
+10. Dropping and returning changes no deed, chip or bill, and can't hold up or flood the others. No
+    move waits longer than the turn time in all, however often its player drops and returns.
+11. Nobody sits at a private table without its word.
 
 ## Other rules
+- The deed and the chips in a cut are the cutter's own. Rent is paid after the sixes have left.
+- The chooser pays half of what the two parts are worth together, and everyone pays for the deeds
+  that they're dealt. Those prices stay on a sealed bill until the end.
 - Everyone starts with 100 chips and two deeds of about the same length, dealt round the table in
   the order of joining. The game opens with a roll.
 - There's one cut between two rolls, and a cutter can't pass. Both parts have at least one place,
@@ -44,17 +41,32 @@ SPEC.md is a brief, so these are decided here. The owner may want them otherwise
   them. The best result wins, and a tie is shared. A result may be negative.
 - A cutter who runs out of time has their widest deed halved with no chips, and a coin chooses for a
   chooser. Those moves are judged as the player's own.
-- A bot plays on for someone who leaves or is disconnected, and they can't get the seat back, since
-  a name proves nothing. A table closes when its last person leaves.
+- A bot plays on for someone who types `leave` or `quit`, and they can't get the seat back.
+- At each start, each person alone is told a new code of 16 random letters and digits, in which case
+  doesn't matter. It's spent when the game ends or they give up the seat.
+- If a connection ends in any other way during a game, the table is told, and the seat and the name
+  are kept until that game ends. The first move that's needed waits the turn time. Then the table is
+  told that a bot will play, which it does at a bot's pace until the player is back.
+- `back CODE`, in place of a name, takes the seat back, and closes any connection that still has it.
+  A move that's waiting then has what's left of the turn time since it was first asked for. A seat
+  can be taken back three times in any 10 seconds.
+- A table closes when its last person leaves. If its people are all absent, it plays its game out
+  first. At most 1,000 such tables are kept, and one more closes at once.
 - If a bug stops a roll or one of the server's own moves, that game ends with no reckoning. Its
   players keep their table, and can start again.
 - Bots go by a rule of thumb, which they misjudge by up to a fifth. They stay for the next game.
 - Anyone at a table may add a bot or start the game. Nobody can join during a game.
+- A table that's opened with a word is private until it closes, and joining it takes that word. A
+  wrong or missing word is refused even if the table is full or playing, uses no arrival, and is
+  told to nobody there. A word for a public table is refused too.
 - A table takes at most 20 arrivals in any 10 seconds, and tells anyone else to try again.
-- The name of a player or a table is 1 to 12 ASCII letters or digits, and is put in lower case. A
-  player's name is theirs only while they're connected.
-- `tables` lists the first 20 that have a free seat, by name.
+- The name of a player or a table, and a table's word, is 1 to 12 ASCII letters or digits, and is put
+  in lower case. A player's name is theirs only while they're connected, or their seat is kept.
+- `tables` lists the first 20 public tables that have a free seat, by name, and counts the rest.
 - A line may have 256 bytes. A bad or longer one gets a reply that begins with `!`, but one that's
   too long before a name is given ends the connection.
 - A client is disconnected if it's silent for a minute before giving a name or partway through a
   line, or if 64 KB of news piles up behind what it hasn't read.
+- A named client who isn't in a running game is disconnected after the idle time. That runs from
+  their last whole line, even a blank or refused one, or from the end of their last game if that's
+  later. News doesn't restart it.
