@@ -77,7 +77,8 @@ At a table:
   server from calling anything else in src/sealed/, or looking up a deed's worth by another route.
   It wouldn't stop a new public constant there, or a second formula elsewhere. That no such figure
   is sent is only tested.
-- Abandoning a game after a panic can't itself panic, with any number of tables that fits in memory.
+- Abandoning a game after a panic can't itself panic, and puts its table back in the index that
+  `tables` reads, if it has a free seat. Printing that list is only tested.
 
 ## What's only tested
 

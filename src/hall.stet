@@ -96,12 +96,12 @@ pub fn Hall.advance(edit self, edit tx: Tx, room_name: Str) {
 }
 
 pub fn Hall.abandon_game(edit self, edit tx: Tx, room_name: Str) {
-  // A `put` only panics if its Table has 2^56 rows.
-  claim never panics except [Table.put]
+  claim never panics
+  claim if @rooms.get(room_name) is some(room) and room.is_open() { @open_rooms.has(room_name) }
 
   edit room = @rooms.get_to_edit(room_name) else return
   room.abandon_game(edit @mail, edit tx)
-  if room.is_open() { @open_rooms.add(room_name) }  // `relist` isn't proved not to panic.
+  if room.is_open() { @open_rooms.hold(room_name) }
 }
 
 fn Hall.room_name_of(self, name: Str) -> Text { @room_names.get(name) else fail Refusal.not_seated }

@@ -284,6 +284,7 @@ test "a panic ends only the game that it's in" with scenarios, Jam = Switch {} {
 
     expect since.was_logged("was abandoned") and since.exit_codes() == []
     expect receive("ann") == ""
+    expect send("di", "tables\n") == "Tables with a free seat:\n  attic: cy, di\n"
     expect send("di", "look\n") == "At the table: cy, di.\n"
     expect send("di", "start\n").contains("di starts the game")
     for transcript in play_to_the_end(["ann", "bob", "cy", "di"]) {

@@ -5,6 +5,7 @@ import shared_state { Table, Visitor }
 pub type SortedNames {
   names: Table<Text, ()>,
   next_letters: Table<Text, List<Char>>,  // what follows each prefix in some name, in order
+  held: List<Text> = [],                  // names that are in the set, but not yet in the Tables
 }
 
 pub fn SortedNames.new() -> SortedNames { SortedNames { names: Table(), next_letters: Table() } }
@@ -14,10 +15,24 @@ pub fn SortedNames.visit_tables(edit self, edit visitor: Visitor) {
   @next_letters.visit(edit visitor)
 }
 
-pub fn SortedNames.size(self) -> Size { @names.size() }
+pub fn SortedNames.size(self) -> Size { @names.size() + @held.size }
+
+pub spec fn SortedNames.has(self, name: Str) -> Bool {
+  @names.has(name) or any other in @held { other == name }
+}
+
+// Adds a name where a panic can't be risked, since adding a row to a Table can panic. Every change
+// to the hall copies the names that are held, until `add` or `remove` is called for them.
+pub fn SortedNames.hold(edit self, name: Str) {
+  claim never panics
+  claim @has(name)
+
+  if not @names.has(name) { @held.push_unique(name) }
+}
 
 pub fn SortedNames.add(edit self, name: Str) {
   if @names.has(name) { return }
+  @held.retain(other => other != name)
   @names.put(name, ())
   var prefix = ""
   for letter in name.chars {
@@ -29,6 +44,7 @@ pub fn SortedNames.add(edit self, name: Str) {
 }
 
 pub fn SortedNames.remove(edit self, name: Str) {
+  @held.retain(other => other != name)
   if not @names.has(name) { return }
   @names.remove(name)
 
@@ -50,5 +66,8 @@ pub fn SortedNames.first(self, count: Size) -> List<Text> {
     for letter in reverse letters { to_visit.push("{prefix}{letter}") }
   }
 
+  found.extend(@held)
+  found.sort()
+  found.truncate(count)
   found
 }
