@@ -18,7 +18,7 @@ worth, and splits your result into judgment and luck:
     tmp/main --listen 127.0.0.1:6666
 
 `--turn-time 2m` is how long a player has for a move, and `--pause 1s` is the wait before each roll
-and each move by a bot. Nothing is saved, and there are no passwords or encryption.
+and each move by a bot. Nothing is saved, and there are no accounts or encryption.
 
 Connect with any line client, such as `nc 127.0.0.1 6666`. To play a bot, type:
 
@@ -28,7 +28,11 @@ Connect with any line client, such as `nc 127.0.0.1 6666`. To play a bot, type:
     bot
     start
 
-Friends join the same table before `start`. A line that begins with `>` means that it's your move:
+Friends join the same table before `start`. To keep strangers out, open it with a word, as in
+`join den plum`. It's then left out of `tables`, and joining it takes the same word. A short word
+can be guessed, since tries aren't limited.
+
+A line that begins with `>` means that it's your move:
 
 | Type | To |
 |-|-|
@@ -73,12 +77,14 @@ At a table:
   that every game ends, is only tested.
 - A bot's seat gets just the move that the bot picked, and a late person's gets the careless one.
   Those moves are always legal, and picking one never panics.
+- A table's word never changes, and a `join` without it is refused, uses no arrival and sends no
+  news. That the word does let you in, and that `tables` leaves the table out, are only tested.
 - The reckoning is only worked out for the report on a game that's over. The compiler keeps the
   server from calling anything else in src/sealed/, or looking up a deed's worth by another route.
   It wouldn't stop a new public constant there, or a second formula elsewhere. That no such figure
   is sent is only tested.
 - Abandoning a game after a panic can't itself panic, and puts its table back in the index that
-  `tables` reads, if it has a free seat. Printing that list is only tested.
+  `tables` reads, if it's public and has a free seat. Printing that list is only tested.
 
 ## What's only tested
 

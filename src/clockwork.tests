@@ -17,7 +17,7 @@ test "a bug in sending one game's news doesn't stop the other games"
   sim.allow_panics(1)
   for (name, room_name) in [("ann", "den"), ("bob", "den"), ("cy", "attic"), ("di", "attic")] {
     _ = shared_state.change(Shared, (hall, tx) => hall.sign_in(edit tx, name))
-    obey(name, :join(room_name))
+    obey(name, :join(room_name, none))
   }
 
   for name in ["ann", "cy"] { obey(name, :play(:start)) }

@@ -3,7 +3,14 @@
 import ./deeds { Place, Side }
 import ./game { Cut }
 
-pub type Command = help | rules | quit | tables | join(table_name: Text) | leave | play(Play)
+pub type Command =
+  | help
+  | rules
+  | quit
+  | tables
+  | join(table_name: Text, word: Text?)
+  | leave
+  | play(Play)
 
 // The commands that only concern the player's own table.
 pub type Play = look | add_bot | start | cut(Cut) | choose(Side)
@@ -25,7 +32,8 @@ pub fn parse(line: Str) -> Command? {
     ["rules"] => :rules
     ["quit"] => :quit
     ["tables"] => :tables
-    ["join", name] => :join(try parse_name(name))
+    ["join", name] => :join(try parse_name(name), none)
+    ["join", name, word] => :join(try parse_name(name), try parse_name(word))
     ["leave"] => :leave
     ["look"] => :play(:look)
     ["bot"] => :play(:add_bot)
@@ -44,8 +52,9 @@ pub fn parse(line: Str) -> Command? {
 fn parse_place(word: Str) -> Place? { Place.of(try word.parse_digits(10)) }
 
 expect parse("  HELP ") == :help
-expect parse("join Den") == :join("den")
-expect parse(each("help me", "join", "join a!")) is none
+expect parse("join Den") == :join("den", none)
+expect parse("join den Plum") == :join("den", "plum")
+expect parse(each("help me", "join", "join a!", "join den a!", "join den plum pie")) is none
 expect parse("cut 60 late 7") == :play(:cut(Cut { after: 60, chips: 7, sweetened: :late }))
 expect parse(each("cut 0", "cut 101", "cut 60 7", "cut 60 late -7", "take both")) is none
 expect parse("cut 60 late 99999999999999999999999") is none

@@ -24,8 +24,9 @@ pub const rules = """
 
 pub const help = """
   Commands:
-    tables            list the tables that have a free seat
+    tables            list the public tables that have a free seat
     join NAME         sit at a table, or open a new one
+    join NAME WORD    the same for a private table, which only that word opens
     bot               seat a computer player at your table
     start             begin a game at your table
     cut 60            divide your deed, so that its early part ends at place 60

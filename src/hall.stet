@@ -54,7 +54,7 @@ pub fn Hall.obey(edit self, edit tx: Tx, name: Str, command: Command) {
     :rules => @mail.tell(edit tx, name, guide.rules)
     :quit => @mail.say_goodbye(edit tx, name)
     :tables => @mail.tell(edit tx, name, @open_tables())
-    :join(room_name) => @join(edit tx, name, room_name)
+    :join(room_name, word) => @join(edit tx, name, room_name, word)
     :leave => @leave(edit tx, name, @room_name_of(name))
     :play(play) => @play(edit tx, name, play)
   }
@@ -126,9 +126,9 @@ fn Hall.open_tables(self) -> Text {
   "Tables with a free seat:\n{lines.join("\n")}"
 }
 
-fn Hall.join(edit self, edit tx: Tx, name: Str, room_name: Str) {
+fn Hall.join(edit self, edit tx: Tx, name: Str, room_name: Str, word: Text?) {
   if @room_names.has(name) { fail Refusal.already_seated }
-  @rooms.get_or_insert(room_name, Room(@pace)).join(edit @mail, edit tx, name)
+  @rooms.get_or_insert(room_name, Room(@pace, word)).join(edit @mail, edit tx, name, word)
   @room_names.put(name, room_name)
   @relist(room_name)
 }

@@ -12,6 +12,7 @@ type Stranger = mal | max
 
 type Trick =
   | join
+  | join_with_word
   | leave
   | reconnect
   | add_bot
@@ -37,7 +38,8 @@ fn news_for(name: Str) -> Text {
 
 fn perform(name: Str, trick: Trick, room_name: Str) {
   match trick {
-    :join => attempt(name, :join(room_name))
+    :join => attempt(name, :join(room_name, none))
+    :join_with_word => attempt(name, :join(room_name, "plum"))
     :leave => attempt(name, :leave)
     :add_bot => attempt(name, :play(:add_bot))
     :start => attempt(name, :play(:start))
@@ -70,7 +72,7 @@ test "whatever others do, they send a seated player no more than a modem could c
   routine: Routine,
 ) {
   for name in ["ann", "mal", "max"] { connect(name) }
-  attempt("ann", :join("den"))
+  attempt("ann", :join("den", none))
 
   for _ in 0..3 {
     for _ in 0..100 {
@@ -82,10 +84,24 @@ test "whatever others do, they send a seated player no more than a modem could c
   }
 }
 
+test "whatever others do without its word, a private table hears nothing" (routine: Routine) {
+  for name in ["ann", "bob", "mal", "max"] { connect(name) }
+  attempt("ann", :join("den", "pear"))
+  _ = news_for("ann")
+
+  for _ in 0..30 {
+    for (stranger, trick) in routine { perform(stranger.name, trick, "den") }
+  }
+
+  expect news_for("ann") == ""
+  attempt("bob", :join("den", "pear"))
+  expect news_for("ann") == "bob sits down. At the table: ann, bob.\n"
+}
+
 fn open_a_table_each(players: Int) {
   for i in 0..players {
     connect("p{i}")
-    attempt("p{i}", :join("t{i}"))
+    attempt("p{i}", :join("t{i}", none))
   }
 }
 

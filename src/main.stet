@@ -27,6 +27,9 @@ claim never uses Room.choose except [Hall.play, Room.make_own_move]
 claim never uses Room.roll except [Room.make_own_move]
 claim never uses Room.make_own_move except [Hall.advance]
 
+// A person only sits down by joining, which checks the table's word.
+claim never uses Room.sit except [Room.join, Room.add_bot]
+
 type Pause = Duration where it >= 0s
 type TurnTime = Duration where it > 0s
 

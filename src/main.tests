@@ -389,3 +389,49 @@ test "bots stay for the next game, and none can join during one" with scenarios 
     expect send("ann", "look\n") == "At the table: ann, ada-bot.\n"
   })
 }
+
+test "a private table isn't listed, and only its word gets a seat" with scenarios {
+  with_server(() => {
+    for name in ["ann", "bob", "cy", "mal"] { sign_in(name) }
+    expect send("ann", "join den Plum\n").starts_with("ann sits down.")
+    expect send("mal", "tables\n").starts_with("No table has a free seat.")
+    expect send("mal", "join den\njoin den pear\n".repeat(50))
+      == "! That table is private.\n".repeat(100)
+    expect receive("ann") == ""
+    expect send("bob", "join den plum\n").starts_with("bob sits down. At the table: ann, bob.\n")
+
+    _ = send("cy", "join pub\n")
+    expect send("mal", "join pub plum\n") == "! That table isn't private.\n"
+    expect send("mal", "tables\n") == "Tables with a free seat:\n  pub: cy\n"
+  })
+}
+
+test "a table stays private while it's full or playing, and until it closes" with scenarios {
+  with_server(() => {
+    for name in ["bob", "mal"] { sign_in(name) }
+    _ = send("ann", "ann\njoin den plum\n{"bot\n".repeat(5)}")
+    expect send("mal", "join den\n") == "! That table is private.\n"
+    expect send("bob", "join den plum\n") == "! That table is full.\n"
+
+    _ = send("ann", "start\n")
+    expect send("mal", "join den pear\n") == "! That table is private.\n"
+    expect send("bob", "join den plum\n") == "! A game is going on at that table.\n"
+
+    _ = play_to_the_end(["ann"])
+    expect send("mal", "join den\n") == "! That table is private.\n"
+    _ = send("ann", "leave\n")
+    expect send("mal", "join den\n").starts_with("mal sits down.")
+  })
+}
+
+test "of those who open a table at once with different words, only one sits at it" with scenarios {
+  with_server(() => {
+    words = ["plum", "pear", ""]
+    replies = simulate(only: [], () => {
+      tasks.map_index(3, i => send("p{i}", "p{i}\njoin den {words[i]}\n"))
+    })
+
+    expect replies.count(reply => reply.contains("sits down")) == 1
+    expect replies.count(reply => reply.ends_with(" private.\n")) == 2
+  })
+}

@@ -5,6 +5,8 @@ pub table Refusal | message: Str {
   already_seated  | "You're at a table already. Type 'leave' first."
   table_full      | "That table is full."
   table_busy      | "Too many people have come and gone at that table. Try again in a few seconds."
+  table_private   | "That table is private."
+  table_public    | "That table isn't private."
   game_is_on      | "A game is going on at that table."
   no_game         | "No game is going on. Type 'start'."
   too_few_players | "A game needs two players. Type 'bot' to add one."

@@ -31,21 +31,26 @@ const play_again = "\nType 'start' to play again, or 'leave'."
 // A method that fails may leave a Room half changed, and relies on the hall's draft being dropped.
 pub type Room {
   pace: Pace,
+  word: Text? = none,  // what it takes to join, if the table is private
   sitters: List<Sitter> = [],
   arrivals: Window = Window(),
   game: Game? = none,
   due: MonotonicTime = MonotonicTime.distant_future(),  // when the game moves on by itself
 }
   claim if @game is some(game) { game.phase is not :over and is_played_by(game, @sitters) }
+  claim every method { @word == old @word }
 
 spec fn is_played_by(game: Game, sitters: [Sitter]) -> Bool {
   game.players.size == sitters.size
     and every seat, sitter in sitters { game.players[seat].name == sitter.name }
 }
 
-pub fn Room.new(pace: Pace) -> Room { Room { pace } }
+pub fn Room.new(pace: Pace, take word: Text?) -> Room { Room { pace, word } }
 
-pub fn Room.is_open(self) -> Bool { @game is none and @sitters.size < max_players }
+// Whether anyone at all could sit down.
+pub fn Room.is_open(self) -> Bool {
+  @word is none and @game is none and @sitters.size < max_players
+}
 
 pub fn Room.is_deserted(self) -> Bool { not @sitters.any(sitter => sitter.kind is :person) }
 
@@ -77,7 +82,16 @@ fn Room.announce(self, edit mail: Mail, edit tx: Tx, lines: Str) {
   }
 }
 
-pub fn Room.join(edit self, edit mail: Mail, edit tx: Tx, name: Str) {
+pub fn Room.join(edit self, edit mail: Mail, edit tx: Tx, name: Str, word: Text?) {
+  // Without the word, nobody sits down, uses up an arrival or causes any news.
+  claim if word != old @word {
+    fails and identical(self, old self) and identical(mail, old mail)
+  }
+
+  if word != @word {
+    fail if @word is none { Refusal.table_public } else { Refusal.table_private }
+  }
+
   @require_free_seat()
   if @arrivals.try_take(arrival_limit, Clock.monotonic()) is :wait(_) { fail Refusal.table_busy }
   @sit(edit mail, edit tx, Sitter { name, kind: :person })
