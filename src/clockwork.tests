@@ -13,7 +13,7 @@ fn news_for(name: Str) -> Text {
 
 // Abandoning a game sends mail too, so it could meet the bug that ended the game.
 test "a bug in sending one game's news doesn't stop the other games"
-    with Shared = hall.new(Pace { pause: 1s, turn_time: 2m }) {
+    with Shared = hall.new(Pace { pause: 1s, turn_time: 2m }, 30m) {
   sim.allow_panics(1)
   for (name, room_name) in [("ann", "den"), ("bob", "den"), ("cy", "attic"), ("di", "attic")] {
     _ = shared_state.change(Shared, (hall, tx) => hall.sign_in(edit tx, name))

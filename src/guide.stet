@@ -2,6 +2,8 @@
 
 pub const banner = "THE LAST DICE STANDING\nWhat's your name?"
 
+pub const silent_too_long = "You were silent for too long."
+
 pub const rules = """
   A hundred dice are rolled again and again, and each six leaves the table.
   The first die to leave fills place 1, and the last die standing fills 100.

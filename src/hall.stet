@@ -16,6 +16,8 @@ pub shared port Shared = SharedState<Hall>
 pub type Hall {
   pub mail: Mail,
   pace: Pace,
+  idle_time: Duration,
+  last_lines: Table<Text, MonotonicTime> = Table(),  // when each connected player last sent one
   rooms: Table<Text, Room> = Table(),
   room_names: Table<Text, Text> = Table(),  // by the name of each player who is seated
   open_rooms: SortedNames = SortedNames(),  // Call `relist` after any change to a room.
@@ -23,18 +25,20 @@ pub type Hall {
 
 fn Hall.visit_tables(edit self, edit visitor: Visitor) {
   @mail.visit_tables(edit visitor)
+  @last_lines.visit(edit visitor)
   @rooms.visit(edit visitor)
   @room_names.visit(edit visitor)
   @open_rooms.visit_tables(edit visitor)
 }
 
-pub fn new(pace: Pace) -> SharedState<Hall> {
-  shared_state.new(Hall { mail: Mail(), pace }, Hall.visit_tables)
+pub fn new(pace: Pace, idle_time: Duration) -> SharedState<Hall> {
+  shared_state.new(Hall { mail: Mail(), pace, idle_time }, Hall.visit_tables)
 }
 
 // Returns false if the name is taken.
 pub fn Hall.sign_in(edit self, edit tx: Tx, name: Str) -> Bool {
   if not @mail.open(name) { return false }
+  @note_line(name)
   @mail.tell(
     edit tx,
     name,
@@ -46,13 +50,42 @@ pub fn Hall.sign_in(edit self, edit tx: Tx, name: Str) -> Bool {
 pub fn Hall.sign_out(edit self, edit tx: Tx, name: Str) {
   if @room_names.get(name) is some(room_name) { @leave(edit tx, name, copy room_name) }
   @mail.close(name)
+  @last_lines.remove(name)
+}
+
+pub fn Hall.note_line(edit self, name: Str) { @last_lines.put(name, Clock.monotonic()) }
+
+// Leaving a table takes a line, so any game that ended after a player's last line was at the table
+// where they still sit.
+fn Hall.is_idle(self, name: Str, last_line: MonotonicTime, now: MonotonicTime) -> Bool {
+  if now - last_line < @idle_time { return false }
+  room_name = @room_names.get(name) else return true
+  @rooms.get(room_name)?.has_played_within(@idle_time, now) != true
+}
+
+pub fn Hall.idle_players(self, now: MonotonicTime) -> List<Text> {
+  @last_lines.keys_where((name, last_line) => @is_idle(name, last_line, now))
+}
+
+// The player may have typed or gone since `idle_players` named them, so this looks again.
+pub fn Hall.dismiss_if_idle(edit self, edit tx: Tx, name: Str) {
+  if @last_lines.get(name) is some(last_line) and @is_idle(name, last_line, Clock.monotonic()) {
+    @dismiss(edit tx, name, guide.silent_too_long)
+  }
+}
+
+// The seat is given up at once, since a connection can take a while to end.
+fn Hall.dismiss(edit self, edit tx: Tx, name: Str, last_line: Str) {
+  @mail.say_goodbye(edit tx, name, last_line)
+  @last_lines.remove(name)
+  if @room_names.get(name) is some(room_name) { @leave(edit tx, name, copy room_name) }
 }
 
 pub fn Hall.obey(edit self, edit tx: Tx, name: Str, command: Command) {
   match command {
     :help => @mail.tell(edit tx, name, guide.help)
     :rules => @mail.tell(edit tx, name, guide.rules)
-    :quit => @mail.say_goodbye(edit tx, name)
+    :quit => @dismiss(edit tx, name, "Goodbye.")
     :tables => @mail.tell(edit tx, name, @open_tables())
     :join(room_name, word) => @join(edit tx, name, room_name, word)
     :leave => @leave(edit tx, name, @room_name_of(name))

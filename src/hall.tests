@@ -6,7 +6,7 @@ import server/scenarios { write_bytes }
 import ./game { Cut }
 import ./talk
 
-with Shared = new(Pace { pause: 1s, turn_time: 2m })
+with Shared = new(Pace { pause: 1s, turn_time: 2m }, 30m)
 
 type Stranger = mal | max
 
@@ -174,7 +174,7 @@ test "the tables that are listed are always those with a free seat" (events: Eve
 
 // Stands in for a bug in a command: the list names a table that isn't there, so `tables` panics.
 fn serve_with_a_missing_table() -> u8 {
-  with Shared = new(Pace { pause: 1s, turn_time: 2m }) {
+  with Shared = new(Pace { pause: 1s, turn_time: 2m }, 30m) {
     shared_state.change(Shared, (hall, _) => hall.open_rooms.add("missing"))
     _ = listener.serve(
       "127.0.0.1",

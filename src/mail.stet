@@ -38,8 +38,8 @@ pub fn Mail.tell(edit self, edit tx: Tx, name: Str, lines: Str) {
   tx.wake_all(arrival_for(name))
 }
 
-pub fn Mail.say_goodbye(edit self, edit tx: Tx, name: Str) {
-  @tell(edit tx, name, "Goodbye.")
+pub fn Mail.say_goodbye(edit self, edit tx: Tx, name: Str, last_line: Str) {
+  @tell(edit tx, name, last_line)
   @outboxes.at_to_edit(name).is_last = true
 }
 

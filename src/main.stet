@@ -31,18 +31,19 @@ claim never uses Room.make_own_move except [Hall.advance]
 claim never uses Room.sit except [Room.join, Room.add_bot]
 
 type Pause = Duration where it >= 0s
-type TurnTime = Duration where it > 0s
+type TimeLimit = Duration where it > 0s
 
 data Options is cli.Cli {
-  listen: net.Address,       // where players connect
-  pause: Pause = 1s,         // the wait before each roll, and each move by a bot
-  turn_time: TurnTime = 2m,  // how long a player has for a move
+  listen: net.Address,         // where players connect
+  pause: Pause = 1s,           // the wait before each roll, and each move by a bot
+  turn_time: TimeLimit = 2m,   // how long a player has for a move
+  idle_time: TimeLimit = 30m,  // how long a player who isn't in a game may be silent
 }
 
 // The exit code is 2 for a bad option, and 1 for any other failure.
 fn main() {
-  Options { listen: address, pause, turn_time } = cli.read<Options>("last-dice")
-  with Shared = hall.new(Pace { pause, turn_time }) {
+  Options { listen: address, pause, turn_time, idle_time } = cli.read<Options>("last-dice")
+  with Shared = hall.new(Pace { pause, turn_time }, idle_time) {
     has_listened = listener.serve(
       address.host,
       address.port,

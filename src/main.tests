@@ -8,6 +8,11 @@ fn with_server(scenario: fn()) {
   scenarios.run(main, settings: ["--listen", "127.0.0.1:8090"], scenario)
 }
 
+fn with_flags(flags: Str, scenario: fn()) {
+  settings = "--listen 127.0.0.1:8090 {flags}".words().map(word => Text(word))
+  scenarios.run(main, settings: settings, scenario)
+}
+
 // Sends text on the named connection, which stays open, and returns what arrives soon after.
 fn send(connection: Str, text: Str) -> Text {
   write_bytes(connection, text, 200ms).bytes().utf8_lossy()
@@ -234,13 +239,19 @@ test "a game ends even if nobody ever moves" with scenarios {
   })
 }
 
-test "a waiting player stays connected, and a client that gives no name doesn't" with scenarios {
+test "a waiting player may be silent for half an hour, and a client that gives no name may not"
+    with scenarios {
   with_server(() => {
     sign_in("ann")
     _ = receive("stranger")
-    wait(2h, jumps: 10)
+    wait(29m)
     expect receive("stranger") == "You were silent for too long.\n"
     expect send("ann", "help\n").starts_with("Commands:")
+
+    wait(30m - 2s)
+    expect receive("ann") == ""
+    wait(2s)
+    expect receive("ann") == "You were silent for too long.\n"
   })
 }
 
@@ -363,7 +374,7 @@ test "a line may have 256 bytes, and can't be left unfinished" with scenarios {
     stranger = write_bytes("stranger", "{"bob".pad_end(257)}\n", 1s)
     expect stranger.bytes().ends_with("name?\nThat line is too long.\n") and stranger.is_closed()
 
-    _ = send("ann", "hel")
+    _ = send("ann", each("hel", "x".repeat(5000)))
     wait(55s)
     expect receive("ann") == ""
     wait(10s)
@@ -433,5 +444,87 @@ test "of those who open a table at once with different words, only one sits at i
 
     expect replies.count(reply => reply.contains("sits down")) == 1
     expect replies.count(reply => reply.ends_with(" private.\n")) == 2
+  })
+}
+
+// Waits until this long after a checkpoint's time.
+fn wait_until(start: Int, elapsed: Duration) {
+  wait(elapsed - Duration.from_ms(checkpoint().at - start))
+}
+
+fn expect_closed(connection: Str, last_words: Str) {
+  reply = write_bytes(connection, "", 200ms)
+  expect reply.bytes().utf8_lossy().ends_with(last_words) and reply.is_closed()
+}
+
+test "a silent player is disconnected, whatever news they get" with scenarios {
+  with_flags("--pause 0s --idle-time 2s", () => {
+    start = checkpoint().at
+    _ = send("ann", "ann\njoin den\n")
+    _ = send("bob", "bob\njoin den\nleave\n")
+    wait_until(start, 1600ms)
+    expect send("bob", "join den\nleave\n").contains("At the table: ann, bob.")
+    expect receive("ann").ends_with("bob leaves the table.\n")
+
+    wait_until(start, 2200ms)
+    expect_closed("ann", "You were silent for too long.\n")
+    expect send("bob", "tables\n").starts_with("No table has a free seat.")
+    expect send("other", "ann\n").contains("Welcome, ann.")
+  })
+}
+
+test "any line keeps a player connected, even a blank or refused one" with scenarios {
+  line = each("", "dance", "leave", "x".repeat(300))
+  with_flags("--pause 0s --idle-time 2s", () => {
+    sign_in("cy")
+    for _ in 0..6 {
+      wait(1s)
+      expect not send("cy", "{line}\n").contains("silent")
+    }
+
+    expect send("cy", "look\n").starts_with("! You aren't at a table.")
+  })
+}
+
+test "a line that never ends doesn't keep a player connected" with scenarios {
+  piece = each("x", "x".repeat(300))
+  with_flags("--idle-time 2s", () => {
+    start = checkpoint().at
+    sign_in("mal")
+    for _ in 0..8 { expect send("mal", piece) == "" }
+    wait_until(start, 2200ms)
+    expect_closed("mal", "You were silent for too long.\n")
+  })
+}
+
+test "silence during a game doesn't count" with scenarios {
+  with_flags("--pause 0s --idle-time 2s --turn-time 10s", () => {
+    _ = send("ann", "ann\njoin den\nbot\nstart\n")
+    wait(5s)
+    expect send("ann", "cut 60\n").contains("ann cuts 51-75:")
+
+    // She stays silent, and the turn clock plays the rest of her game.
+    while not receive("ann").contains("play again") {}
+    wait(1500ms)
+    expect receive("ann") == ""
+    wait(400ms)
+    expect_closed("ann", "You were silent for too long.\n")
+  })
+}
+
+test "a start that races a silent player's time either keeps them or begins without them"
+    with scenarios {
+  delay = each(1900ms, 2s, 2100ms, 2200ms)
+  with_flags("--idle-time 2s", () => {
+    start = checkpoint().at
+    _ = send("ann", "ann\njoin den\n")
+    wait(1s)  // so that bob's own time doesn't run out
+    _ = send("bob", "bob\njoin den\nbot\n")
+    wait_until(start, delay)
+    heard = simulate(only: [], () => send("bob", "start\n"))
+
+    wait(5s)
+    expect heard.contains("bob starts the game")
+    expect heard.contains("  ann ") != receive("ann").contains("You were silent")
   })
 }

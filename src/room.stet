@@ -36,6 +36,7 @@ pub type Room {
   arrivals: Window = Window(),
   game: Game? = none,
   due: MonotonicTime = MonotonicTime.distant_future(),  // when the game moves on by itself
+  last_game_end: MonotonicTime = MonotonicTime.distant_past(),
 }
   claim if @game is some(game) { game.phase is not :over and is_played_by(game, @sitters) }
   claim every method { @word == old @word }
@@ -58,6 +59,11 @@ pub fn Room.is_due(self, now: MonotonicTime) -> Bool {
   claim if result { now >= @due }  // Hall.advance's claim relies on this.
 
   @due <= now
+}
+
+// Whether a game is on, or ended less than `time` ago.
+pub fn Room.has_played_within(self, time: Duration, now: MonotonicTime) -> Bool {
+  @game is not none or now - @last_game_end < time
 }
 
 pub fn Room.roster(self) -> Text { @sitters.map(sitter => sitter.name).join(", ") }
@@ -303,4 +309,5 @@ fn Room.clear_table(edit self) {
   @game = none
   @sitters.retain(sitter => sitter.kind is not :departed)
   @due = MonotonicTime.distant_future()
+  @last_game_end = Clock.monotonic()
 }

@@ -31,8 +31,9 @@ fn sign_out(name: Str) {
 pub fn handle_connection(edit connection: listener.Connection) {
   guest = sign_in(edit connection)
 
-  // A player may wait any time for friends, or for their turn. TCP keepalive drops a dead one.
+  // The hall decides when a player has been silent for too long, since that depends on their game.
   connection.idle_timeout = forever
+  var is_too_long = false
   loop {
     outbox = shared_state.change(Shared, (hall, _) => hall.mail.collect(guest.name))
     connection.send(outbox.text)
@@ -44,12 +45,22 @@ pub fn handle_connection(edit connection: listener.Connection) {
       mail.arrival_for(guest.name),
       () => shared_state.read(Shared, hall => hall.mail.is_waiting_for(guest.name)),
     ) catch :too_long {
-      connection.skip_line()
-      tell(guest, "! That line is too long.")
+      // `skip_line` would ignore the mail for as long as the line went on, even a goodbye. One byte
+      // is kept, so that the line still counts as unfinished.
+      connection.skip(connection.buffered().find_or_end('\n') - 1)
+      is_too_long = true
       none
     }
 
-    if line is some(bytes) { answer(guest, bytes.utf8_lossy()) }
+    bytes = line else continue
+    shared_state.change(Shared, (hall, _) => hall.note_line(guest.name))
+    if is_too_long {
+      tell(guest, "! That line is too long.")
+    } else {
+      answer(guest, bytes.utf8_lossy())
+    }
+
+    is_too_long = false
   }
 }
 
@@ -93,7 +104,7 @@ pub fn send_goodbye(socket: net.Conn, reason: listener.EndReason) {
   match reason {
     :full => _ = Net.write(socket, "The server is full.\n")
     :draining => _ = Net.write(socket, "The server is shutting down.\n")
-    :idle => _ = Net.write(socket, "You were silent for too long.\n")
+    :idle => _ = Net.write(socket, "{guide.silent_too_long}\n")
     :too_long => _ = Net.write(socket, "That line is too long.\n")
     :stopped(_) | :closed | :aborted => {}
   }
