@@ -9,18 +9,21 @@ import ./room { Pace, Room }
 import ./sorted_names { SortedNames }
 
 const max_tables_listed = 20
+const max_unattended = 1000
 
 pub shared port Shared = SharedState<Hall>
 
-// A room lasts only while a connected player sits in it, so connections limit all of this.
+// A room lasts only while a connected player sits in it, or while it's one of the `unattended`. So
+// connections and `max_unattended` limit all of this. Call `settle` after any change to a room.
 pub type Hall {
   pub mail: Mail,
   pace: Pace,
   idle_time: Duration,
   last_lines: Table<Text, MonotonicTime> = Table(),  // when each connected player last sent one
   rooms: Table<Text, Room> = Table(),
-  room_names: Table<Text, Text> = Table(),  // by the name of each player who is seated
-  open_rooms: SortedNames = SortedNames(),  // Call `relist` after any change to a room.
+  room_names: Table<Text, Text> = Table(),  // by the name of each player who has a seat
+  unattended: Table<Text, ()> = Table(),    // the rooms that are playing on with everyone absent
+  open_rooms: SortedNames = SortedNames(),
 }
 
 fn Hall.visit_tables(edit self, edit visitor: Visitor) {
@@ -28,6 +31,7 @@ fn Hall.visit_tables(edit self, edit visitor: Visitor) {
   @last_lines.visit(edit visitor)
   @rooms.visit(edit visitor)
   @room_names.visit(edit visitor)
+  @unattended.visit(edit visitor)
   @open_rooms.visit_tables(edit visitor)
 }
 
@@ -37,7 +41,7 @@ pub fn new(pace: Pace, idle_time: Duration) -> SharedState<Hall> {
 
 // Returns false if the name is taken.
 pub fn Hall.sign_in(edit self, edit tx: Tx, name: Str) -> Bool {
-  if not @mail.open(name) { return false }
+  if @room_names.has(name) or not @mail.open(name) { return false }
   @note_line(name)
   @mail.tell(
     edit tx,
@@ -48,7 +52,7 @@ pub fn Hall.sign_in(edit self, edit tx: Tx, name: Str) -> Bool {
 }
 
 pub fn Hall.sign_out(edit self, edit tx: Tx, name: Str) {
-  if @room_names.get(name) is some(room_name) { @leave(edit tx, name, copy room_name) }
+  if @room_names.get(name) is some(room_name) { @lose_connection(edit tx, name, copy room_name) }
   @mail.close(name)
   @last_lines.remove(name)
 }
@@ -110,7 +114,7 @@ fn Hall.play(edit self, edit tx: Tx, name: Str, play: Play) {
     :choose(side) => room.choose(edit @mail, edit tx, room.seat_of(name), side)
   }
 
-  @relist(room_name)
+  @settle(room_name)
 }
 
 pub fn Hall.rooms_due(self, now: MonotonicTime) -> List<Text> {
@@ -125,9 +129,10 @@ pub fn Hall.advance(edit self, edit tx: Tx, room_name: Str) {
 
   edit room = @rooms.get_to_edit(room_name) else return
   if room.is_due(Clock.monotonic()) { room.advance(edit @mail, edit tx) }
-  @relist(room_name)
+  @settle(room_name)
 }
 
+// Adding or removing a row of a Table can panic, so this leaves that to a later `settle`.
 pub fn Hall.abandon_game(edit self, edit tx: Tx, room_name: Str) {
   claim never panics
   claim if @rooms.get(room_name) is some(room) and room.is_open() { @open_rooms.has(room_name) }
@@ -138,6 +143,24 @@ pub fn Hall.abandon_game(edit self, edit tx: Tx, room_name: Str) {
 }
 
 fn Hall.room_name_of(self, name: Str) -> Text { @room_names.get(name) else fail Refusal.not_seated }
+
+// Frees the names that a room no longer keeps, closes it if its time has come, and lists it or not.
+pub fn Hall.settle(edit self, room_name: Str) {
+  edit room = @rooms.get_to_edit(room_name) else return
+  @unattended.remove(room_name)
+  if room.is_unattended() and @unattended.size() >= max_unattended { room.clear_table() }
+  for name in room.collect_released() {
+    if not @mail.is_open(name) { @room_names.remove(name) }
+  }
+
+  if room.is_deserted() {
+    @rooms.remove(room_name)
+  } else if room.is_unattended() {
+    @unattended.put(room_name, ())
+  }
+
+  @relist(room_name)
+}
 
 fn Hall.relist(edit self, room_name: Str) {
   if @rooms.get(room_name) is some(room) and room.is_open() {
@@ -163,12 +186,17 @@ fn Hall.join(edit self, edit tx: Tx, name: Str, room_name: Str, word: Text?) {
   if @room_names.has(name) { fail Refusal.already_seated }
   @rooms.get_or_insert(room_name, Room(@pace, word)).join(edit @mail, edit tx, name, word)
   @room_names.put(name, room_name)
-  @relist(room_name)
+  @settle(room_name)
 }
 
 fn Hall.leave(edit self, edit tx: Tx, name: Str, room_name: Str) {
   @rooms.at_to_edit(room_name).leave(edit @mail, edit tx, name)
-  if @rooms.at(room_name).is_deserted() { @rooms.remove(room_name) }
   @room_names.remove(name)
-  @relist(room_name)
+  @settle(room_name)
+}
+
+fn Hall.lose_connection(edit self, edit tx: Tx, name: Str, room_name: Str) {
+  if not @rooms.at(room_name).is_playing() { return @leave(edit tx, name, room_name) }
+  @rooms.at_to_edit(room_name).lose_connection(edit @mail, edit tx, name)
+  @settle(room_name)
 }

@@ -24,7 +24,10 @@ type Trick =
   | help
   | rules
 
+fn is_connected(name: Str) -> Bool { shared_state.read(Shared, hall => hall.mail.is_open(name)) }
+
 fn attempt(name: Str, command: Command) {
+  if not is_connected(name) { return }
   shared_state.change(Shared, (hall, tx) => hall.obey(edit tx, name, command)) catch _ {}
 }
 
@@ -32,7 +35,14 @@ fn connect(name: Str) {
   expect shared_state.change(Shared, (hall, tx) => hall.sign_in(edit tx, name))
 }
 
+fn disconnect(name: Str) {
+  if is_connected(name) {
+    shared_state.change(Shared, (hall, tx) => hall.sign_out(edit tx, name))
+  }
+}
+
 fn news_for(name: Str) -> Text {
+  if not is_connected(name) { return "" }
   shared_state.change(Shared, (hall, _) => hall.mail.collect(name)).text
 }
 
@@ -50,8 +60,8 @@ fn perform(name: Str, trick: Trick, room_name: Str) {
     :help => attempt(name, :help)
     :rules => attempt(name, :rules)
     :reconnect => {
-      shared_state.change(Shared, (hall, tx) => hall.sign_out(edit tx, name))
-      connect(name)
+      disconnect(name)
+      _ = shared_state.change(Shared, (hall, tx) => hall.sign_in(edit tx, name))
     }
   }
 }
@@ -133,6 +143,34 @@ test "no command takes longer because there are many tables" {
   }
 }
 
+fn is_playing(room_name: Str) -> Bool {
+  shared_state.read(Shared, hall => hall.rooms.get(room_name)?.is_playing() == true)
+}
+
+test "a thousand tables play on with everyone absent, and one more closes at once" {
+  open_a_table_each(1002)
+  connect("bob")
+  attempt("bob", :join("t1000", none))
+  for i in 0..1002 {
+    for trick in [Trick.add_bot, :start] { perform("p{i}", trick, "") }
+  }
+
+  for i in 0..=1000 { disconnect("p{i}") }
+  wait(1s)
+  for i in 0..=1000 { expect is_playing("t{i}") }
+
+  // The last one there may leave or be cut off.
+  if each(true, false) { attempt("bob", :leave) } else { disconnect("bob") }
+  expect not is_playing("t1000") and is_playing("t999")
+  connect("p1000")
+
+  // A game that ends makes room for another.
+  shared_state.change(Shared, (hall, tx) => hall.abandon_game(edit tx, "t0"))
+  shared_state.change(Shared, (hall, _) => hall.settle("t0"))
+  disconnect("p1001")
+  expect is_playing("t1001")
+}
+
 type Guest = ann | bob | cy
 type Venue = d | den | dens
 
@@ -189,16 +227,15 @@ fn serve_with_a_missing_table() -> u8 {
   0
 }
 
-test "a panic in a command ends only that connection, and frees its name" with scenarios {
+test "a panic in a command ends only that connection, and the seat is kept" with scenarios {
   sim.allow_panics(1)
   scenarios.run(serve_with_a_missing_table, () => {
     _ = write_bytes("ann", "ann\njoin den\n", 1s)
     _ = write_bytes("bob", "bob\njoin den\nstart\n", 1s)
     _ = write_bytes("ann", "tables\n", 1s)
 
-    expect write_bytes("bob", "", 1s).bytes()
-      == "ann leaves the table.\nA bot will play out ann's hand.\n"
+    expect write_bytes("bob", "", 1s).bytes() == "ann has lost the connection.\n"
     expect write_bytes("bob", "look\n", 1s).bytes().starts_with("100 dice left.")
-    expect write_bytes("again", "ann\n", 1s).bytes().contains("Welcome, ann.")
+    expect write_bytes("again", "ann\n", 1s).bytes().contains("! That name is taken.")
   })
 }

@@ -191,6 +191,7 @@ test "a bot plays on for someone who leaves, and their name doesn't win the seat
     with scenarios {
   with_server(() => {
     start_game()
+    _ = send("ann", each("quit\n", "leave\n"))
     close("ann")
     expect receive("bob") == "ann leaves the table.\nA bot will play out ann's hand.\n"
     expect send("ann", "ann\njoin den\ncut 60\n").ends_with(
@@ -280,9 +281,10 @@ test "a panic ends only the game that it's in" with scenarios, Jam = Switch {} {
   sim.allow_panics(1)
   scenarios.run(main_with_jamming_dice, settings: ["--listen", "127.0.0.1:8090"], () => {
     start_game()
-    for name in ["cy", "di", "ed"] { _ = send(name, "{name}\njoin attic\n") }
+    for name in ["cy", "di", "ed", "flo"] { _ = send(name, "{name}\njoin attic\n") }
     _ = send("cy", "start\n")
     _ = send("ed", "leave\n")
+    close("flo")
     for name in ["cy", "di"] { _ = receive(name) }
 
     since = checkpoint()
@@ -297,6 +299,7 @@ test "a panic ends only the game that it's in" with scenarios, Jam = Switch {} {
     expect receive("ann") == ""
     expect send("di", "tables\n") == "Tables with a free seat:\n  attic: cy, di\n"
     expect send("di", "look\n") == "At the table: cy, di.\n"
+    sign_in("flo")
     expect send("di", "start\n").contains("di starts the game")
     for transcript in play_to_the_end(["ann", "bob", "cy", "di"]) {
       expect transcript.contains("Winner: ")
@@ -326,7 +329,7 @@ test "a player who stops reading is disconnected, and the others carry on" with 
     start_game()
     _ = write_bytes("ann", "rules\n".repeat(1000), 0s)
     wait(90s)
-    expect receive("bob").starts_with("ann leaves the table.\nA bot will play out ann's hand.\n")
+    expect receive("bob").starts_with("ann has lost the connection.\n")
     expect play_to_the_end(["bob"])[0].contains("Winner: ")
   })
 }
@@ -526,5 +529,57 @@ test "a start that races a silent player's time either keeps them or begins with
     wait(5s)
     expect heard.contains("bob starts the game")
     expect heard.contains("  ann ") != receive("ann").contains("You were silent")
+  })
+}
+
+test "a game waits once for a dropped player, and keeps their name until it ends" with scenarios {
+  with_flags("--pause 0s --turn-time 3s", () => {
+    for name in ["ann", "ed"] { _ = send(name, "{name}\njoin den\n") }
+    _ = send("ann", "start\n")
+    wait(200ms)
+    start = checkpoint().at
+    _ = send("ann", "cut 60\n")
+    close("ed")
+    expect receive("ann") == "ed has lost the connection.\n"
+    expect send("other", "ed\n").ends_with("! That name is taken. Try another.\n")
+
+    wait_until(start, 2700ms)
+    expect receive("ann") == ""
+    wait_until(start, 3200ms)
+    expect receive("ann").starts_with("A bot will play for ed until they return.\ned takes ")
+
+    // There are some 25 more turns, so the game would take over a minute if each waited for him.
+    rest = play_to_the_end(["ann"])[0]
+    expect checkpoint().at - start < 30_000
+    expect not rest.contains("A bot will play") and not rest.contains("ed is out of time")
+    expect send("ann", "look\n") == "At the table: ann.\n"
+    expect send("other", "ed\n").starts_with("Welcome, ed.")
+  })
+}
+
+test "a table whose people are all absent plays its game out, and then closes" with scenarios {
+  with_server(() => {
+    start_game()
+    close("ann")
+    if each(true, false) { close("bob") } else { _ = send("bob", "quit\n") }
+    wait(1m)
+    expect send("cy", "cy\njoin den\n").ends_with("! A game is going on at that table.\n")
+
+    wait(6m)
+    expect send("cy", "join den\n").starts_with("cy sits down. At the table: cy.\n")
+    sign_in("ann")
+    expect send("ann", "look\n").starts_with("! You aren't at a table.")
+  })
+}
+
+test "leaving at the last moment doesn't make a move wait longer" with scenarios {
+  with_flags("--turn-time 3s", () => {
+    start_game()
+    start = checkpoint().at
+    _ = send("ann", "cut 60\n")
+    wait_until(start, 2800ms)
+    _ = send("bob", "leave\n")
+    wait_until(start, 3200ms)
+    expect receive("ann").contains("bob takes ")
   })
 }

@@ -13,8 +13,16 @@ import ./screen
 // `turn_time` is how long a person has for a move.
 pub data Pace { pause: Duration, turn_time: Duration }
 
-// A bot plays on for a person who has `departed`, so that nobody can spoil a game by leaving it.
-type Kind = person | bot | departed
+// A person whose connection ends during a game is `absent`. Once a move has waited for them in
+// vain, they're `covered` by a bot. A bot also plays on for a person who has `departed` for good,
+// so that nobody can spoil a game by leaving it.
+table Kind | is_waited_for: Bool | is_own_seat: Bool {
+  person   | true                | true
+  absent   | true                | true
+  covered  | false               | true
+  departed | false               | false
+  bot      | false               | false
+}
 
 data Sitter { name: Text, kind: Kind }
 
@@ -37,6 +45,7 @@ pub type Room {
   game: Game? = none,
   due: MonotonicTime = MonotonicTime.distant_future(),  // when the game moves on by itself
   last_game_end: MonotonicTime = MonotonicTime.distant_past(),
+  released: List<Text> = [],  // the people whose game has ended, until the hall collects them
 }
   claim if @game is some(game) { game.phase is not :over and is_played_by(game, @sitters) }
   claim every method { @word == old @word }
@@ -53,7 +62,14 @@ pub fn Room.is_open(self) -> Bool {
   @word is none and @game is none and @sitters.size < max_players
 }
 
-pub fn Room.is_deserted(self) -> Bool { not @sitters.any(sitter => sitter.kind is :person) }
+pub fn Room.is_playing(self) -> Bool { @game is not none }
+
+pub fn Room.is_unattended(self) -> Bool { not @sitters.any(sitter => sitter.kind is :person) }
+
+// Whether nobody is here, and nobody could come back.
+pub fn Room.is_deserted(self) -> Bool { not @sitters.any(sitter => sitter.kind.is_own_seat) }
+
+pub fn Room.collect_released(edit self) -> List<Text> { replace(edit @released, []) }
 
 pub fn Room.is_due(self, now: MonotonicTime) -> Bool {
   claim if result { now >= @due }  // Hall.advance's claim relies on this.
@@ -63,7 +79,7 @@ pub fn Room.is_due(self, now: MonotonicTime) -> Bool {
 
 // Whether a game is on, or ended less than `time` ago.
 pub fn Room.has_played_within(self, time: Duration, now: MonotonicTime) -> Bool {
-  @game is not none or now - @last_game_end < time
+  @is_playing() or now - @last_game_end < time
 }
 
 pub fn Room.roster(self) -> Text { @sitters.map(sitter => sitter.name).join(", ") }
@@ -81,6 +97,10 @@ pub fn Room.seat_of(self, name: Str) -> Seat {
 }
 
 spec fn Room.is_person_in(self, seat: Int) -> Bool { @sitters.get(seat)?.kind == :person }
+
+spec fn Room.waits_for(self, seat: Int) -> Bool {
+  @sitters.get(seat)?.kind is some(:person | :absent)
+}
 
 fn Room.announce(self, edit mail: Mail, edit tx: Tx, lines: Str) {
   for sitter in @sitters {
@@ -144,7 +164,20 @@ pub fn Room.leave(edit self, edit mail: Mail, edit tx: Tx, name: Str) {
 
   @sitters[seat].kind = :departed
   @announce(edit mail, edit tx, "A bot will play out {name}'s hand.")
-  if @game?.mover() == seat { @due = Clock.monotonic() + @pace.pause }
+  if @game?.mover() == seat { @due = min(@due, Clock.monotonic() + @pace.pause) }
+}
+
+pub fn Room.lose_connection(edit self, edit mail: Mail, edit tx: Tx, name: Str) {
+  require @is_playing()
+
+  // It changes nothing in the game, nor its clock, nor anyone else's seat.
+  claim @game == old @game and @due == old @due
+  claim every seat, sitter in old @sitters {
+    if sitter.name != name { @sitters[seat] == sitter }
+  }
+
+  @sitters[@seat_of(name)].kind = :absent
+  @announce(edit mail, edit tx, "{name} has lost the connection.")
 }
 
 pub fn Room.look(self, name: Str) -> Text {
@@ -208,6 +241,11 @@ fn Room.make_own_move(edit self, edit mail: Mail, edit tx: Tx) {
   claim Game.roll.calls.size + Game.cut.calls.size + Game.choose.calls.size == 1
 
   game = @game else panic("only a room with a game falls due")
+  if game.mover() is some(seat) and @sitters[seat].kind is :absent {
+    @sitters[seat].kind = :covered
+    @announce(edit mail, edit tx, "A bot will play for {@sitters[seat].name} until they return.")
+  }
+
   match game.phase {
     :rolling => @roll(edit mail, edit tx)
     :cutting(Turn { cutter, .. }) => {
@@ -268,7 +306,7 @@ fn Room.continue_with(edit self, edit mail: Mail, edit tx: Tx, take game: Game) 
   claim before report.final_report(reported) { reported == old game }
 
   // A game always has a time at which it moves on, and a person gets all of the turn time.
-  spec waits_for_person = (old game).mover() is some(seat) and (old self).is_person_in(seat)
+  spec waits_for_person = (old game).mover() is some(seat) and (old self).waits_for(seat)
   claim if @game is not none {
     any Clock.monotonic() returned now {
       @due == now + if waits_for_person { @pace.turn_time } else { @pace.pause }
@@ -287,7 +325,7 @@ fn Room.continue_with(edit self, edit mail: Mail, edit tx: Tx, take game: Game) 
     }
   }
 
-  is_person_to_move = game.mover() is some(seat) and @sitters[seat].kind is :person
+  is_person_to_move = game.mover() is some(seat) and @sitters[seat].kind.is_waited_for
   @due = Clock.monotonic() + if is_person_to_move { @pace.turn_time } else { @pace.pause }
   @game = game
 }
@@ -305,9 +343,11 @@ pub fn Room.abandon_game(edit self, edit mail: Mail, edit tx: Tx) {
   }
 }
 
-fn Room.clear_table(edit self) {
+// Ends the game. Only the bots and the people who are here keep their seats.
+pub fn Room.clear_table(edit self) {
   @game = none
-  @sitters.retain(sitter => sitter.kind is not :departed)
+  @released.append(@sitters.filter(sitter => sitter.kind.is_own_seat).map(sitter => sitter.name))
+  @sitters.retain(sitter => sitter.kind is :person | :bot)
   @due = MonotonicTime.distant_future()
   @last_game_end = Clock.monotonic()
 }

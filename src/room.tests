@@ -30,7 +30,7 @@ fn side_taken(cut: Cut, kind: Kind) -> Side {
 }
 
 test "a bot at a table takes the part that's plainly better" {
-  kind = each(Kind.bot, :departed)
+  kind = each(Kind.bot, :departed, :absent, :covered)
   for _ in 0..20 {
     expect side_taken(Cut { after: 74 }, kind) == :early
     expect side_taken(Cut { after: 51 }, kind) == :late
@@ -45,14 +45,14 @@ fn offer_made(game: Game, kind: Kind) -> Offer {
 }
 
 test "a bot at a table cuts its richest deed, in the later half" {
-  kind = each(Kind.bot, :departed)
+  kind = each(Kind.bot, :departed, :absent, :covered)
   cuts = List.filled_by(100, _ => Int(offer_made(first_turn(), kind).division.after))
   expect Set.of(cuts) == Set.of([63, 64, 65, 66, 67, 68])
 }
 
 // With two dice left, place 100 is worth about five and a half chips more than place 99.
 test "a bot at a table adds chips to the poorer part" {
-  kind = each(Kind.bot, :departed)
+  kind = each(Kind.bot, :departed, :absent, :covered)
   var game = game_for(2)
   roll_sixes(edit game, 98)
   for _ in 0..20 { expect offer_made(game, kind).chips_on(:early) is 4..=8 }

@@ -21,7 +21,7 @@ pub const options: listener.Options = listener.Options {
   limits: tasks.Limits { cpu: :per_slice(10s), memory: 4 << 20 },
 }
 
-// However the connection ends, even in a panic, its Guest is dropped, and that frees the name.
+// However the connection ends, even in a panic, its Guest is dropped, and that signs them out.
 unique type Guest { name: Text } cleanup sign_out(name)
 
 fn sign_out(name: Str) {
