@@ -1,14 +1,21 @@
 import sim
 import ./command { Command }
 import ./hall
+import ./mail { Login }
 import ./room { Pace }
 
+fn login_of(name: Str) -> Login {
+  shared_state.read(Shared, hall => hall.mail.login_of(name)) else panic("{name} isn't connected")
+}
+
 fn obey(name: Str, command: Command) {
-  shared_state.change(Shared, (hall, tx) => hall.obey(edit tx, name, command))
+  login = login_of(name)
+  shared_state.change(Shared, (hall, tx) => hall.obey(edit tx, login, command))
 }
 
 fn news_for(name: Str) -> Text {
-  shared_state.change(Shared, (hall, _) => hall.mail.collect(name)).text
+  login = login_of(name)
+  shared_state.change(Shared, (hall, _) => hall.mail.collect(login)).text
 }
 
 // Abandoning a game sends mail too, so it could meet the bug that ended the game.

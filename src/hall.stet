@@ -3,7 +3,7 @@
 import shared_state { SharedState, Table, Tx, Visitor }
 import ./command { Command, Play }
 import ./guide
-import ./mail { Mail }
+import ./mail { Login, Mail }
 import ./refusal { Refusal }
 import ./room { Pace, Room }
 import ./sorted_names { SortedNames }
@@ -39,25 +39,32 @@ pub fn new(pace: Pace, idle_time: Duration) -> SharedState<Hall> {
   shared_state.new(Hall { mail: Mail(), pace, idle_time }, Hall.visit_tables)
 }
 
-// Returns false if the name is taken.
-pub fn Hall.sign_in(edit self, edit tx: Tx, name: Str) -> Bool {
-  if @room_names.has(name) or not @mail.open(name) { return false }
-  @note_line(name)
+// Returns none if the name is taken.
+pub fn Hall.sign_in(edit self, edit tx: Tx, name: Str) -> Login? {
+  if @mail.is_open(name) or @room_names.has(name) { return none }
+  login = @mail.open(name)
+  @note_line(login)
   @mail.tell(
     edit tx,
     name,
     "Welcome, {name}. Type 'rules' to learn the game, 'join den' to play, or 'help'.",
   )
-  true
+  login
 }
 
-pub fn Hall.sign_out(edit self, edit tx: Tx, name: Str) {
+pub fn Hall.sign_out(edit self, edit tx: Tx, login: Login) {
+  claim if not (old @mail).is_current(login) { identical(self, old self) }
+
+  if not @mail.is_current(login) { return }
+  name = login.name
   if @room_names.get(name) is some(room_name) { @lose_connection(edit tx, name, copy room_name) }
   @mail.close(name)
   @last_lines.remove(name)
 }
 
-pub fn Hall.note_line(edit self, name: Str) { @last_lines.put(name, Clock.monotonic()) }
+pub fn Hall.note_line(edit self, login: Login) {
+  if @mail.is_current(login) { @last_lines.put(login.name, Clock.monotonic()) }
+}
 
 // Leaving a table takes a line, so any game that ended after a player's last line was at the table
 // where they still sit.
@@ -85,7 +92,11 @@ fn Hall.dismiss(edit self, edit tx: Tx, name: Str, last_line: Str) {
   if @room_names.get(name) is some(room_name) { @leave(edit tx, name, copy room_name) }
 }
 
-pub fn Hall.obey(edit self, edit tx: Tx, name: Str, command: Command) {
+pub fn Hall.obey(edit self, edit tx: Tx, login: Login, command: Command) {
+  claim if not (old @mail).is_current(login) { identical(self, old self) }
+
+  if not @mail.is_current(login) { return }
+  name = login.name
   match command {
     :help => @mail.tell(edit tx, name, guide.help)
     :rules => @mail.tell(edit tx, name, guide.rules)

@@ -24,26 +24,25 @@ type Trick =
   | help
   | rules
 
-fn is_connected(name: Str) -> Bool { shared_state.read(Shared, hall => hall.mail.is_open(name)) }
+fn login_of(name: Str) -> Login? { shared_state.read(Shared, hall => hall.mail.login_of(name)) }
 
 fn attempt(name: Str, command: Command) {
-  if not is_connected(name) { return }
-  shared_state.change(Shared, (hall, tx) => hall.obey(edit tx, name, command)) catch _ {}
+  login = login_of(name) else return
+  shared_state.change(Shared, (hall, tx) => hall.obey(edit tx, login, command)) catch _ {}
 }
 
 fn connect(name: Str) {
-  expect shared_state.change(Shared, (hall, tx) => hall.sign_in(edit tx, name))
+  expect shared_state.change(Shared, (hall, tx) => hall.sign_in(edit tx, name)) is not none
 }
 
 fn disconnect(name: Str) {
-  if is_connected(name) {
-    shared_state.change(Shared, (hall, tx) => hall.sign_out(edit tx, name))
-  }
+  login = login_of(name) else return
+  shared_state.change(Shared, (hall, tx) => hall.sign_out(edit tx, login))
 }
 
 fn news_for(name: Str) -> Text {
-  if not is_connected(name) { return "" }
-  shared_state.change(Shared, (hall, _) => hall.mail.collect(name)).text
+  login = login_of(name) else return ""
+  shared_state.change(Shared, (hall, _) => hall.mail.collect(login)).text
 }
 
 fn perform(name: Str, trick: Trick, room_name: Str) {

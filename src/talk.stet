@@ -7,7 +7,7 @@ import ./command
 import ./game
 import ./guide
 import ./hall { Shared }
-import ./mail
+import ./mail { Login }
 import ./refusal { Refusal }
 import ./screen
 
@@ -22,10 +22,10 @@ pub const options: listener.Options = listener.Options {
 }
 
 // However the connection ends, even in a panic, its Guest is dropped, and that signs them out.
-unique type Guest { name: Text } cleanup sign_out(name)
+unique type Guest { login: Login } cleanup sign_out(login)
 
-fn sign_out(name: Str) {
-  shared_state.change(Shared, (hall, tx) => hall.sign_out(edit tx, name))
+fn sign_out(login: Login) {
+  shared_state.change(Shared, (hall, tx) => hall.sign_out(edit tx, login))
 }
 
 pub fn handle_connection(edit connection: listener.Connection) {
@@ -35,15 +35,15 @@ pub fn handle_connection(edit connection: listener.Connection) {
   connection.idle_timeout = forever
   var is_too_long = false
   loop {
-    outbox = shared_state.change(Shared, (hall, _) => hall.mail.collect(guest.name))
+    outbox = shared_state.change(Shared, (hall, _) => hall.mail.collect(guest.login))
     connection.send(outbox.text)
     if outbox.is_last { return }
 
     connection.mark_idle()
     line = connection.read_line_or(
       max_line_size,
-      mail.arrival_for(guest.name),
-      () => shared_state.read(Shared, hall => hall.mail.is_waiting_for(guest.name)),
+      mail.arrival_for(guest.login.name),
+      () => shared_state.read(Shared, hall => hall.mail.is_waiting_for(guest.login)),
     ) catch :too_long {
       // `skip_line` would ignore the mail for as long as the line went on, even a goodbye. One byte
       // is kept, so that the line still counts as unfinished.
@@ -53,7 +53,7 @@ pub fn handle_connection(edit connection: listener.Connection) {
     }
 
     bytes = line else continue
-    shared_state.change(Shared, (hall, _) => hall.note_line(guest.name))
+    shared_state.change(Shared, (hall, _) => hall.note_line(guest.login))
     if is_too_long {
       tell(guest, "! That line is too long.")
     } else {
@@ -73,8 +73,8 @@ fn sign_in(edit connection: listener.Connection) -> Guest {
       continue
     }
 
-    if shared_state.change(Shared, (hall, tx) => hall.sign_in(edit tx, name)) {
-      return Guest { name }
+    if shared_state.change(Shared, (hall, tx) => hall.sign_in(edit tx, name)) is some(login) {
+      return Guest { login }
     }
 
     connection.send("! That name is taken. Try another.\n")
@@ -85,7 +85,7 @@ fn sign_in(edit connection: listener.Connection) -> Guest {
 fn answer(guest: Guest, line: Str) {
   if line.is_blank() { return }
   wanted = command.parse(line) else return tell(guest, "! I don't understand that. Try 'help'.")
-  shared_state.change(Shared, (hall, tx) => hall.obey(edit tx, guest.name, wanted)) catch e {
+  shared_state.change(Shared, (hall, tx) => hall.obey(edit tx, guest.login, wanted)) catch e {
     message = match e {
       Refusal(reason) => reason.message
       game.Refusal(reason) => screen.refusal(reason)
@@ -96,7 +96,9 @@ fn answer(guest: Guest, line: Str) {
 }
 
 fn tell(guest: Guest, line: Str) {
-  shared_state.change(Shared, (hall, tx) => hall.mail.tell(edit tx, guest.name, line))
+  shared_state.change(Shared, (hall, tx) => {
+    if hall.mail.is_current(guest.login) { hall.mail.tell(edit tx, guest.login.name, line) }
+  })
 }
 
 // The listener calls this whenever a connection ends, unless handle_connection returned normally.
