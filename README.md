@@ -43,6 +43,10 @@ A line that begins with `>` means that it's your move:
 | `cut 60 early 15` | do the same, and add 15 chips to the early (or `late`) part |
 | `take early` | choose the early (or `late`) part |
 
+When a game starts, you alone are told a code. If you lose your connection, reconnect and type
+`back CODE` in place of your name. The game waits one turn time for you, and then a bot plays until
+you're back. `leave` and `quit` give up the seat for good.
+
 The other commands are `tables`, `look`, `leave`, `help` and `quit`.
 
 ## What's proved
@@ -117,5 +121,6 @@ stay taken until a restart.
 | bot | the moves that the server makes for a seat |
 | command, refusal, guide, screen, report | what players type and read |
 | room, hall, mail | one table, all the tables, and each player's outbox |
+| codes | the secret codes that take a seat back |
 | sorted_names | the index that `tables` reads |
 | talk, clockwork, main | one connection, the timers, and startup |

@@ -25,6 +25,13 @@ pub fn parse_name(line: Str) -> Text? {
   if is_name(name) { name } else { none }
 }
 
+// Reads the code in `back CODE`, which is typed in place of a name.
+pub fn parse_code(line: Str) -> Text? {
+  lower = line.lower_ascii()
+  ["back", code] = lower.words().list() else return none
+  code
+}
+
 pub fn parse(line: Str) -> Command? {
   lower = line.lower_ascii()
   match lower.words().list() {
@@ -60,3 +67,5 @@ expect parse(each("cut 0", "cut 101", "cut 60 7", "cut 60 late -7", "take both")
 expect parse("cut 60 late 99999999999999999999999") is none
 expect parse_name(" Ann2 ") == "ann2"
 expect parse_name(each("", "ann lee", "thirteenchars", "a\rb", "é")) is none
+expect parse_code(" Back  A1b2 ") == "a1b2"
+expect parse_code(each("back", "back a b", "ann lee")) is none

@@ -36,6 +36,7 @@ pub const help = """
     take early        choose the early (or late) part
     look              show the table again
     leave             get up from your table
+    back CODE         in place of your name, return to a game that you were cut off from
     rules             explain the game
     help              show this list
     quit              disconnect

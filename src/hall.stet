@@ -1,6 +1,7 @@
 // The state that all connections share, and what each command does to it. A change runs on a draft,
 // so if it fails or panics, the state stays as it was and the other connections carry on.
 import shared_state { SharedState, Table, Tx, Visitor }
+import ./codes { Codes }
 import ./command { Command, Play }
 import ./guide
 import ./mail { Login, Mail }
@@ -23,6 +24,7 @@ pub type Hall {
   rooms: Table<Text, Room> = Table(),
   room_names: Table<Text, Text> = Table(),  // by the name of each player who has a seat
   unattended: Table<Text, ()> = Table(),    // the rooms that are playing on with everyone absent
+  codes: Codes = Codes(),
   open_rooms: SortedNames = SortedNames(),
 }
 
@@ -32,6 +34,7 @@ fn Hall.visit_tables(edit self, edit visitor: Visitor) {
   @rooms.visit(edit visitor)
   @room_names.visit(edit visitor)
   @unattended.visit(edit visitor)
+  @codes.visit_tables(edit visitor)
   @open_rooms.visit_tables(edit visitor)
 }
 
@@ -41,6 +44,8 @@ pub fn new(pace: Pace, idle_time: Duration) -> SharedState<Hall> {
 
 // Returns none if the name is taken.
 pub fn Hall.sign_in(edit self, edit tx: Tx, name: Str) -> Login? {
+  claim if (old @room_names).has(name) { result is none and identical(self, old self) }
+
   if @mail.is_open(name) or @room_names.has(name) { return none }
   login = @mail.open(name)
   @note_line(login)
@@ -49,6 +54,20 @@ pub fn Hall.sign_in(edit self, edit tx: Tx, name: Str) -> Login? {
     name,
     "Welcome, {name}. Type 'rules' to learn the game, 'join den' to play, or 'help'.",
   )
+  login
+}
+
+// Signs in as the holder of a code, in place of any connection that they still have.
+pub fn Hall.take_back(edit self, edit tx: Tx, code: Str) -> Login {
+  claim if succeeds { (old @codes).is_held_by(code, result.name) }
+  claim before Room.take_back(_, _, _, name) { (old @codes).is_held_by(code, name) }
+
+  name = @codes.redeem(code)
+  login = @mail.open(name)
+  @note_line(login)
+  room_name = copy @room_names.at(name)
+  @rooms.at_to_edit(room_name).take_back(edit @mail, edit tx, name)
+  @settle(room_name)
   login
 }
 
@@ -126,6 +145,9 @@ fn Hall.play(edit self, edit tx: Tx, name: Str, play: Play) {
   }
 
   @settle(room_name)
+  if play is :start {
+    for person in @rooms.at(room_name).people() { @codes.issue(edit @mail, edit tx, person) }
+  }
 }
 
 pub fn Hall.rooms_due(self, now: MonotonicTime) -> List<Text> {
@@ -155,12 +177,13 @@ pub fn Hall.abandon_game(edit self, edit tx: Tx, room_name: Str) {
 
 fn Hall.room_name_of(self, name: Str) -> Text { @room_names.get(name) else fail Refusal.not_seated }
 
-// Frees the names that a room no longer keeps, closes it if its time has come, and lists it or not.
+// Frees the codes and names that a room no longer keeps, and closes, counts or lists the room.
 pub fn Hall.settle(edit self, room_name: Str) {
   edit room = @rooms.get_to_edit(room_name) else return
   @unattended.remove(room_name)
   if room.is_unattended() and @unattended.size() >= max_unattended { room.clear_table() }
   for name in room.collect_released() {
+    @codes.revoke(name)
     if not @mail.is_open(name) { @room_names.remove(name) }
   }
 
@@ -203,6 +226,7 @@ fn Hall.join(edit self, edit tx: Tx, name: Str, room_name: Str, word: Text?) {
 fn Hall.leave(edit self, edit tx: Tx, name: Str, room_name: Str) {
   @rooms.at_to_edit(room_name).leave(edit @mail, edit tx, name)
   @room_names.remove(name)
+  @codes.revoke(name)
   @settle(room_name)
 }
 

@@ -6,6 +6,7 @@ import server/listener
 import ./clockwork
 import ./game { Game }
 import ./hall { Hall, Shared }
+import ./mail { Mail }
 import ./report
 import ./room { Pace, Room }
 import ./sealed/odds
@@ -29,6 +30,10 @@ claim never uses Room.make_own_move except [Hall.advance]
 
 // A person only sits down by joining, which checks the table's word.
 claim never uses Room.sit except [Room.join, Room.add_bot]
+
+// A seat only gets a new connection by its code. `sign_in` refuses the name of anyone with a seat.
+claim never uses Room.take_back except [Hall.take_back]
+claim never uses Mail.open except [Hall.sign_in, Hall.take_back]
 
 type Pause = Duration where it >= 0s
 type TimeLimit = Duration where it > 0s

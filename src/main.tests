@@ -583,3 +583,161 @@ test "leaving at the last moment doesn't make a move wait longer" with scenarios
     expect receive("ann").contains("bob takes ")
   })
 }
+
+const no_such_code = "! No seat has that code. What's your name?\n"
+
+// The line that takes back the seat whose code is in this text.
+fn back_line(heard: Str) -> Text {
+  (_, rest) = heard.cut_text("If you lose your connection, reconnect and type '")
+  "{rest?.cut('\'').0 else panic("no code was sent")}\n"
+}
+
+// Starts a game with no pause, and has ann cut for ed. Returns the line that takes his seat back.
+fn offer_to_ed() -> Text {
+  for name in ["ann", "ed"] { _ = send(name, "{name}\njoin den\n") }
+  anns = back_line(send("ann", "start\n"))
+  eds = back_line(receive("ed"))
+  expect anns != eds
+  expect send("ann", "cut 60\n").ends_with("ed is choosing.\n")
+  eds
+}
+
+test "a dropped player takes their seat back with their code" with scenarios {
+  with_flags("--pause 0s", () => {
+    back = offer_to_ed()
+    _ = receive("ed")
+    position = send("ed", "look\n")
+    close("ed")
+    expect receive("ann") == "ed has lost the connection.\n"
+
+    expect send("new", "ed\n").ends_with("! That name is taken. Try another.\n")
+    expect send("new", each("back ed\n", "back ?!\n", "{back.trim()}0\n")) == no_such_code
+    expect send("new", back.upper_ascii()) == "Welcome back, ed.\n{position}"
+    expect receive("ann") == "ed is back.\n"
+    expect send("new", "take early\n").starts_with("ed takes places 51-60.")
+  })
+}
+
+test "a code takes a seat from a connection that still seems alive" with scenarios {
+  with_flags("--pause 0s", () => {
+    back = offer_to_ed()
+    _ = receive("ed")
+    _ = send("ed", each("", "take la", "x".repeat(300)))
+    expect send("new", back).contains("Welcome back, ed.\n")
+    expect_closed("ed", "Your seat was taken back from another connection.\n")
+
+    wait(10s)
+    expect receive("ann") == "ed is back.\n"
+    expect send("new", "take early\n").starts_with("ed takes places 51-60.")
+  })
+}
+
+test "when several connections race for a seat, just one is left with it" with scenarios {
+  with_flags("--pause 0s", () => {
+    back = offer_to_ed()
+    clients = ["ed", "second", "third"]
+    lines: List<Text> = ["{"look\n".repeat(20)}take late\n", back, back]
+    heard = simulate(only: [], () => tasks.map_index(3, i => send(clients[i], lines[i])))
+
+    expect heard.count(text => text.ends_with("from another connection.\n")) == 2
+
+    // The first connection's move only counts if it came before the others.
+    wait(5s)
+    news = receive("ann")
+    expect news.count("ed is back.") == 2 and not news.contains("lost the connection")
+    expect news.cut_text("ed is back.").1?.contains("ed takes") == false
+  })
+}
+
+test "dropping and returning buys no time" with scenarios {
+  with_flags("--pause 0s --turn-time 3s", () => {
+    back = offer_to_ed()
+    start = checkpoint().at - 100
+    for time in [1s, 2s] {
+      wait_until(start, time)
+      close("ed")
+      expect send("ed", back).contains("> Your choice")
+    }
+
+    wait_until(start, 2700ms)
+    expect not receive("ann").contains("ed takes")
+    wait_until(start, 3200ms)
+    expect receive("ann").starts_with("ed is out of time, so a coin chooses.\n")
+  })
+}
+
+test "a bot's moves stand, and it stops when the player is back" with scenarios {
+  with_flags("--pause 2s --turn-time 10s", () => {
+    for name in ["ann", "ed"] { _ = send(name, "{name}\njoin den\n") }
+    back = back_line(send("ed", "start\n"))
+    close("ed")
+    wait(3s)
+    _ = send("ann", "cut 60\n")
+    while not receive("ann").ends_with("ed is cutting for ann.\n") {}
+    start = checkpoint().at - 100
+
+    // The bot was about to cut. He has what's left of the turn time, and no more.
+    wait(1s)
+    heard = send("ed", back)
+    expect heard.contains("> Your cut") and heard.contains("51-60") and heard.contains("61-75")
+    wait_until(start, 9700ms)
+    expect receive("ann") == "ed is back.\n"
+    wait_until(start, 10_200ms)
+    expect receive("ann").starts_with("ed is out of time, so a deed is halved.\n")
+  })
+}
+
+test "a lone player can return to their game, until they give up the seat" with scenarios {
+  with_flags("--pause 0s", () => {
+    back = back_line(send("ann", "ann\njoin den\nbot\nstart\n"))
+    _ = receive("ann")
+    position = send("ann", "look\n")
+    expect position.contains("> Your cut")
+    close("ann")
+    wait(1s)
+    expect send("ann", back).ends_with("name?\nWelcome back, ann.\n{position}")
+
+    _ = send("ann", each("quit\n", "leave\n"))
+    expect send("new", back).ends_with(no_such_code)
+    expect send("new", "cy\njoin den\n").contains("cy sits down. At the table: cy.\n")
+  })
+}
+
+test "a code is spent when its game ends, and the next game has a new one" with scenarios {
+  is_absent = each(true, false)
+  with_flags("--pause 0s --turn-time 3s", () => {
+    back = offer_to_ed()
+    if is_absent { close("ed") }
+    _ = if is_absent { play_to_the_end(["ann"]) } else { play_to_the_end(["ann", "ed"]) }
+    expect send("new", back).ends_with(no_such_code)
+
+    if is_absent {
+      expect send("ed", "ed\njoin den\n").contains("ed sits down.")
+    }
+
+    next = back_line(send("ed", "start\n"))
+    expect send("new", back) == no_such_code
+    expect send("new", next).starts_with("Welcome back, ed.")
+  })
+}
+
+test "a seat can be taken back three times in ten seconds" with scenarios {
+  with_flags("--pause 0s", () => {
+    back = offer_to_ed()
+    for client in ["first", "second", "third"] {
+      expect send(client, back).contains("Welcome back")
+    }
+
+    expect receive("ann").ends_with("ed is back.\n".repeat(3))
+
+    refusal = "! That seat has been taken back too often. Try again in a few seconds.\n"
+    expect send("fourth", back).ends_with("name?\n{refusal}")
+    wait(8s)
+    expect send("fourth", back.repeat(5)) == refusal.repeat(5)
+    expect receive("ann") == ""
+    expect send("third", "look\n").contains("> Your choice")
+
+    wait(2s)
+    expect send("fourth", back).starts_with("Welcome back")
+  })
+}

@@ -16,6 +16,7 @@ type Sitter {
   offers: Int = 0,
   bill: F64 = 0.0,
   judgment: F64 = 0.0,
+  code: Text = "",
   unread: Text = "",
 }
 
@@ -114,6 +115,13 @@ fn Referee.start(edit self, players: Int, people: Int) {
 
   for deed in @deeds { @sitters[deed.holder].bill += @worth(deed) }
   @all_hear("\np0 starts the game, with 10s for each move.\n{@board()}")
+  for seat in @people() {
+    code = Text(@peek(seat, 1)[0].cut_last(' ').1?.trim_suffix("'.") else "")
+    expect code.size >= 10 and code.bytes.all(byte => byte.is_letter() or byte.is_digit())
+    expect not @sitters.any(sitter => sitter.code == code)
+    @sitters[seat].code = code
+    @hears(seat, "If you lose your connection, reconnect and type 'back {code}'.")
+  }
 }
 
 fn Referee.roll(edit self) {

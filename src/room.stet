@@ -43,7 +43,8 @@ pub type Room {
   sitters: List<Sitter> = [],
   arrivals: Window = Window(),
   game: Game? = none,
-  due: MonotonicTime = MonotonicTime.distant_future(),  // when the game moves on by itself
+  due: MonotonicTime = MonotonicTime.distant_future(),      // when the game moves on by itself
+  last_step: MonotonicTime = MonotonicTime.distant_past(),  // when it began to wait for that
   last_game_end: MonotonicTime = MonotonicTime.distant_past(),
   released: List<Text> = [],  // the people whose game has ended, until the hall collects them
 }
@@ -68,6 +69,11 @@ pub fn Room.is_unattended(self) -> Bool { not @sitters.any(sitter => sitter.kind
 
 // Whether nobody is here, and nobody could come back.
 pub fn Room.is_deserted(self) -> Bool { not @sitters.any(sitter => sitter.kind.is_own_seat) }
+
+// Those who are here, or could come back.
+pub fn Room.people(self) -> List<Text> {
+  @sitters.filter(sitter => sitter.kind.is_own_seat).map(sitter => sitter.name)
+}
 
 pub fn Room.collect_released(edit self) -> List<Text> { replace(edit @released, []) }
 
@@ -171,13 +177,39 @@ pub fn Room.lose_connection(edit self, edit mail: Mail, edit tx: Tx, name: Str) 
   require @is_playing()
 
   // It changes nothing in the game, nor its clock, nor anyone else's seat.
-  claim @game == old @game and @due == old @due
+  claim @game == old @game and @due == old @due and @last_step == old @last_step
   claim every seat, sitter in old @sitters {
     if sitter.name != name { @sitters[seat] == sitter }
   }
 
   @sitters[@seat_of(name)].kind = :absent
   @announce(edit mail, edit tx, "{name} has lost the connection.")
+}
+
+// The person needn't be absent, since a connection can seem alive long after it's lost.
+pub fn Room.take_back(edit self, edit mail: Mail, edit tx: Tx, name: Str) {
+  require @is_playing()
+
+  // It changes nothing in the game, nor anyone else's seat or time, and gains no time.
+  claim @game == old @game and @last_step == old @last_step
+  claim @due == old @due or @due == @last_step + @pace.turn_time
+  claim every seat, sitter in old @sitters {
+    if sitter.name != name {
+      @sitters[seat] == sitter and (@game?.mover() != seat or @due == old @due)
+    }
+  }
+
+  seat = @sitters.find_where(sitter => sitter.kind.is_own_seat and sitter.name == name)
+    else panic("a code is spent when its seat is given up")
+  @sitters[seat].kind = :person
+  if @game?.mover() == seat { @due = @last_step + @pace.turn_time }
+  for other in @sitters {
+    if other.kind is :person and other.name != name {
+      mail.tell(edit tx, other.name, "{name} is back.")
+    }
+  }
+
+  mail.tell(edit tx, name, "Welcome back, {name}.\n{@look(name)}")
 }
 
 pub fn Room.look(self, name: Str) -> Text {
@@ -309,7 +341,8 @@ fn Room.continue_with(edit self, edit mail: Mail, edit tx: Tx, take game: Game) 
   spec waits_for_person = (old game).mover() is some(seat) and (old self).waits_for(seat)
   claim if @game is not none {
     any Clock.monotonic() returned now {
-      @due == now + if waits_for_person { @pace.turn_time } else { @pace.pause }
+      @last_step == now
+        and @due == now + if waits_for_person { @pace.turn_time } else { @pace.pause }
     }
   }
 
@@ -326,7 +359,8 @@ fn Room.continue_with(edit self, edit mail: Mail, edit tx: Tx, take game: Game) 
   }
 
   is_person_to_move = game.mover() is some(seat) and @sitters[seat].kind.is_waited_for
-  @due = Clock.monotonic() + if is_person_to_move { @pace.turn_time } else { @pace.pause }
+  @last_step = Clock.monotonic()
+  @due = @last_step + if is_person_to_move { @pace.turn_time } else { @pace.pause }
   @game = game
 }
 
@@ -346,7 +380,7 @@ pub fn Room.abandon_game(edit self, edit mail: Mail, edit tx: Tx) {
 // Ends the game. Only the bots and the people who are here keep their seats.
 pub fn Room.clear_table(edit self) {
   @game = none
-  @released.append(@sitters.filter(sitter => sitter.kind.is_own_seat).map(sitter => sitter.name))
+  @released.append(@people())
   @sitters.retain(sitter => sitter.kind is :person | :bot)
   @due = MonotonicTime.distant_future()
   @last_game_end = Clock.monotonic()

@@ -1,4 +1,4 @@
-// Handles one connection: it asks for a name, and then reads commands and sends the player's mail.
+// Handles one connection: it asks for a name or a code, and then reads commands and sends mail.
 import net
 import shared_state
 import tasks
@@ -68,7 +68,20 @@ fn sign_in(edit connection: listener.Connection) -> Guest {
   connection.send("{guide.banner}\n")
   loop {
     connection.mark_idle()
-    name = command.parse_name(connection.read_line(max_line_size).utf8_lossy()) else {
+    line = connection.read_line(max_line_size).utf8_lossy()
+    if command.parse_code(line) is some(code) {
+      login = shared_state.change(
+        Shared,
+        (hall, tx) => hall.take_back(edit tx, code),
+      ) catch reason {
+        connection.send("! {reason.message}\n")
+        continue
+      }
+
+      return Guest { login }
+    }
+
+    name = command.parse_name(line) else {
       connection.send("! A name is 1 to 12 letters or digits. What's yours?\n")
       continue
     }
