@@ -1,4 +1,5 @@
 // What clients can do to each other, however fast they type.
+import random { Rng }
 import sim
 import tasks
 import server/listener
@@ -6,7 +7,13 @@ import server/scenarios { write_bytes }
 import ./game { Cut }
 import ./talk
 
-with Shared = new(Pace { pause: 1s, turn_time: 2m }, 30m)
+// What each player's client remembers: the last code that it was sent.
+shared port Notebook = Codebook { write, code_of }
+type Codebook { codes: Map<Text, Text> = Map() }
+fn Codebook.write(edit self, name: Str, code: Str) { @codes[name] = code }
+fn Codebook.code_of(self, name: Str) -> Text? { @codes.get(name) }
+
+with Shared = new(Pace { pause: 1s, turn_time: 2m }, 30m), Notebook = Codebook {}
 
 type Stranger = mal | max
 
@@ -15,6 +22,9 @@ type Trick =
   | join_with_word
   | leave
   | reconnect
+  | drop
+  | take_back
+  | quit
   | add_bot
   | start
   | cut
@@ -42,7 +52,13 @@ fn disconnect(name: Str) {
 
 fn news_for(name: Str) -> Text {
   login = login_of(name) else return ""
-  shared_state.change(Shared, (hall, _) => hall.mail.collect(login)).text
+  news = shared_state.change(Shared, (hall, _) => hall.mail.collect(login)).text
+  for rest in news.split_text("type 'back ").list()[1..] { Notebook.write(name, rest.cut('\'').0) }
+  news
+}
+
+fn take_back(code: Str) -> Login? {
+  shared_state.change(Shared, (hall, tx) => hall.take_back(edit tx, code)) catch _ { none }
 }
 
 fn perform(name: Str, trick: Trick, room_name: Str) {
@@ -58,8 +74,20 @@ fn perform(name: Str, trick: Trick, room_name: Str) {
     :tables => attempt(name, :tables)
     :help => attempt(name, :help)
     :rules => attempt(name, :rules)
-    :reconnect => {
+    :quit => {
+      attempt(name, :quit)
       disconnect(name)
+    }
+    :drop => {
+      _ = news_for(name)
+      disconnect(name)
+    }
+    :take_back => {
+      _ = news_for(name)
+      _ = take_back(Notebook.code_of(name) else "")
+    }
+    :reconnect => {
+      perform(name, :drop, room_name)
       _ = shared_state.change(Shared, (hall, tx) => hall.sign_in(edit tx, name))
     }
   }
@@ -90,6 +118,27 @@ test "whatever others do, they send a seated player no more than a modem could c
     }
 
     expect news_for("ann").size < 4000
+  }
+}
+
+test "dropping and returning as fast as possible sends the table six lines in ten seconds" {
+  for name in ["ann", "mal"] {
+    connect(name)
+    for trick in [Trick.join, :start] { perform(name, trick, "den") }
+  }
+
+  wait(1s)
+  _ = news_for("ann")
+  perform("mal", :drop, "den")
+  _ = news_for("ann")
+  for _ in 0..3 {
+    for _ in 0..100 {
+      for trick in [Trick.take_back, :drop] { perform("mal", trick, "den") }
+      wait(100ms)
+    }
+
+    expect news_for("ann") == "mal is back.\nmal has lost the connection.\n".repeat(3)
+    wait(1s)
   }
 }
 
@@ -136,7 +185,7 @@ test "no command takes longer because there are many tables" {
           perform("mal", step, "t")
         }
 
-        _ = news_for("mal")
+        for step in [Trick.take_back, :leave, :reconnect] { perform("mal", step, "t") }
       }
     })
   }
@@ -182,6 +231,20 @@ type Event =
 
 type Events = List<Event> where it.size <= 30
 
+fn happen(event: Event) {
+  match event {
+    :act(guest, trick, venue) => perform(guest.name, trick, venue.name)
+    :begin(guest, venue) => for trick in [Trick.join, :add_bot, :start] {
+      perform(guest.name, trick, venue.name)
+    }
+    :fill(guest) => for _ in 0..5 { attempt(guest.name, :play(:add_bot)) }
+    :play_out => for _ in 0..150 { wait(2m) }
+    :abandon(venue) => {
+      shared_state.change(Shared, (hall, tx) => hall.abandon_game(edit tx, venue.name))
+    }
+  }
+}
+
 fn rooms_with_a_free_seat() -> List<Text> {
   shared_state.read(Shared, hall => hall.rooms.keys_where((_, room) => room.is_open()).sorted())
 }
@@ -190,23 +253,61 @@ test "the tables that are listed are always those with a free seat" (events: Eve
   connect("viewer")
   for guest in Guest.all { connect(guest.name) }
   for event in events {
-    match event {
-      :act(guest, trick, venue) => perform(guest.name, trick, venue.name)
-      :begin(guest, venue) => for trick in [Trick.join, :add_bot, :start] {
-        perform(guest.name, trick, venue.name)
-      }
-      :fill(guest) => for _ in 0..5 { attempt(guest.name, :play(:add_bot)) }
-      :play_out => for _ in 0..150 { wait(2m) }
-      :abandon(venue) => {
-        shared_state.change(Shared, (hall, tx) => hall.abandon_game(edit tx, venue.name))
-      }
-    }
-
+    happen(event)
     _ = news_for("viewer")
     attempt("viewer", :tables)
     listed = news_for("viewer").lines()[1..].map(line => Text(line.trim().cut(':').0))
     expect listed == rooms_with_a_free_seat()
   }
+}
+
+// A test with parameters would otherwise get generated draws, with which a die may never leave.
+shared type FairRandom { rng: Rng }
+
+FairRandom is Random {
+  fn below(edit self, n: Int) -> Int { @rng.below(n) }
+  fn bytes(edit self, n: Int) -> List<u8> { List.filled_by(n, _ => u8(@rng.below(256))) }
+}
+
+test "a code only takes its own seat in a running game, and nothing outlasts the games" (
+  events: Events,
+) with Random = FairRandom { rng: random.new(1) } {
+  for guest in Guest.all { connect(guest.name) }
+  var holders = Map<Text, Text>()
+  for event in events {
+    happen(event)
+    if event is :abandon(venue) {
+      shared_state.change(Shared, (hall, _) => hall.settle(venue.name))
+    }
+
+    for guest in Guest.all {
+      news = news_for(guest.name)
+      for code, holder in holders { expect holder == guest.name or not news.contains(code) }
+      if Notebook.code_of(guest.name) is some(code) {
+        expect holders.get_or_insert(code, guest.name) == guest.name
+      }
+    }
+  }
+
+  _ = tasks.sleep(11s)
+  for code, holder in holders {
+    room_name = shared_state.read(Shared, hall => copy hall.room_names.get(holder))
+    is_live = Notebook.code_of(holder) == code and is_playing(room_name else "")
+    expect take_back(code)?.name == if is_live { some(holder) } else { none }
+  }
+
+  for guest in Guest.all { disconnect(guest.name) }
+  happen(:play_out)
+  for code, _ in holders { expect take_back(code) is none }
+  expect shared_state.read(Shared, hall => {
+    [
+      hall.rooms.size(),
+      hall.room_names.size(),
+      hall.unattended.size(),
+      hall.last_lines.size(),
+      hall.open_rooms.size(),
+    ]
+  }) == [0, 0, 0, 0, 0]
 }
 
 // Stands in for a bug in a command: the list names a table that isn't there, so `tables` panics.

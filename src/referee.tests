@@ -4,7 +4,7 @@
 // nothing there can tell of an expected value.
 import random { Rng }
 import unicode
-import server/scenarios { write_bytes }
+import server/scenarios { close, write_bytes }
 import ./main
 import ./plays { plain_rents }
 
@@ -17,6 +17,9 @@ type Sitter {
   bill: F64 = 0.0,
   judgment: F64 = 0.0,
   code: Text = "",
+  is_away: Bool = false,
+  is_covered: Bool = false,
+  last_return: Int = -4,  // the roll after which they last came back
   unread: Text = "",
 }
 
@@ -48,8 +51,11 @@ fn Deed.text(self) -> Text {
 
 fn Referee.name(self, seat: Int) -> Text { @sitters[seat].name }
 
+// The people who are connected.
 fn Referee.people(self) -> List<Int> {
-  List.filled_by(@sitters.size, seat => seat).filter(seat => @sitters[seat].is_person)
+  List
+    .filled_by(@sitters.size, seat => seat)
+    .filter(seat => @sitters[seat].is_person and not @sitters[seat].is_away)
 }
 
 fn Referee.dice_left(self) -> Text { @dice.with_noun("die", "dice") }
@@ -194,6 +200,34 @@ fn Referee.take_turn(edit self) {
   @deeds.sort_by(deed => deed.first)
 }
 
+// Anyone but the first person may lose their connection, or come back. Four rolls between returns
+// keep them within the limit of three in ten seconds.
+fn Referee.come_and_go(edit self, prompts: [Text]) {
+  for seat in 1..@sitters.size {
+    if not @sitters[seat].is_person { continue }
+    name = @name(seat)
+    if not @sitters[seat].is_away and @rng.below(12) == 0 {
+      expect @sitters[seat].unread == ""
+      close(name)
+      @sitters[seat].is_away = true
+      @all_hear("{name} has lost the connection.")
+    }
+
+    if @sitters[seat].is_away and @rolls >= @sitters[seat].last_return + 4 and @rng.below(3) == 0 {
+      @send(seat, "back {@sitters[seat].code}\n")
+      @all_hear("{name} is back.")
+      @hears(seat, "THE LAST DICE STANDING\nWhat's your name?\nWelcome back, {name}.")
+      @hears(seat, "{@dice_left()} left.\n{@board()}\n{prompts[seat]}")
+      @sitters[seat] = Sitter {
+        ..@sitters[seat],
+        is_away: false,
+        is_covered: false,
+        last_return: @rolls,
+      }
+    }
+  }
+}
+
 // Who ends up making a move.
 type Mover = person | clock | bot
 
@@ -201,7 +235,14 @@ type Mover = person | clock | bot
 // them. Then that person may leave or stall. The first one stays, to keep the table open.
 fn Referee.wait_for(edit self, mover: Int, prompts: [Text], move: Str, refusal: Str) -> Mover {
   for seat in @people() { @hears(seat, prompts[seat]) }
-  if not @sitters[mover].is_person { return :bot }
+  if not @sitters[mover].is_person or @sitters[mover].is_covered { return :bot }
+
+  @come_and_go(prompts)
+  if @sitters[mover].is_away {
+    @all_hear("A bot will play for {@name(mover)} until they return.")
+    @sitters[mover].is_covered = true
+    return :bot
+  }
 
   for seat in @people() {
     @send(seat, if seat == mover { "look\n" } else { "look\n{move}\n" })
@@ -351,6 +392,11 @@ test "everyone is sent just what the plain model expects, at a table of any size
     // Those who left have been sent nothing since.
     for sitter in referee.sitters[..people].filter(sitter => not sitter.is_person) {
       expect sitter.unread == "" and write_bytes(sitter.name, "", 1s).bytes().is_empty()
+    }
+
+    for sitter in referee.sitters[..people] {
+      reply = write_bytes("latecomer", "back {sitter.code}\n", 1s).bytes()
+      expect reply.ends_with("! No seat has that code. What's your name?\n")
     }
   })
 }
