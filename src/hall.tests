@@ -174,7 +174,7 @@ test "listing the tables is quick, however many there are" {
   expect news_for("p9999").ends_with("and 9980 more\n")
 }
 
-// The commands need about a seventh of this limit, and merely counting the tables would exceed it.
+// The commands need about a fifth of this limit, and merely counting the tables would exceed it.
 test "no command takes longer because there are many tables" {
   open_a_table_each(10_000)
   connect("mal")
