@@ -105,8 +105,8 @@ pub fn Hall.dismiss_if_idle(edit self, edit tx: Tx, name: Str) {
 }
 
 // The seat is given up at once, since a connection can take a while to end.
-fn Hall.dismiss(edit self, edit tx: Tx, name: Str, last_line: Str) {
-  @mail.say_goodbye(edit tx, name, last_line)
+fn Hall.dismiss(edit self, edit tx: Tx, name: Str, farewell: Str) {
+  @mail.say_goodbye(edit tx, name, farewell)
   @last_lines.remove(name)
   if @room_names.get(name) is some(room_name) { @leave(edit tx, name, copy room_name) }
 }

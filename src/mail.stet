@@ -54,8 +54,8 @@ pub fn Mail.tell(edit self, edit tx: Tx, name: Str, lines: Str) {
   tx.wake_all(arrival_for(name))
 }
 
-pub fn Mail.say_goodbye(edit self, edit tx: Tx, name: Str, last_line: Str) {
-  @tell(edit tx, name, last_line)
+pub fn Mail.say_goodbye(edit self, edit tx: Tx, name: Str, farewell: Str) {
+  @tell(edit tx, name, farewell)
   @boxes.at_to_edit(name).outbox.is_last = true
 }
 

@@ -58,7 +58,7 @@ spec fn is_played_by(game: Game, sitters: [Sitter]) -> Bool {
 
 pub fn Room.new(pace: Pace, take word: Text?) -> Room { Room { pace, word } }
 
-// Whether anyone at all could sit down.
+// Whether the table is public and has a free seat.
 pub fn Room.is_open(self) -> Bool {
   @word is none and @game is none and @sitters.size < max_players
 }

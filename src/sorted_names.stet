@@ -66,6 +66,7 @@ pub fn SortedNames.first(self, count: Size) -> List<Text> {
     for letter in reverse letters { to_visit.push("{prefix}{letter}") }
   }
 
+  if @held.is_empty() { return found }
   found.extend(@held)
   found.sort()
   found.truncate(count)
