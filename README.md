@@ -45,7 +45,8 @@ A line that begins with `>` means that it's your move:
 
 When a game starts, you alone are told a code. If you lose your connection, reconnect and type
 `back CODE` in place of your name. The game waits one turn time for you, and then a bot plays until
-you're back. `leave` and `quit` give up the seat for good.
+you're back. A seat can be taken back three times in ten seconds. `leave` and `quit` give it up for
+good. At most 1,000 tables play on with all of their people absent.
 
 The other commands are `tables`, `look`, `leave`, `help` and `quit`.
 
@@ -80,18 +81,30 @@ At a table:
 - A player's command only makes the move that it names, for the seat that has their name. Reading
   the command, and knowing whose connection it came from, are only tested.
 - The server only moves once the time that it set has come, and it gives a person the whole turn
-  time. Leaving a game changes no other player's seat or time. That the server does move then, so
-  that every game ends, is only tested.
+  time, even an absent one, until a bot has taken over. Leaving a game changes no other player's
+  seat or time, and makes no move later. That the server does move then, so that every game ends, is
+  only tested.
 - A bot's seat gets just the move that the bot picked, and a late person's gets the careless one.
   Those moves are always legal, and picking one never panics.
-- A table's word never changes, and a `join` without it is refused, uses no arrival and sends no
-  news. That the word does let you in, and that `tables` leaves the table out, are only tested.
+- A table's word never changes, and a table refuses a `join` without it, with no arrival used and no
+  news sent. That the word does let you in, and that `tables` leaves the table out, are only tested.
+- A name that has a seat only gets a new connection by a code that's on record for that name, and
+  issuing a code sends mail to nobody else. That codes are random, work, and are spent when they
+  should be, and that no other message has one in it, is only tested.
+- Once a connection has been replaced, it gets none of its player's mail, and its commands and its
+  closing change nothing. Knowing which connection is the latest is only tested.
+- At its table, a drop or a return changes nothing in the game, nor anyone else's seat or time. A
+  return can only reset the clock to one turn time after the move was first asked for. When a table
+  with everyone absent closes is only tested.
+- The idle time never disconnects someone who sits in a running game. When it disconnects the others
+  is only tested.
 - The reckoning is only worked out for the report on a game that's over. The compiler keeps the
   server from calling anything else in src/sealed/, or looking up a deed's worth by another route.
   It wouldn't stop a new public constant there, or a second formula elsewhere. That no such figure
   is sent is only tested.
 - Abandoning a game after a panic can't itself panic, and puts its table back in the index that
-  `tables` reads, if it's public and has a free seat. Printing that list is only tested.
+  `tables` reads, if it's public and has a free seat. Printing that list is only tested, and so is
+  the step after, which frees the game's codes and its absent players' names.
 
 ## What's only tested
 
@@ -100,13 +113,15 @@ At a table:
 - That luck is just what the rolls did to your chips and deeds, and averages out.
 - The deal, and the text that's sent. src/referee.tests plays a game for each mix of people and
   bots beside a plain model, which has to account for every byte before the reckoning from just the
-  dice and the moves. It then checks the printed figures against the second formula.
+  dice and the moves, while people drop and return. It then checks the printed figures against the
+  second formula.
 - How well the bots play, and which deed the turn clock halves, and where.
 - Names, tables, slow and silent clients, and commands that race with each other or the clock.
 - That nobody can flood another player with news, and that no command slows down as tables open.
 - That a panic in a roll, or in sending its news, ends only that game, and that one in a player's
   command ends only their connection.
 - Load: test/run.stet plays a hundred full tables at once, and checks the printed results.
+  test/absent.stet leaves 1,001 tables unattended, and returns to each.
 
 Apart from the two cases above, it isn't proved that the code never panics. Ranges and lookups are
 checked at run time. If one failed while a player was being signed out, their name and seat would

@@ -99,6 +99,13 @@ pub fn Hall.idle_players(self, now: MonotonicTime) -> List<Text> {
 
 // The player may have typed or gone since `idle_players` named them, so this looks again.
 pub fn Hall.dismiss_if_idle(edit self, edit tx: Tx, name: Str) {
+  // Silence never costs anyone a game that's running.
+  claim if (old @room_names).get(name) is some(room_name)
+      and (old @rooms).get(room_name) is some(room)
+      and room.is_playing() {
+    identical(self, old self)
+  }
+
   if @last_lines.get(name) is some(last_line) and @is_idle(name, last_line, Clock.monotonic()) {
     @dismiss(edit tx, name, guide.silent_too_long)
   }

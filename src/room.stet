@@ -153,8 +153,8 @@ fn Room.sit(edit self, edit mail: Mail, edit tx: Tx, sitter: Sitter) {
 }
 
 pub fn Room.leave(edit self, edit mail: Mail, edit tx: Tx, name: Str) {
-  // Leaving changes nothing in the game, nor anyone else's seat or time.
-  claim @game == old @game
+  // Leaving changes nothing in the game, nor anyone else's seat or time, and makes no move later.
+  claim @game == old @game and @due <= old @due
   claim every seat, sitter in old @sitters {
     if @game is some(game) and sitter.name != name {
       @sitters[seat] == sitter and (game.mover() != seat or @due == old @due)
