@@ -261,6 +261,18 @@ test "the tables that are listed are always those with a free seat" (events: Eve
   }
 }
 
+test "a code is refused as soon as its game is abandoned" {
+  connect("bob")
+  happen(:begin(:bob, :den))
+  _ = news_for("bob")
+  if each(true, false) { disconnect("bob") }
+  before = login_of("bob")
+
+  happen(:abandon(:den))
+  expect take_back(Notebook.code_of("bob") else panic("no code was sent")) is none
+  expect login_of("bob") == before
+}
+
 // A test with parameters would otherwise get generated draws, with which a die may never leave.
 shared type FairRandom { rng: Rng }
 

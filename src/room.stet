@@ -188,8 +188,6 @@ pub fn Room.lose_connection(edit self, edit mail: Mail, edit tx: Tx, name: Str) 
 
 // The person needn't be absent, since a connection can seem alive long after it's lost.
 pub fn Room.take_back(edit self, edit mail: Mail, edit tx: Tx, name: Str) {
-  require @is_playing()
-
   // It changes nothing in the game, nor anyone else's seat or time, and gains no time.
   claim @game == old @game and @last_step == old @last_step
   claim @due == old @due or @due == @last_step + @pace.turn_time
@@ -198,6 +196,9 @@ pub fn Room.take_back(edit self, edit mail: Mail, edit tx: Tx, name: Str) {
       @sitters[seat] == sitter and (@game?.mover() != seat or @due == old @due)
     }
   }
+
+  // An abandoned game's codes are only revoked in a later step.
+  if not @is_playing() { fail Refusal.no_such_code }
 
   seat = @sitters.find_where(sitter => sitter.kind.is_own_seat and sitter.name == name)
     else panic("a code is spent when its seat is given up")
