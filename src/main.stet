@@ -36,13 +36,14 @@ claim never uses Room.take_back except [Hall.take_back]
 claim never uses Mail.open except [Hall.sign_in, Hall.take_back]
 
 type Pause = Duration where it >= 0s
-type TimeLimit = Duration where it > 0s
+type TurnTime = Duration where it > 0s
+type IdleTime = Duration where it > 0s
 
 data Options is cli.Cli {
-  listen: net.Address,         // where players connect
-  pause: Pause = 1s,           // the wait before each roll, and each move by a bot
-  turn_time: TimeLimit = 2m,   // how long a player has for a move
-  idle_time: TimeLimit = 30m,  // how long a player who isn't in a game may be silent
+  listen: net.Address,        // where players connect
+  pause: Pause = 1s,          // the wait before each roll, and each move by a bot
+  turn_time: TurnTime = 2m,   // how long a player has for a move
+  idle_time: IdleTime = 30m,  // how long a player who isn't in a game may be silent
 }
 
 // The exit code is 2 for a bad option, and 1 for any other failure.
