@@ -1,12 +1,10 @@
 # Notes
 
 ## Open questions about the spec
-The owner has settled the earlier ones. These are decided here, and the owner may want them otherwise.
+The owner has settled the earlier ones. This one is decided here, and the owner may want it otherwise.
 
-- **Should wrong guesses at a table's word be limited?** They aren't, so a program can find a short
-  or common word in seconds. A limit for each table would let a stranger lock friends out.
-- **Should a pause that's longer than the turn time be refused?** It isn't. A bot's move then takes
-  the whole pause, even when it plays for someone who is away.
+- **Should someone who is absent when a match ends be able to take a title?** They can, since only
+  `leave` and `quit` rule that out. So a player can hang up in the first game, and win on a bot's play.
 
 ## Rules that must always hold
 1. Every unfilled place belongs to exactly one deed, and a filled place belongs to none.
@@ -17,20 +15,24 @@ The owner has settled the earlier ones. These are decided here, and the owner ma
 4. Each choice is judged only by the dice remaining when it was made. Taking the better part never
    counts against you.
 5. My result is exactly my judgment plus my luck.
-6. Nobody is shown an expected value until the last die has left.
+6. Nobody is shown an expected value from a game until its last die has left.
 7. No other player can move for me or spend my chips, and nobody can hold up my game for ever.
 8. No other player can flood me with news, and so get me disconnected.
 9. Only someone with my code can take my seat, and nobody else is ever sent it.
 10. Dropping and returning changes no deed, chip or bill, and can't hold up or flood the others. No
     move waits longer than the turn time in all, however often its player drops and returns.
 11. Nobody sits at a private table without its word.
+12. My standing is exactly the sum of my own figures in this match's finished games, whichever seats
+    I had.
+13. In as many successive games of a match as there are players, each has every seat once.
+14. Nobody can make a break outlast the turn time.
 
 ## Other rules
 - The deed and the chips in a cut are the cutter's own. Rent is paid after the sixes have left.
 - The chooser pays half of what the two parts are worth together, and everyone pays for the deeds
   that they're dealt. Those prices stay on a sealed bill until the end.
 - Everyone starts with 100 chips and two deeds of about the same length, dealt round the table in
-  the order of joining. The game opens with a roll.
+  the order of the seats. In a single game, that's the order of joining. The game opens with a roll.
 - There's one cut between two rolls, and a cutter can't pass. Both parts have at least one place,
   and deeds never merge.
 - The cut goes round the table, past anyone who has no deed of two places. When nobody has one, the
@@ -55,14 +57,28 @@ The owner has settled the earlier ones. These are decided here, and the owner ma
 - If a bug stops a roll or one of the server's own moves, that game ends with no reckoning. Its
   players keep their table, and can start again.
 - Bots go by a rule of thumb, which they misjudge by up to a fifth. They stay for the next game.
-- Anyone at a table may add a bot or start the game. Nobody can join during a game.
+- Anyone at a table may add a bot, or start a game or a match. Nobody can join during a game.
+- A match counts as one running game, breaks included, in the rules here for joining, codes, kept
+  seats and names, bots that play for people, unattended tables and idling. If a bug stops one of its
+  games, the match ends too, with no titles.
+- `match` with any one word but a number from 2 to 12 is told the range, whatever else is wrong.
+- A match's first game is seated in the order of joining. For each later one, the first player moves
+  to the end. Afterward the table is in the order of joining again.
+- Standings have the best total result first, and ties in the order of joining. A shared win counts
+  for each sharer. A match title goes to the best total, which may be a bot's, and a tie is shared.
+- The row of someone who has left a match reads `ed (left)` from then on. Their seat can still win a
+  game, which counts in that row, but it can't take a match title.
+- A break ends as soon as no connected person is unready, even if that's because the last one dropped
+  or left, and one turn time after the reckoning at the latest. Someone who returns in a break is
+  awaited again, unless they were ready. A second `ready`, or one outside a break, is refused.
 - A table that's opened with a word is private until it closes, and joining it takes that word. A
   wrong or missing word is refused even if the table is full or playing, uses no arrival, and is
-  told to nobody there. A word for a public table is refused too.
+  told to nobody there. Guesses aren't limited. A word for a public table is refused too.
 - A table takes at most 20 arrivals in any 10 seconds, and tells anyone else to try again.
 - The name of a player or a table, and a table's word, is 1 to 12 ASCII letters or digits, and is put
   in lower case. A player's name is theirs only while they're connected, or their seat is kept.
 - `tables` lists the first 20 public tables that have a free seat, by name, and counts the rest.
+- The server refuses to start if `--pause` is longer than `--turn-time`, even if one is the default.
 - A line may have 256 bytes. A bad or longer one gets a reply that begins with `!`, but one that's
   too long before a name is given ends the connection.
 - A client is disconnected if it's silent for a minute before giving a name or partway through a
