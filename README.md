@@ -18,10 +18,10 @@ worth, and splits your result into judgment and luck:
     tmp/main --listen 127.0.0.1:6666
 
 `--turn-time 2m` is how long a player has for a move, and `--pause 1s` is the wait before each roll
-and each move by a bot. `--idle-time 30m` is how long a player who isn't in a game may go without
-sending a line before they're disconnected. A client that keeps typing keeps its place, even with
-blank lines, so such clients can still fill the server. Nothing is saved, and there are no accounts
-or encryption.
+and each move by a bot. The pause can't be longer than the turn time. `--idle-time 30m` is how long a
+player who isn't in a game may go without sending a line before they're disconnected. A client that
+keeps typing keeps its place, even with blank lines, so such clients can still fill the server.
+Nothing is saved, and there are no accounts or encryption.
 
 Connect with any line client, such as `nc 127.0.0.1 6666`. To play a bot, type:
 

@@ -49,6 +49,10 @@ data Options is cli.Cli {
 // The exit code is 2 for a bad option, and 1 for any other failure.
 fn main() {
   Options { listen: address, pause, turn_time, idle_time } = cli.read<Options>("last-dice")
+  if pause > turn_time {
+    fail cli.invalid("last-dice", "--pause can't be longer than --turn-time")
+  }
+
   with Shared = hall.new(Pace { pause, turn_time }, idle_time) {
     has_listened = listener.serve(
       address.host,

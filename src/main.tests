@@ -2,7 +2,7 @@
 // race can be repeated.
 import sim
 import tasks
-import server/scenarios { checkpoint, close, send_sigterm, wait, write_bytes }
+import server/scenarios { checkpoint, close, run_command, send_sigterm, wait, write_bytes }
 
 fn with_server(scenario: fn()) {
   scenarios.run(main, settings: ["--listen", "127.0.0.1:8090"], scenario)
@@ -64,6 +64,16 @@ test "a shutdown doesn't wait for an idle player" with scenarios {
     expect since.exit_codes() == [0]
     expect checkpoint().at - since.at < 1000
     expect receive("ann") == "The server is shutting down.\n"
+  })
+}
+
+test "a pause may be as long as the turn time, but no longer" with scenarios {
+  flags = each("--pause 3s --turn-time 2s", "--turn-time 999ms", "--pause 121s")
+  with_flags("--pause 2s --turn-time 2s", () => {
+    sign_in("ann")
+    refused = run_command("--listen 127.0.0.1:8091 {flags}")
+    expect refused.exit_code == 2 and refused.stdout == ""
+    expect refused.stderr.contains("--pause can't be longer than --turn-time")
   })
 }
 
