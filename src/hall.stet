@@ -240,5 +240,6 @@ fn Hall.leave(edit self, edit tx: Tx, name: Str, room_name: Str) {
 fn Hall.lose_connection(edit self, edit tx: Tx, name: Str, room_name: Str) {
   if not @rooms.at(room_name).is_playing() { return @leave(edit tx, name, room_name) }
   @rooms.at_to_edit(room_name).lose_connection(edit @mail, edit tx, name)
+  @mail.close(name)  // If the table closes now, `settle` only frees the names that have no outbox.
   @settle(room_name)
 }

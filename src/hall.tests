@@ -208,9 +208,10 @@ test "a thousand tables play on with everyone absent, and one more closes at onc
   for i in 0..=1000 { expect is_playing("t{i}") }
 
   // The last one there may leave or be cut off.
-  if each(true, false) { attempt("bob", :leave) } else { disconnect("bob") }
+  if each(true, false) { attempt("bob", :leave) }
+  disconnect("bob")
   expect not is_playing("t1000") and is_playing("t999")
-  connect("p1000")
+  for name in ["p1000", "bob"] { connect(name) }
 
   // A game that ends makes room for another.
   shared_state.change(Shared, (hall, tx) => hall.abandon_game(edit tx, "t0"))
