@@ -1,15 +1,25 @@
-// What players read when the last die has left.
+// What players read when the last die has left: the reckoning, and a match's standings.
 import ./game { Game, starting_chips }
+import ./matches { Match, Score }
 import ./screen { columns, range }
 import ./sealed/odds { Worth }
 import ./sealed/reckoning { Account, Verdict, reckon }
 
-pub fn final_report(game: Game) -> Text {
+// `scores` has the figures that `text` shows, in the order of the seats.
+pub data Report { text: Text, scores: List<Score> }
+
+pub fn final_report(game: Game) -> Report {
   proved require game.phase is :over
 
   reckoning = reckon(game)
   accounts = reckoning.accounts
-  """
+  scores = List.filled_by(accounts.size, seat => {
+    Account { net, judgment, luck, .. } = accounts[seat]
+    is_winner = accounts.all(other => other.net <= net)
+    Score { name: game.players[seat].name, wins: Int(is_winner), net, judgment, luck }
+  })
+
+  text = """
 
     THE RECKONING
     {trades(game, reckoning.verdicts)}
@@ -17,9 +27,36 @@ pub fn final_report(game: Game) -> Text {
     Your result is your chips, less the {starting_chips} that you began with and your bill.
     {results(game, accounts)}
 
-    Winner: {leaders(game, accounts.map(account => account.net))}
-    Best judgment: {leaders(game, accounts.map(account => account.judgment))}
-    Best luck: {leaders(game, accounts.map(account => account.luck))}
+    Winner: {leaders(scores, score => score.net)}
+    Best judgment: {leaders(scores, score => score.judgment)}
+    Best luck: {leaders(scores, score => score.luck)}
+    """
+  Report { text, scores }
+}
+
+// `departed` names those who have left the match.
+pub fn standings(contest: Match, departed: [Text]) -> Text {
+  if contest.finished == 0 { return "No game of this match has finished yet." }
+
+  var rows: List<List<Text>> = [["", "wins", "result", "=", "judgment", "+", "luck"]]
+  for total in contest.totals.sorted_by(total => -total.net) {
+    Score { name, wins, net, judgment, luck } = total
+    label = if departed.has(name) { "{name} (left)" } else { name }
+    rows.push([label, "{wins}", signed(net), "", signed(judgment), "", signed(luck)])
+  }
+
+  """
+    STANDINGS after {contest.finished} of {contest.length} games
+    {columns(rows, [:left, :right, :right, :left, :right, :left, :right])}
+    """
+}
+
+pub fn titles(contest: Match, departed: [Text]) -> Text {
+  stayers = contest.totals.filter(total => not departed.has(total.name))
+  """
+    Match winner: {leaders(stayers, total => total.net)}
+    Match judgment: {leaders(stayers, total => total.judgment)}
+    Match luck: {leaders(stayers, total => total.luck)}
     """
 }
 
@@ -74,13 +111,9 @@ fn results(game: Game, accounts: [Account]) -> Text {
   columns(rows, [:left, :right, :right, :right, :left, :right, :left, :right])
 }
 
-// Names the player with the highest score, or all of those who share it.
-fn leaders(game: Game, scores: [Worth]) -> Text {
-  best = scores.max() else panic("a game has players")
-  var names = List<Text>()
-  for seat, score in scores {
-    if score == best { names.push(game.players[seat].name) }
-  }
-
+// Names the player with the highest figure, or all of those who share it.
+fn leaders(scores: [Score], figure: fn(Score) -> Worth) -> Text {
+  best = scores.map(score => figure(score)).max() else panic("someone is still playing")
+  names = scores.filter(score => figure(score) == best).map(score => score.name)
   "{names.join(" and ")} ({signed(best)})"
 }

@@ -348,7 +348,7 @@ fn Room.continue_with(edit self, edit mail: Mail, edit tx: Tx, take game: Game) 
   }
 
   if game.phase is :over {
-    @announce(edit mail, edit tx, report.final_report(game))
+    @announce(edit mail, edit tx, report.final_report(game).text)
     @clear_table()
     return @announce(edit mail, edit tx, play_again)
   }
