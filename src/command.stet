@@ -2,6 +2,8 @@
 
 import ./deeds { Place, Side }
 import ./game { Cut }
+import ./matches { Length }
+import ./refusal { Refusal }
 
 pub type Command =
   | help
@@ -13,7 +15,7 @@ pub type Command =
   | play(Play)
 
 // The commands that only concern the player's own table.
-pub type Play = look | add_bot | start | cut(Cut) | choose(Side)
+pub type Play = look | add_bot | start | start_match(Length?) | standings | cut(Cut) | choose(Side)
 
 // Other players see a name, so it mustn't be able to pass for a message or move their cursor.
 fn is_name(word: Str) -> Bool {
@@ -45,6 +47,9 @@ pub fn parse(line: Str) -> Command? {
     ["look"] => :play(:look)
     ["bot"] => :play(:add_bot)
     ["start"] => :play(:start)
+    ["match"] => :play(:start_match(none))
+    ["match", games] => :play(:start_match(parse_length(games) else fail Refusal.match_length))
+    ["standings"] => :play(:standings)
     ["cut", after] => :play(:cut(Cut { after: try parse_place(after) }))
     ["cut", after, side, chips] => :play(:cut(Cut {
       after: try parse_place(after),
@@ -58,6 +63,8 @@ pub fn parse(line: Str) -> Command? {
 
 fn parse_place(word: Str) -> Place? { Place.of(try word.parse_digits(10)) }
 
+fn parse_length(word: Str) -> Length? { Length.of(try word.parse_digits(10)) }
+
 expect parse("  HELP ") == :help
 expect parse("join Den") == :join("den", none)
 expect parse("join den Plum") == :join("den", "plum")
@@ -65,6 +72,8 @@ expect parse(each("help me", "join", "join a!", "join den a!", "join den plum pi
 expect parse("cut 60 late 7") == :play(:cut(Cut { after: 60, chips: 7, sweetened: :late }))
 expect parse(each("cut 0", "cut 101", "cut 60 7", "cut 60 late -7", "take both")) is none
 expect parse("cut 60 late 99999999999999999999999") is none
+expect parse("Match 12") == :play(:start_match(12))
+expect parse("match {each("1", "13", "-2", "2.5", "two", "9".repeat(30))}") fails :match_length
 expect parse_name(" Ann2 ") == "ann2"
 expect parse_name(each("", "ann lee", "thirteenchars", "a\rb", "é")) is none
 expect parse_code(" Back  A1b2 ") == "a1b2"

@@ -147,12 +147,14 @@ fn Hall.play(edit self, edit tx: Tx, name: Str, play: Play) {
     :look => @mail.tell(edit tx, name, room.look(name))
     :add_bot => room.add_bot(edit @mail, edit tx)
     :start => room.start(edit @mail, edit tx, name)
+    :start_match(length) => room.start_match(edit @mail, edit tx, name, length)
+    :standings => @mail.tell(edit tx, name, room.standings())
     :cut(cut) => room.cut(edit @mail, edit tx, room.seat_of(name), cut)
     :choose(side) => room.choose(edit @mail, edit tx, room.seat_of(name), side)
   }
 
   @settle(room_name)
-  if play is :start {
+  if play is :start | :start_match(_) {
     for person in @rooms.at(room_name).people() { @codes.issue(edit @mail, edit tx, person) }
   }
 }

@@ -751,3 +751,122 @@ test "a seat can be taken back three times in ten seconds" with scenarios {
     expect send("fourth", back).starts_with("Welcome back")
   })
 }
+
+// Has each player follow the prompts until a game of a match is over, and returns all that each was
+// sent. It says `ready` for nobody.
+fn play_to_standings(names: [Str]) -> List<Text> {
+  var transcripts = names.map(_ => Text("")), moves = names.map(_ => Text("look\n"))
+  while not transcripts.all(transcript => transcript.contains("STANDINGS")) {
+    for i, name in names {
+      if transcripts[i].contains("STANDINGS") { continue }
+      heard = send(name, moves[i])
+      transcripts[i].add(heard)
+      moves[i] = example_move(heard)
+    }
+  }
+
+  transcripts
+}
+
+// The first table of standings in this text, with its title.
+fn standings_in(heard: Str) -> Text {
+  lines = (heard.cut_text("STANDINGS").1 else panic("there are no standings")).lines()
+  end = lines[1..].find_where(line => not line.starts_with("  ")) else lines.size - 1
+  "STANDINGS{lines[..end + 1].join("\n")}\n"
+}
+
+type Chips = Decimal(2)
+
+// The result, judgment and luck in a player's row of the first table in this text.
+fn figures(heard: Str, name: Str) -> List<Chips> {
+  rows = (heard.cut_text("judgment  +").1 else panic("there's no table")).lines()
+  row = rows.first_where(line => line.starts_with("  {name} ")) else panic("{name} has no row")
+  row.words().list().last_items(3).filter_map(word => Chips.read(word.trim_prefix("+")))
+}
+
+// Checks that a player's last standing is the sum of their figures in these games' reckonings.
+fn expect_totals(games: [Text], name: Str) {
+  standing = figures(standings_in(games[games.size - 1]), name)
+  expect standing == List.filled_by(3, i => games.sum(game => figures(game, name)[i]))
+}
+
+test "a match moves the seats round, adds up the results and gives three titles" with scenarios {
+  with_flags("--pause 0s", () => {
+    for name in ["ann", "ed"] { _ = send(name, "{name}\njoin den\n") }
+    var heard = send("ann", "bot\nmatch\n")
+    var games = List<Text>()
+    for order in [["ann", "ed", "ada-bot"], ["ed", "ada-bot", "ann"], ["ada-bot", "ann", "ed"]] {
+      game = play_to_standings(["ann", "ed"])[0]
+      heard.add(game)
+      games.push(game)
+      expect heard.contains("""
+        Game {games.size} of 3.
+          {order[0].pad_end(7)}  100 chips  1-17, 52-68
+          {order[1].pad_end(7)}  100 chips  18-34, 69-84
+          {order[2].pad_end(7)}  100 chips  35-51, 85-100
+        """)
+
+      first_trade = game.cut_text("edge\n").1?.words().list() else panic("no deed was cut")
+      expect first_trade[1] == order[0] and first_trade[5] == order[1]
+      expect standings_in(game).starts_with("STANDINGS after {games.size} of 3 games\n")
+      for name in order { expect_totals(games, name) }
+    }
+
+    ending = games[2].lines().last_items(6).map(line => Text(line.cut(':').0))
+    expect ending[..5] == ["", "Match winner", "Match judgment", "Match luck", ""]
+    expect ending[5] == "Type 'start' to play again, or 'leave'."
+    expect heard.count("Match winner") == 1 and heard.count("type 'back ") == 1
+    expect send("ann", "look\n") == "At the table: ann, ed, ada-bot.\n"
+  })
+}
+
+test "a match needs two players and 2 to 12 games, and a single game isn't one" with scenarios {
+  with_flags("--pause 0s", () => {
+    sign_in("ann")
+    expect send("ann", "match\nstandings\n").count("! You aren't at a table.") == 2
+    expect send("ann", "join den\nmatch 2\n").contains("! A game needs two players.")
+    _ = send("ann", "bot\n")
+    expect send("ann", "match 0\nmatch 1\nmatch 13\n") == "! A match has 2 to 12 games.\n".repeat(3)
+    expect send("ann", "standings\n") == "! No match is going on. Type 'match'.\n"
+
+    var heard = send("ann", "start\nmatch\nstandings\n")
+    expect heard.contains("! A game is going on") and heard.contains("! No match is going on.")
+    heard.add(play_to_the_end(["ann"])[0])
+    for word in ["Game 1 of", "STANDINGS", "Match", "ready"] { expect not heard.contains(word) }
+  })
+}
+
+test "standings only change at a reckoning, and each match's begin from nothing" with scenarios {
+  with_flags("--pause 0s", () => {
+    _ = send("ann", "ann\njoin den\nbot\n")
+    for _ in 0..2 {
+      expect send("ann", "match 2\nstandings\n")
+        .contains("\nNo game of this match has finished yet.\n")
+      first = play_to_standings(["ann"])[0]
+      for name in ["ann", "ada-bot"] { expect_totals([first], name) }
+
+      var heard = send("ann", "look\n")
+      while not heard.contains("THE RECKONING") {
+        heard = send("ann", "standings\n{example_move(heard)}")
+        expect heard.contains("THE RECKONING") or standings_in(heard) == standings_in(first)
+      }
+
+      expect send("ann", "standings\n").starts_with("! No match is going on.")
+    }
+  })
+}
+
+test "a panic ends a match with no titles, and the table is in the order of joining again"
+    with scenarios, Jam = Switch {} {
+  sim.allow_panics(1)
+  scenarios.run(main_with_jamming_dice, settings: ["--listen", "127.0.0.1:8090"], () => {
+    back = back_line(send("ann", "ann\njoin den\nbot\nbot\nmatch\n"))
+    _ = play_to_standings(["ann"])
+    Jam.set(true)
+    wait(5s)
+    expect receive("ann") == "The game can't go on.\n\nType 'start' to play again, or 'leave'.\n"
+    expect send("ann", "standings\n").starts_with("! No match is going on.")
+    expect send("ann", "tables\n").ends_with("  den: ann, ada-bot, blaise-bot\n")
+    expect send("new", back).ends_with(no_such_code)
+  })
+}

@@ -10,6 +10,8 @@ pub table Refusal | message: Str {
   game_is_on      | "A game is going on at that table."
   no_game         | "No game is going on. Type 'start'."
   too_few_players | "A game needs two players. Type 'bot' to add one."
+  match_length    | "A match has 2 to 12 games."
+  no_match        | "No match is going on. Type 'match'."
   no_such_code    | "No seat has that code. What's your name?"
   seat_busy       | "That seat has been taken back too often. Try again in a few seconds."
 }

@@ -5,8 +5,9 @@ import ./bot
 import ./deeds { Seat, Side, max_players }
 import ./game { Cut, Face, Game, Turn }
 import ./mail { Mail }
+import ./matches { Length, Match, Score }
 import ./refusal { Refusal }
-import ./report
+import ./report { Report }
 import ./screen
 
 // `pause` comes before each roll and each bot's move, so that people can follow the game.
@@ -35,7 +36,8 @@ const arrival_limit = WindowLimit { n: 20, per: 10s }
 
 const play_again = "\nType 'start' to play again, or 'leave'."
 
-// While a game is on, `sitters` is in the order of its seats. A game that's over is dropped.
+// `sitters` is in the order of the seats, which is the order of joining except during a match. A
+// game or a match that's over is dropped.
 // A method that fails may leave a Room half changed, and relies on the hall's draft being dropped.
 pub type Room {
   pace: Pace,
@@ -43,6 +45,7 @@ pub type Room {
   sitters: List<Sitter> = [],
   arrivals: Window = Window(),
   game: Game? = none,
+  contest: Match? = none,
   due: MonotonicTime = MonotonicTime.distant_future(),      // when the game moves on by itself
   last_step: MonotonicTime = MonotonicTime.distant_past(),  // when it began to wait for that
   last_game_end: MonotonicTime = MonotonicTime.distant_past(),
@@ -60,10 +63,11 @@ pub fn Room.new(pace: Pace, take word: Text?) -> Room { Room { pace, word } }
 
 // Whether the table is public and has a free seat.
 pub fn Room.is_open(self) -> Bool {
-  @word is none and @game is none and @sitters.size < max_players
+  @word is none and not @is_playing() and @sitters.size < max_players
 }
 
-pub fn Room.is_playing(self) -> Bool { @game is not none }
+// A match counts as one running game.
+pub fn Room.is_playing(self) -> Bool { @game is not none or @contest is not none }
 
 pub fn Room.is_unattended(self) -> Bool { not @sitters.any(sitter => sitter.kind is :person) }
 
@@ -73,6 +77,10 @@ pub fn Room.is_deserted(self) -> Bool { not @sitters.any(sitter => sitter.kind.i
 // Those who are here, or could come back.
 pub fn Room.people(self) -> List<Text> {
   @sitters.filter(sitter => sitter.kind.is_own_seat).map(sitter => sitter.name)
+}
+
+fn Room.departed(self) -> List<Text> {
+  @sitters.filter(sitter => sitter.kind is :departed).map(sitter => sitter.name)
 }
 
 pub fn Room.collect_released(edit self) -> List<Text> { replace(edit @released, []) }
@@ -141,12 +149,12 @@ pub fn Room.add_bot(edit self, edit mail: Mail, edit tx: Tx) {
 }
 
 fn Room.require_free_seat(self) {
-  if @game is not none { fail Refusal.game_is_on }
+  if @is_playing() { fail Refusal.game_is_on }
   if @sitters.size == max_players { fail Refusal.table_full }
 }
 
 fn Room.sit(edit self, edit mail: Mail, edit tx: Tx, sitter: Sitter) {
-  proved require @game is none
+  proved require not @is_playing()
 
   @sitters.push(sitter)
   @announce(edit mail, edit tx, "{sitter.name} sits down. At the table: {@roster()}.")
@@ -163,7 +171,7 @@ pub fn Room.leave(edit self, edit mail: Mail, edit tx: Tx, name: Str) {
 
   @announce(edit mail, edit tx, "{name} leaves the table.")
   seat = @seat_of(name)
-  if @game is none {
+  if not @is_playing() {
     @sitters.remove(seat)
     return
   }
@@ -219,11 +227,36 @@ pub fn Room.look(self, name: Str) -> Text {
   if screen.prompt(game, @seat_of(name)) is some(prompt) { "{status}\n{prompt}" } else { status }
 }
 
-pub fn Room.start(edit self, edit mail: Mail, edit tx: Tx, name: Str) {
-  if @game is not none { fail Refusal.game_is_on }
+pub fn Room.standings(self) -> Text {
+  contest = @contest else fail Refusal.no_match
+  report.standings(contest, @departed())
+}
+
+fn Room.require_can_start(self) {
+  if @is_playing() { fail Refusal.game_is_on }
   if @sitters.size < 2 { fail Refusal.too_few_players }
-  game = Game(@sitters.map(sitter => sitter.name))
+}
+
+pub fn Room.start(edit self, edit mail: Mail, edit tx: Tx, name: Str) {
+  @require_can_start()
   @announce(edit mail, edit tx, "\n{name} starts the game, with {@pace.turn_time} for each move.")
+  @deal(edit mail, edit tx)
+}
+
+// With no length, there's a game for each player.
+pub fn Room.start_match(edit self, edit mail: Mail, edit tx: Tx, name: Str, length: Length?) {
+  @require_can_start()
+  @contest = Match(@sitters.map(sitter => sitter.name), length else @sitters.size)
+  @announce(edit mail, edit tx, "\n{name} starts a match, with {@pace.turn_time} for each move.")
+  @deal(edit mail, edit tx)
+}
+
+fn Room.deal(edit self, edit mail: Mail, edit tx: Tx) {
+  game = Game(@sitters.map(sitter => sitter.name))
+  if @contest is some(contest) {
+    @announce(edit mail, edit tx, "\nGame {contest.progress()}.")
+  }
+
   @announce(edit mail, edit tx, screen.board(game))
   @continue_with(edit mail, edit tx, game)
 }
@@ -248,6 +281,7 @@ pub fn Room.choose(edit self, edit mail: Mail, edit tx: Tx, seat: Seat, side: Si
 // Takes the step that has fallen due.
 pub fn Room.advance(edit self, edit mail: Mail, edit tx: Tx) {
   @make_own_move(edit mail, edit tx) catch _ { panic("the server's own move was refused") }
+  if @game is none and @contest is not none { @deal(edit mail, edit tx) }
 }
 
 fn Room.make_own_move(edit self, edit mail: Mail, edit tx: Tx) {
@@ -348,9 +382,9 @@ fn Room.continue_with(edit self, edit mail: Mail, edit tx: Tx, take game: Game) 
   }
 
   if game.phase is :over {
-    @announce(edit mail, edit tx, report.final_report(game).text)
-    @clear_table()
-    return @announce(edit mail, edit tx, play_again)
+    Report { text, scores } = report.final_report(game)
+    @announce(edit mail, edit tx, text)
+    return @end_game(edit mail, edit tx, scores)
   }
 
   for seat, sitter in @sitters {
@@ -363,6 +397,22 @@ fn Room.continue_with(edit self, edit mail: Mail, edit tx: Tx, take game: Game) 
   @last_step = Clock.monotonic()
   @due = @last_step + if is_person_to_move { @pace.turn_time } else { @pace.pause }
   @game = game
+}
+
+fn Room.end_game(edit self, edit mail: Mail, edit tx: Tx, scores: [Score]) {
+  if edit @contest is some(contest) {
+    contest.record(scores)
+    @sitters.push(@sitters.remove(0))
+  }
+
+  if @contest is some(contest) {
+    @announce(edit mail, edit tx, "\n{report.standings(contest, @departed())}")
+    if not contest.is_over() { return }
+    @announce(edit mail, edit tx, "\n{report.titles(contest, @departed())}")
+  }
+
+  @clear_table()
+  @announce(edit mail, edit tx, play_again)
 }
 
 // This follows a panic, and a second would end the server. A missing outbox may have caused the
@@ -378,9 +428,13 @@ pub fn Room.abandon_game(edit self, edit mail: Mail, edit tx: Tx) {
   }
 }
 
-// Ends the game. Only the bots and the people who are here keep their seats.
+// Ends the game, and any match. Only the bots and the people who are here keep their seats.
 pub fn Room.clear_table(edit self) {
   @game = none
+  if @contest.take() is some(contest) {
+    @sitters = List.filled_by(@sitters.size, player => @sitters[contest.seat_of(player)])
+  }
+
   @released.append(@people())
   @sitters.retain(sitter => sitter.kind is :person | :bot)
   @due = MonotonicTime.distant_future()

@@ -97,8 +97,10 @@ fn sign_in(edit connection: listener.Connection) -> Guest {
 // A mistyped line doesn't close the connection, since that would cost a player their game.
 fn answer(guest: Guest, line: Str) {
   if line.is_blank() { return }
-  wanted = command.parse(line) else return tell(guest, "! I don't understand that. Try 'help'.")
-  shared_state.change(Shared, (hall, tx) => hall.obey(edit tx, guest.login, wanted)) catch e {
+  {
+    wanted = command.parse(line) else return tell(guest, "! I don't understand that. Try 'help'.")
+    shared_state.change(Shared, (hall, tx) => hall.obey(edit tx, guest.login, wanted))
+  } catch e {
     message = match e {
       Refusal(reason) => reason.message
       game.Refusal(reason) => screen.refusal(reason)
