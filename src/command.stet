@@ -15,7 +15,15 @@ pub type Command =
   | play(Play)
 
 // The commands that only concern the player's own table.
-pub type Play = look | add_bot | start | start_match(Length?) | standings | cut(Cut) | choose(Side)
+pub type Play =
+  | look
+  | add_bot
+  | start
+  | start_match(Length?)
+  | standings
+  | ready
+  | cut(Cut)
+  | choose(Side)
 
 // Other players see a name, so it mustn't be able to pass for a message or move their cursor.
 fn is_name(word: Str) -> Bool {
@@ -50,6 +58,7 @@ pub fn parse(line: Str) -> Command? {
     ["match"] => :play(:start_match(none))
     ["match", games] => :play(:start_match(parse_length(games) else fail Refusal.match_length))
     ["standings"] => :play(:standings)
+    ["ready"] => :play(:ready)
     ["cut", after] => :play(:cut(Cut { after: try parse_place(after) }))
     ["cut", after, side, chips] => :play(:cut(Cut {
       after: try parse_place(after),

@@ -149,6 +149,7 @@ fn Hall.play(edit self, edit tx: Tx, name: Str, play: Play) {
     :start => room.start(edit @mail, edit tx, name)
     :start_match(length) => room.start_match(edit @mail, edit tx, name, length)
     :standings => @mail.tell(edit tx, name, room.standings())
+    :ready => room.ready(edit @mail, edit tx, name)
     :cut(cut) => room.cut(edit @mail, edit tx, room.seat_of(name), cut)
     :choose(side) => room.choose(edit @mail, edit tx, room.seat_of(name), side)
   }

@@ -12,6 +12,9 @@ pub table Refusal | message: Str {
   too_few_players | "A game needs two players. Type 'bot' to add one."
   match_length    | "A match has 2 to 12 games."
   no_match        | "No match is going on. Type 'match'."
+  in_break        | "The next game hasn't begun."
+  no_break        | "You only need 'ready' between the games of a match."
+  already_ready   | "You're ready already."
   no_such_code    | "No seat has that code. What's your name?"
   seat_busy       | "That seat has been taken back too often. Try again in a few seconds."
 }

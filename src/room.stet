@@ -25,7 +25,11 @@ table Kind | is_waited_for: Bool | is_own_seat: Bool {
   bot      | false               | false
 }
 
-data Sitter { name: Text, kind: Kind }
+// `is_ready` only counts in a break.
+data Sitter { name: Text, kind: Kind, is_ready: Bool = false }
+
+// Whether a break goes on for them.
+fn Sitter.is_awaited(self) -> Bool { @kind is :person and not @is_ready }
 
 // No person's name has a hyphen.
 const bot_names: List<Text> = ["ada-bot", "blaise-bot", "carl-bot", "pierre-bot", "thomas-bot"]
@@ -66,8 +70,10 @@ pub fn Room.is_open(self) -> Bool {
   @word is none and not @is_playing() and @sitters.size < max_players
 }
 
-// A match counts as one running game.
+// A match counts as one running game, breaks included.
 pub fn Room.is_playing(self) -> Bool { @game is not none or @contest is not none }
+
+fn Room.is_in_break(self) -> Bool { @game is none and @contest is not none }
 
 pub fn Room.is_unattended(self) -> Bool { not @sitters.any(sitter => sitter.kind is :person) }
 
@@ -179,6 +185,7 @@ pub fn Room.leave(edit self, edit mail: Mail, edit tx: Tx, name: Str) {
   @sitters[seat].kind = :departed
   @announce(edit mail, edit tx, "A bot will play out {name}'s hand.")
   if @game?.mover() == seat { @due = min(@due, Clock.monotonic() + @pace.pause) }
+  @end_break_if_ready(edit mail, edit tx)
 }
 
 pub fn Room.lose_connection(edit self, edit mail: Mail, edit tx: Tx, name: Str) {
@@ -192,6 +199,7 @@ pub fn Room.lose_connection(edit self, edit mail: Mail, edit tx: Tx, name: Str) 
 
   @sitters[@seat_of(name)].kind = :absent
   @announce(edit mail, edit tx, "{name} has lost the connection.")
+  @end_break_if_ready(edit mail, edit tx)
 }
 
 // The person needn't be absent, since a connection can seem alive long after it's lost.
@@ -222,10 +230,18 @@ pub fn Room.take_back(edit self, edit mail: Mail, edit tx: Tx, name: Str) {
 }
 
 pub fn Room.look(self, name: Str) -> Text {
+  if @game is none and @contest is some(contest) {
+    awaited = @sitters.filter(sitter => sitter.is_awaited()).map(sitter => sitter.name)
+    status = "{report.standings(contest, @departed())}\nWaiting for {awaited.join(", ")}."
+    return if awaited.has(name) { "{status}\n{ready_prompt(contest)}" } else { status }
+  }
+
   game = @game else return "At the table: {@roster()}."
   status = "{screen.dice_count(game.dice_left())} left.\n{screen.board(game)}"
   if screen.prompt(game, @seat_of(name)) is some(prompt) { "{status}\n{prompt}" } else { status }
 }
+
+fn ready_prompt(contest: Match) -> Text { "> Type 'ready' for game {contest.progress()}." }
 
 pub fn Room.standings(self) -> Text {
   contest = @contest else fail Refusal.no_match
@@ -251,6 +267,21 @@ pub fn Room.start_match(edit self, edit mail: Mail, edit tx: Tx, name: Str, leng
   @deal(edit mail, edit tx)
 }
 
+pub fn Room.ready(edit self, edit mail: Mail, edit tx: Tx, name: Str) {
+  if not @is_in_break() { fail Refusal.no_break }
+  seat = @seat_of(name)
+  if @sitters[seat].is_ready { fail Refusal.already_ready }
+  @sitters[seat].is_ready = true
+  @announce(edit mail, edit tx, "{name} is ready.")
+  @end_break_if_ready(edit mail, edit tx)
+}
+
+fn Room.end_break_if_ready(edit self, edit mail: Mail, edit tx: Tx) {
+  if @is_in_break() and not @sitters.any(sitter => sitter.is_awaited()) {
+    @deal(edit mail, edit tx)
+  }
+}
+
 fn Room.deal(edit self, edit mail: Mail, edit tx: Tx) {
   game = Game(@sitters.map(sitter => sitter.name))
   if @contest is some(contest) {
@@ -264,7 +295,7 @@ fn Room.deal(edit self, edit mail: Mail, edit tx: Tx) {
 pub fn Room.cut(edit self, edit mail: Mail, edit tx: Tx, seat: Seat, cut: Cut) {
   claim before Game.cut(game, by, made) { old @game == game and by == seat and made == cut }
 
-  var game = @game.take() else fail Refusal.no_game
+  var game = @game.take() else fail @why_no_game()
   _ = game.cut(seat, cut)
   @continue_with(edit mail, edit tx, game)
 }
@@ -272,16 +303,21 @@ pub fn Room.cut(edit self, edit mail: Mail, edit tx: Tx, seat: Seat, cut: Cut) {
 pub fn Room.choose(edit self, edit mail: Mail, edit tx: Tx, seat: Seat, side: Side) {
   claim before Game.choose(game, by, taken) { old @game == game and by == seat and taken == side }
 
-  var game = @game.take() else fail Refusal.no_game
+  var game = @game.take() else fail @why_no_game()
   trade = game.choose(seat, side)
   @announce(edit mail, edit tx, screen.trade(game, trade))
   @continue_with(edit mail, edit tx, game)
 }
 
+fn Room.why_no_game(self) -> Refusal {
+  if @is_in_break() { :in_break } else { :no_game }
+}
+
 // Takes the step that has fallen due.
 pub fn Room.advance(edit self, edit mail: Mail, edit tx: Tx) {
+  if @is_in_break() { return @deal(edit mail, edit tx) }
   @make_own_move(edit mail, edit tx) catch _ { panic("the server's own move was refused") }
-  if @game is none and @contest is not none { @deal(edit mail, edit tx) }
+  @end_break_if_ready(edit mail, edit tx)
 }
 
 fn Room.make_own_move(edit self, edit mail: Mail, edit tx: Tx) {
@@ -407,12 +443,22 @@ fn Room.end_game(edit self, edit mail: Mail, edit tx: Tx, scores: [Score]) {
 
   if @contest is some(contest) {
     @announce(edit mail, edit tx, "\n{report.standings(contest, @departed())}")
-    if not contest.is_over() { return }
+    if not contest.is_over() {
+      return @begin_break(edit mail, edit tx, ready_prompt(contest))
+    }
+
     @announce(edit mail, edit tx, "\n{report.titles(contest, @departed())}")
   }
 
   @clear_table()
   @announce(edit mail, edit tx, play_again)
+}
+
+fn Room.begin_break(edit self, edit mail: Mail, edit tx: Tx, prompt: Str) {
+  for edit sitter in @sitters { sitter.is_ready = false }
+  @announce(edit mail, edit tx, "\n{prompt}")
+  @last_step = Clock.monotonic()
+  @due = @last_step + @pace.turn_time
 }
 
 // This follows a panic, and a second would end the server. A missing outbox may have caused the
