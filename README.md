@@ -50,6 +50,26 @@ good. At most 1,000 tables play on with all of their people absent.
 
 The other commands are `tables`, `look`, `leave`, `help` and `quit`.
 
+## Matches
+
+One game says little about skill, and the seats aren't equal. In place of `start`, `match` plays as
+many games as there are players, bots included, and `match N` plays 2 to 12. Each game has fresh
+chips and deeds, and after each the first player moves to the end. The totals follow each reckoning,
+and `standings` shows them at any time:
+
+    STANDINGS after 2 of 4 games
+               wins  result  =  judgment  +    luck
+      ann         2  +12.30       +20.00      -7.70
+      ada-bot     0  -31.05       -20.00     -11.05
+
+Between games, type `ready`. The next game begins when everyone who's connected has, or after one
+turn time, and `look` shows who's awaited. After the last game, the best totals take the titles of
+match winner, match judgment and match luck.
+
+A match counts as one running game, breaks included. Nobody can join it or is disconnected for
+idling, and your code lasts until it ends. If you `leave` or `quit`, a bot plays your remaining
+games, your row reads `ed (left)`, and you can take no title.
+
 ## What's proved
 
 The rules of play:
@@ -133,6 +153,7 @@ stay taken until a restart.
 |-|-|
 | deeds, game | who holds each place, and the rules of play |
 | sealed/odds, sealed/reckoning | expected values, prices, judgment and luck |
+| matches | a match's totals, and who sits where in each game |
 | bot | the moves that the server makes for a seat |
 | command, refusal, guide, screen, report | what players type and read |
 | room, hall, mail | one table, all the tables, and each player's outbox |

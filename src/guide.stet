@@ -22,6 +22,12 @@ pub const rules = """
   When the last die leaves, the bills are opened and the best result wins. It's
   split into judgment, which is what your cuts and choices were worth with the
   dice that were left at the time, and luck, which is what the dice did next.
+
+  MATCH  One game says little about skill, and the seats aren't equal. A match
+         is several games, each with fresh chips and deeds. After each, the first
+         player moves to the end, and the standings add up everyone's figures.
+         The next game begins when everyone is ready, or after one turn time.
+         The best total result wins, but whoever leaves can take no title.
   """
 
 pub const help = """
@@ -31,6 +37,10 @@ pub const help = """
     join NAME WORD    the same for a private table, which only that word opens
     bot               seat a computer player at your table
     start             begin a game at your table
+    match             begin a match, with as many games as there are players
+    match N           begin a match of N games, from 2 to 12
+    ready             between a match's games, say that you're ready for the next
+    standings         show the match's totals so far
     cut 60            divide your deed, so that its early part ends at place 60
     cut 60 early 15   the same, and add 15 chips to the early (or late) part
     take early        choose the early (or late) part

@@ -56,6 +56,18 @@ test "a bad line is refused, and only quit ends the connection" with scenarios {
   })
 }
 
+test "the help and the rules describe matches" with scenarios {
+  with_server(() => {
+    sign_in("ann")
+    help = send("ann", "help\n")
+    for command in ["match", "match N", "ready", "standings"] {
+      expect help.contains("\n  {command}  ")
+    }
+
+    expect send("ann", "rules\n").contains("\nMATCH  ")
+  })
+}
+
 test "a shutdown doesn't wait for an idle player" with scenarios {
   with_server(() => {
     sign_in("ann")
