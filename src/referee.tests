@@ -1,7 +1,7 @@
 // Plays whole games against the real main, beside a plain model that's written from NOTES.md and
 // uses none of the server's code. The model only learns the dice and the bots' moves by listening.
 // From those it has to account for every byte that each person is sent before the reckoning, so
-// nothing there can tell of an expected value.
+// nothing there can tell of an expected value. In a match, it adds up the printed figures itself.
 import random { Rng }
 import unicode
 import server/scenarios { close, write_bytes }
@@ -19,6 +19,7 @@ type Sitter {
   code: Text = "",
   is_away: Bool = false,
   is_covered: Bool = false,
+  is_ready: Bool = false,
   last_return: Int = -4,  // the roll after which they last came back
   unread: Text = "",
 }
@@ -28,8 +29,14 @@ type Row { words: Text, figures: List<F64> }
 
 type Deed { first: Int, last: Int, holder: Int, chips: Int = 0 }  // Only a part on offer has chips.
 
+// A player's totals in a match. The figures are their result, judgment and luck, in hundredths.
+type Standing { name: Text, wins: Int = 0, figures: [Int; 3] = [0; 3], has_left: Bool = false }
+
 type Referee {
   rng: Rng,
+  games: Int = 1,                  // More than one make a match.
+  standings: List<Standing> = [],  // in the order of joining
+  finished: Int = 0,
   sitters: List<Sitter> = [],
   deeds: List<Deed> = [],
   dice: Int = 100,
@@ -50,6 +57,11 @@ fn Deed.text(self) -> Text {
 }
 
 fn Referee.name(self, seat: Int) -> Text { @sitters[seat].name }
+
+// The seat of the first person to join. They hear everything, and keep the table open.
+fn Referee.host(self) -> Int {
+  @sitters.find_where(sitter => sitter.name == "p0") else panic("p0 has no seat")
+}
 
 // The people who are connected.
 fn Referee.people(self) -> List<Int> {
@@ -103,24 +115,19 @@ fn Referee.start(edit self, players: Int, people: Int) {
     is_person = seat < people
     name = if is_person { "p{seat}" } else { Text(bots[seat - people]) }
     @sitters.push(Sitter { name, is_person })
+    @standings.push(Standing { name })
     if is_person { @send(seat, "{name}\njoin den\n") } else { @send(0, "bot\n") }
   }
 
-  @send(0, "start\n")
+  @send(0, if @games == 1 { "start\n" } else { "match {@games}\n" })
   for seat in @people() {
     while @peek(seat, 1) != [""] { @hears(seat, @peek(seat, 1)[0]) }
   }
 
-  // The first deeds get the places that are left over.
-  count = 2 * players
-  for index in 0..count {
-    first = (@deeds.last()?.last else 0) + 1
-    size = 100 / count + Int(index < 100 % count)
-    @deeds.push(Deed { first, last: first + size - 1, holder: index % players })
-  }
-
-  for deed in @deeds { @sitters[deed.holder].bill += @worth(deed) }
-  @all_hear("\np0 starts the game, with 10s for each move.\n{@board()}")
+  @all_hear(
+    "\np0 starts {if @games == 1 { "the game" } else { "a match" }}, with 10s for each move."
+  )
+  @deal()
   for seat in @people() {
     code = Text(@peek(seat, 1)[0].cut_last(' ').1?.trim_suffix("'.") else "")
     expect code.size >= 10 and code.bytes.all(byte => byte.is_letter() or byte.is_digit())
@@ -130,8 +137,30 @@ fn Referee.start(edit self, players: Int, people: Int) {
   }
 }
 
+fn Referee.deal(edit self) {
+  for edit sitter in @sitters {
+    sitter = Sitter { ..sitter, chips: 100, offers: 0, bill: 0.0, judgment: 0.0, is_ready: false }
+    sitter.last_return -= @rolls
+  }
+
+  (@dice, @rolls, @next_cutter) = (100, 0, 0)
+  @trades.clear()
+
+  // The first deeds get the places that are left over.
+  count = 2 * @sitters.size
+  for index in 0..count {
+    first = (@deeds.last()?.last else 0) + 1
+    size = 100 / count + Int(index < 100 % count)
+    @deeds.push(Deed { first, last: first + size - 1, holder: index % @sitters.size })
+  }
+
+  for deed in @deeds { @sitters[deed.holder].bill += @worth(deed) }
+  if @games > 1 { @all_hear("\nGame {@finished + 1} of {@games}.") }
+  @all_hear(@board())
+}
+
 fn Referee.roll(edit self) {
-  picture = @peek(0, 2 + @dice.ceil_div(50))[2..].join("\n")
+  picture = @peek(@host(), 2 + @dice.ceil_div(50))[2..].join("\n")
   faces = picture.replace(" ", "").replace("\n", "")
   expect faces.size == @dice and faces.bytes.all(face => face is '1'..='5' | '*')
 
@@ -200,30 +229,50 @@ fn Referee.take_turn(edit self) {
   @deeds.sort_by(deed => deed.first)
 }
 
-// Anyone but the first person may lose their connection, or come back. Four rolls between returns
-// keep them within the limit of three in ten seconds.
-fn Referee.come_and_go(edit self, prompts: [Text]) {
-  for seat in 1..@sitters.size {
-    if not @sitters[seat].is_person { continue }
-    name = @name(seat)
-    if not @sitters[seat].is_away and @rng.below(12) == 0 {
-      expect @sitters[seat].unread == ""
-      close(name)
-      @sitters[seat].is_away = true
-      @all_hear("{name} has lost the connection.")
-    }
+fn Referee.drop(edit self, seat: Int) {
+  expect @sitters[seat].unread == ""
+  close(@name(seat))
+  @sitters[seat].is_away = true
+  @all_hear("{@name(seat)} has lost the connection.")
+}
 
-    if @sitters[seat].is_away and @rolls >= @sitters[seat].last_return + 4 and @rng.below(3) == 0 {
-      @send(seat, "back {@sitters[seat].code}\n")
-      @all_hear("{name} is back.")
-      @hears(seat, "THE LAST DICE STANDING\nWhat's your name?\nWelcome back, {name}.")
+// Four rolls between returns keep them within the limit of three in ten seconds.
+fn Referee.may_return(self, seat: Int) -> Bool {
+  @sitters[seat].is_away and @rolls >= @sitters[seat].last_return + 4
+}
+
+fn Referee.come_back(edit self, seat: Int) {
+  name = @name(seat)
+  @send(seat, "back {@sitters[seat].code}\n")
+  @all_hear("{name} is back.")
+  @hears(seat, "THE LAST DICE STANDING\nWhat's your name?\nWelcome back, {name}.")
+  @sitters[seat] = Sitter {
+    ..@sitters[seat],
+    is_away: false,
+    is_covered: false,
+    last_return: @rolls,
+  }
+}
+
+fn Referee.leave(edit self, seat: Int) {
+  name = @name(seat)
+  @send(seat, "leave\n")
+  @all_hear("{name} leaves the table.")
+  @sitters[seat].is_person = false
+  @all_hear("A bot will play out {name}'s hand.")
+  for edit standing in @standings {
+    if standing.name == name { standing.has_left = true }
+  }
+}
+
+// Anyone but the host may lose their connection, or come back.
+fn Referee.come_and_go(edit self, prompts: [Text]) {
+  for seat in 0..@sitters.size {
+    if seat == @host() or not @sitters[seat].is_person { continue }
+    if not @sitters[seat].is_away and @rng.below(12) == 0 { @drop(seat) }
+    if @may_return(seat) and @rng.below(3) == 0 {
+      @come_back(seat)
       @hears(seat, "{@dice_left()} left.\n{@board()}\n{prompts[seat]}")
-      @sitters[seat] = Sitter {
-        ..@sitters[seat],
-        is_away: false,
-        is_covered: false,
-        last_return: @rolls,
-      }
     }
   }
 }
@@ -232,7 +281,7 @@ fn Referee.come_and_go(edit self, prompts: [Text]) {
 type Mover = person | clock | bot
 
 // While the game waits for a person, everyone looks at the table, and the others try `move` for
-// them. Then that person may leave or stall. The first one stays, to keep the table open.
+// them. Then that person may stall, or leave, which is rarer in a match.
 fn Referee.wait_for(edit self, mover: Int, prompts: [Text], move: Str, refusal: Str) -> Mover {
   for seat in @people() { @hears(seat, prompts[seat]) }
   if not @sitters[mover].is_person or @sitters[mover].is_covered { return :bot }
@@ -251,11 +300,8 @@ fn Referee.wait_for(edit self, mover: Int, prompts: [Text], move: Str, refusal: 
   }
 
   match @rng.below(12) {
-    0 if mover != 0 => {
-      @send(mover, "leave\n")
-      @all_hear("{@name(mover)} leaves the table.")
-      @sitters[mover].is_person = false
-      @all_hear("A bot will play out {@name(mover)}'s hand.")
+    0 if mover != @host() and (@games == 1 or @rng.below(2 * @games) == 0) => {
+      @leave(mover)
       :bot
     }
     1 | 2 => :clock
@@ -293,7 +339,7 @@ fn Referee.cut(edit self, cutter: Int, chooser: Int) -> List<Deed> {
       (half, 0, 0)
     }
     :bot => {
-      lines = @peek(0, 3)
+      lines = @peek(@host(), 3)
       (early, late) = (read_part(lines[1]), read_part(lines[2]))
       (early.0, early.1, late.1)
     }
@@ -332,7 +378,7 @@ fn Referee.choose(edit self, cutter: Int, chooser: Int, parts: [Deed]) -> Int {
     :bot => {}
   }
 
-  if @peek(0, 1)[0].contains("takes {parts[0].text()}.") { 0 } else { 1 }
+  if @peek(@host(), 1)[0].contains("takes {parts[0].text()}.") { 0 } else { 1 }
 }
 
 // Returns the line's figures, which have to be within `rounding` of the row's.
@@ -347,9 +393,9 @@ fn check_row(line: Str, row: Row, rounding: F64) -> List<F64> {
 // The server rounds each worth, and each price, to a hundredth of a chip.
 fn Referee.check_reckoning(edit self) {
   (trades, players) = (@trades.size, @sitters.size)
-  lines = @peek(0, 14 + trades + players)
+  lines = @peek(@host(), 12 + trades + players)
   @all_hear(lines.join("\n"))
-  expect lines[1] == "THE RECKONING" and lines.last() == "Type 'start' to play again, or 'leave'."
+  expect lines[1] == "THE RECKONING"
   for index, trade in @trades { _ = check_row(lines[5 + index], trade, 0.015) }
 
   // Each player's name, and their bill, result, judgment and luck as they were printed.
@@ -374,29 +420,129 @@ fn Referee.check_reckoning(edit self) {
 
     expect lines[9 + trades + players + index].starts_with("{title}: {leaders.join(" and ")} (")
   }
+
+  @finished += 1
+  for edit standing in @standings {
+    (_, own) = accounts.first_where(account => account.0 == standing.name) else panic("no account")
+    if accounts.all(other => other.1[1] <= own[1]) { standing.wins += 1 }
+    for index in 0..3 {
+      standing.figures[index] += (100.0 * own[1 + index]).round().to_int() else panic("no figure")
+    }
+  }
+}
+
+fn signed(hundredths: Int) -> Text {
+  sign = if hundredths > 0 { "+" } else if hundredths < 0 { "-" } else { "" }
+  "{sign}{hundredths.abs() / 100}.{(hundredths.abs() % 100).zero_pad(2)}"
+}
+
+fn Referee.standings_table(self) -> Text {
+  var rows: List<List<Text>> = [["", "wins", "result", "=", "judgment", "+", "luck"]]
+  for standing in @standings.sorted_by(each => -each.figures[0]) {
+    name = "{standing.name}{if standing.has_left { " (left)" } else { "" }}"
+    figures = standing.figures.map(figure => signed(figure))
+    rows.push([name, "{standing.wins}", figures[0], "", figures[1], "", figures[2]])
+  }
+
+  lines = unicode.format_table(rows, [:left, :right, :right, :left, :right, :left, :right]).lines()
+  body = lines.map(line => "  {line.trim_end()}").join("\n")
+  "STANDINGS after {@finished} of {@games} games\n{body}"
+}
+
+fn Referee.check_titles(edit self) {
+  @all_hear("")
+  stayers = @standings.filter(standing => not standing.has_left)
+  for index, title in ["winner", "judgment", "luck"] {
+    best = stayers.filter(own => stayers.all(other => other.figures[index] <= own.figures[index]))
+    names = best.map(standing => standing.name).join(" and ")
+    @all_hear("Match {title}: {names} ({signed(best[0].figures[index])})")
+  }
+}
+
+fn Referee.awaited(self) -> List<Int> { @people().filter(seat => not @sitters[seat].is_ready) }
+
+fn Referee.ready_prompt(self) -> Text { "> Type 'ready' for game {@finished + 1} of {@games}." }
+
+fn Referee.hears_of_break(edit self, seat: Int) {
+  names = @awaited().map(other => @name(other)).join(", ")
+  @hears(seat, "{@standings_table()}\nWaiting for {names}.")
+  if @awaited().has(seat) { @hears(seat, @ready_prompt()) }
+}
+
+// Each person may return, and then looks and does one thing. If anyone is still awaited after that,
+// the clock ends the break.
+fn Referee.take_break(edit self) {
+  @sitters.push(@sitters.remove(0))
+  @all_hear("\n{@ready_prompt()}")
+  for seat in 0..@sitters.size {
+    if @awaited().is_empty() { return }
+    if @may_return(seat) and @rng.below(2) == 0 {
+      @come_back(seat)
+      @hears_of_break(seat)
+    }
+
+    if not @people().has(seat) { continue }
+    @send(seat, "look\n")
+    @hears_of_break(seat)
+    match @rng.below(8) {
+      0 if seat != @host() => @leave(seat)
+      1 | 2 if seat != @host() => @drop(seat)
+      3 => {}
+      else => {
+        @send(seat, "ready\n")
+        @sitters[seat].is_ready = true
+        @all_hear("{@name(seat)} is ready.")
+      }
+    }
+  }
+}
+
+fn referee_a_table(players: Int, people: Int, games: Int) {
+  scenarios.run(main.main, settings: ["--listen", "127.0.0.1:8090", "--turn-time", "10s"], () => {
+    var referee = Referee { rng: random.new(10 * players + people), games }
+    referee.start(players, people)
+    loop {
+      while referee.dice > 0 {
+        referee.roll()
+        referee.take_turn()
+      }
+
+      referee.check_reckoning()
+      if games > 1 { referee.all_hear("\n{referee.standings_table()}") }
+      if referee.finished == games { break }
+      referee.take_break()
+      referee.deal()
+    }
+
+    if games > 1 { referee.check_titles() }
+    referee.all_hear("\nType 'start' to play again, or 'leave'.")
+
+    // Those who left have been sent nothing since.
+    persons = referee.sitters.filter(sitter => sitter.code != "")
+    for sitter in persons.filter(sitter => not sitter.is_person) {
+      expect sitter.unread == "" and write_bytes(sitter.name, "", 1s).bytes().is_empty()
+    }
+
+    for sitter in persons {
+      reply = write_bytes("latecomer", "back {sitter.code}\n", 1s).bytes()
+      expect reply.ends_with("! No seat has that code. What's your name?\n")
+    }
+
+    still_here = referee.standings.map(standing => standing.name).filter(name => {
+      name.ends_with("-bot") or referee.people().any(seat => referee.name(seat) == name)
+    })
+
+    referee.send(referee.host(), "look\n")
+    referee.hears(referee.host(), "At the table: {still_here.join(", ")}.")
+  })
 }
 
 test "everyone is sent just what the plain model expects, at a table of any size" with scenarios {
   players = each(2..=6)
-  people = each(1..=players)
-  scenarios.run(main.main, settings: ["--listen", "127.0.0.1:8090", "--turn-time", "10s"], () => {
-    var referee = Referee { rng: random.new(10 * players + people) }
-    referee.start(players, people)
-    while referee.dice > 0 {
-      referee.roll()
-      referee.take_turn()
-    }
+  referee_a_table(players, people: each(1..=players), games: 1)
+}
 
-    referee.check_reckoning()
-
-    // Those who left have been sent nothing since.
-    for sitter in referee.sitters[..people].filter(sitter => not sitter.is_person) {
-      expect sitter.unread == "" and write_bytes(sitter.name, "", 1s).bytes().is_empty()
-    }
-
-    for sitter in referee.sitters[..people] {
-      reply = write_bytes("latecomer", "back {sitter.code}\n", 1s).bytes()
-      expect reply.ends_with("! No seat has that code. What's your name?\n")
-    }
-  })
+test "everyone is sent just what the plain model expects, all through a match" with scenarios {
+  (players, people, games) = each((2, 1, 2), (2, 2, 5), (3, 3, 4), (4, 2, 3), (5, 4, 2), (6, 6, 7))
+  referee_a_table(players, people, games)
 }
