@@ -27,6 +27,9 @@ type Trick =
   | quit
   | add_bot
   | start
+  | start_match
+  | ready
+  | standings
   | cut
   | choose
   | look
@@ -68,6 +71,9 @@ fn perform(name: Str, trick: Trick, room_name: Str) {
     :leave => attempt(name, :leave)
     :add_bot => attempt(name, :play(:add_bot))
     :start => attempt(name, :play(:start))
+    :start_match => attempt(name, :play(:start_match(2)))
+    :ready => attempt(name, :play(:ready))
+    :standings => attempt(name, :play(:standings))
     :cut => attempt(name, :play(:cut(Cut { after: 90 })))
     :choose => attempt(name, :play(:choose(:late)))
     :look => attempt(name, :play(:look))
@@ -195,12 +201,17 @@ fn is_playing(room_name: Str) -> Bool {
   shared_state.read(Shared, hall => hall.rooms.get(room_name)?.is_playing() == true)
 }
 
+fn is_in_break(room_name: Str) -> Bool {
+  shared_state.read(Shared, hall => hall.rooms.get(room_name)?.is_in_break() == true)
+}
+
 test "a thousand tables play on with everyone absent, and one more closes at once" {
+  start = each(Trick.start, :start_match)
   open_a_table_each(1002)
   connect("bob")
   attempt("bob", :join("t1000", none))
   for i in 0..1002 {
-    for trick in [Trick.add_bot, :start] { perform("p{i}", trick, "") }
+    for trick in [Trick.add_bot, start] { perform("p{i}", trick, "") }
   }
 
   for i in 0..=1000 { disconnect("p{i}") }
@@ -226,7 +237,9 @@ type Venue = d | den | dens
 type Event =
   | act(Guest, Trick, Venue)
   | begin(Guest, Venue)
+  | begin_match(Guest, Venue)
   | fill(Guest)
+  | play_until_break(Venue)
   | play_out
   | abandon(Venue)
 
@@ -237,6 +250,13 @@ fn happen(event: Event) {
     :act(guest, trick, venue) => perform(guest.name, trick, venue.name)
     :begin(guest, venue) => for trick in [Trick.join, :add_bot, :start] {
       perform(guest.name, trick, venue.name)
+    }
+    :begin_match(guest, venue) => for trick in [Trick.join, :add_bot, :start_match] {
+      perform(guest.name, trick, venue.name)
+    }
+    :play_until_break(venue) => for _ in 0..150 {
+      if not is_playing(venue.name) or is_in_break(venue.name) { return }
+      wait(2m)
     }
     :fill(guest) => for _ in 0..5 { attempt(guest.name, :play(:add_bot)) }
     :play_out => for _ in 0..150 { wait(2m) }
@@ -264,7 +284,7 @@ test "the tables that are listed are always those with a free seat" (events: Eve
 
 test "a code is refused as soon as its game is abandoned" {
   connect("bob")
-  happen(:begin(:bob, :den))
+  happen(each(Event.begin(:bob, :den), :begin_match(:bob, :den)))
   _ = news_for("bob")
   if each(true, false) { disconnect("bob") }
   before = login_of("bob")
@@ -310,7 +330,7 @@ test "a code only takes its own seat in a running game, and nothing outlasts the
   }
 
   for guest in Guest.all { disconnect(guest.name) }
-  happen(:play_out)
+  for _ in 0..2 { happen(:play_out) }  // once for each game of a match
   for code, _ in holders { expect take_back(code) is none }
   expect shared_state.read(Shared, hall => {
     [
@@ -321,6 +341,27 @@ test "a code only takes its own seat in a running game, and nothing outlasts the
       hall.open_rooms.size(),
     ]
   }) == [0, 0, 0, 0, 0]
+}
+
+// Ann is never ready, so only the clock can end this break. The routine is repeated every second.
+test "whatever others do, a break ends on time, and they can't flood it" (routine: Routine)
+    with Random = FairRandom { rng: random.new(1) } {
+  for name in ["ann", "mal", "max"] {
+    connect(name)
+    attempt(name, :join("den", none))
+  }
+
+  perform("ann", :start_match, "den")
+  happen(:play_until_break(:den))
+  expect news_for("ann").ends_with("> Type 'ready' for game 2 of 2.\n")
+  for _ in 0..120 {
+    expect is_in_break("den")
+    for (stranger, trick) in routine { perform(stranger.name, trick, "den") }
+    expect news_for("ann").size < 400
+    wait(1s)
+  }
+
+  expect news_for("ann").starts_with("\nGame 2 of 2.\n")
 }
 
 // Stands in for a bug in a command: the list names a table that isn't there, so `tables` panics.

@@ -73,7 +73,7 @@ pub fn Room.is_open(self) -> Bool {
 // A match counts as one running game, breaks included.
 pub fn Room.is_playing(self) -> Bool { @game is not none or @contest is not none }
 
-fn Room.is_in_break(self) -> Bool { @game is none and @contest is not none }
+pub fn Room.is_in_break(self) -> Bool { @game is none and @contest is not none }
 
 pub fn Room.is_unattended(self) -> Bool { not @sitters.any(sitter => sitter.kind is :person) }
 
