@@ -13,6 +13,7 @@ pub type Match {
   pub readonly finished: Size,
   pub readonly totals: List<Score>,
 }
+  claim 2 <= @totals.size <= max_players and @finished <= @length
 
 pub fn Match.new(names: [Text], length: Length) -> Match {
   require 2 <= names.size <= max_players

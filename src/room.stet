@@ -56,11 +56,18 @@ pub type Room {
   released: List<Text> = [],  // the people whose game has ended, until the hall collects them
 }
   claim if @game is some(game) { game.phase is not :over and is_played_by(game, @sitters) }
+  claim if @contest is some(contest) { is_seated_for(contest, @sitters) }
   claim every method { @word == old @word }
 
 spec fn is_played_by(game: Game, sitters: [Sitter]) -> Bool {
   game.players.size == sitters.size
     and every seat, sitter in sitters { game.players[seat].name == sitter.name }
+}
+
+spec fn is_seated_for(contest: Match, sitters: [Sitter]) -> Bool {
+  contest.totals.size == sitters.size and every player, total in contest.totals {
+    sitters[contest.seat_of(player)].name == total.name
+  }
 }
 
 pub fn Room.new(pace: Pace, take word: Text?) -> Room { Room { pace, word } }
@@ -168,10 +175,11 @@ fn Room.sit(edit self, edit mail: Mail, edit tx: Tx, sitter: Sitter) {
 
 pub fn Room.leave(edit self, edit mail: Mail, edit tx: Tx, name: Str) {
   // Leaving changes nothing in the game, nor anyone else's seat or time, and makes no move later.
-  claim @game == old @game and @due <= old @due
+  // It may end a break, though.
+  claim if not (old self).is_in_break() { @game == old @game and @due <= old @due }
   claim every seat, sitter in old @sitters {
-    if @game is some(game) and sitter.name != name {
-      @sitters[seat] == sitter and (game.mover() != seat or @due == old @due)
+    if @is_playing() and sitter.name != name {
+      @sitters[seat] == sitter and (@game?.mover() != seat or @due == old @due)
     }
   }
 
@@ -191,8 +199,11 @@ pub fn Room.leave(edit self, edit mail: Mail, edit tx: Tx, name: Str) {
 pub fn Room.lose_connection(edit self, edit mail: Mail, edit tx: Tx, name: Str) {
   require @is_playing()
 
-  // It changes nothing in the game, nor its clock, nor anyone else's seat.
-  claim @game == old @game and @due == old @due and @last_step == old @last_step
+  // It changes nothing in the game, nor its clock, nor anyone else's seat. It may end a break.
+  claim if not (old self).is_in_break() {
+    @game == old @game and @due == old @due and @last_step == old @last_step
+  }
+
   claim every seat, sitter in old @sitters {
     if sitter.name != name { @sitters[seat] == sitter }
   }
@@ -283,6 +294,8 @@ fn Room.end_break_if_ready(edit self, edit mail: Mail, edit tx: Tx) {
 }
 
 fn Room.deal(edit self, edit mail: Mail, edit tx: Tx) {
+  proved require @game is none
+
   game = Game(@sitters.map(sitter => sitter.name))
   if @contest is some(contest) {
     @announce(edit mail, edit tx, "\nGame {contest.progress()}.")
@@ -404,7 +417,7 @@ fn Room.roll(edit self, edit mail: Mail, edit tx: Tx) {
 
 // Every step ends here, which tells the players what comes next and sets the clock for it.
 fn Room.continue_with(edit self, edit mail: Mail, edit tx: Tx, take game: Game) {
-  proved require is_played_by(game, @sitters)
+  proved require @game is none and is_played_by(game, @sitters)
   claim if (old game).phase is :over { @game is none } else { @game == old game }
   claim before report.final_report(reported) { reported == old game }
 
@@ -436,6 +449,8 @@ fn Room.continue_with(edit self, edit mail: Mail, edit tx: Tx, take game: Game) 
 }
 
 fn Room.end_game(edit self, edit mail: Mail, edit tx: Tx, scores: [Score]) {
+  proved require @game is none
+
   if edit @contest is some(contest) {
     contest.record(scores)
     @sitters.push(@sitters.remove(0))
