@@ -7,6 +7,7 @@ import ./clockwork
 import ./game { Game }
 import ./hall { Hall, Shared }
 import ./mail { Mail }
+import ./matches { Match }
 import ./report
 import ./room { Pace, Room }
 import ./sealed/odds
@@ -27,6 +28,11 @@ claim never uses Room.cut except [Hall.play, Room.make_own_move]
 claim never uses Room.choose except [Hall.play, Room.make_own_move]
 claim never uses Room.roll except [Room.make_own_move]
 claim never uses Room.make_own_move except [Hall.advance]
+
+// A match's totals only begin at its start, and only change when one of its games ends.
+claim never uses Match.new except [Room.start_match]
+claim never uses Match.record except [Room.end_game]
+claim never uses Room.end_game except [Room.continue_with]
 
 // A person only sits down by joining, which checks the table's word.
 claim never uses Room.sit except [Room.join, Room.add_bot]

@@ -11,6 +11,15 @@ pub data Report { text: Text, scores: List<Score> }
 pub fn final_report(game: Game) -> Report {
   proved require game.phase is :over
 
+  // Each player's score is their own account, and a shared win counts for each sharer.
+  claim result.scores.size == game.players.size
+  claim every seat, score in result.scores {
+    account = reckon(game).accounts[seat]
+    score.name == game.players[seat].name
+      and (score.net, score.judgment, score.luck) == (account.net, account.judgment, account.luck)
+      and score.wins == if result.scores.any(other => other.net > score.net) { 0 } else { 1 }
+  }
+
   reckoning = reckon(game)
   accounts = reckoning.accounts
   scores = List.filled_by(accounts.size, seat => {

@@ -59,6 +59,13 @@ pub type Room {
   claim if @contest is some(contest) { is_seated_for(contest, @sitters) }
   claim every method { @word == old @word }
 
+  // A match is never replaced by another, and only changes when one of its games ends.
+  claim every method {
+    if old @contest is some(before) and @contest is some(after) {
+      after == before or after.finished == before.finished + 1
+    }
+  }
+
 spec fn is_played_by(game: Game, sitters: [Sitter]) -> Bool {
   game.players.size == sitters.size
     and every seat, sitter in sitters { game.players[seat].name == sitter.name }
@@ -421,6 +428,13 @@ fn Room.continue_with(edit self, edit mail: Mail, edit tx: Tx, take game: Game) 
   claim if (old game).phase is :over { @game is none } else { @game == old game }
   claim before report.final_report(reported) { reported == old game }
 
+  // A match counts each game once, when it's over, by the scores in its report.
+  claim Match.record.calls.size
+    == if (old game).phase is :over and old @contest is not none { 1 } else { 0 }
+  claim before Match.record(_, scores) {
+    any report.final_report(_) returned made { made.scores == scores }
+  }
+
   // A game always has a time at which it moves on, and a person gets all of the turn time.
   spec waits_for_person = (old game).mover() is some(seat) and (old self).waits_for(seat)
   claim if @game is not none {
@@ -450,6 +464,16 @@ fn Room.continue_with(edit self, edit mail: Mail, edit tx: Tx, take game: Game) 
 
 fn Room.end_game(edit self, edit mail: Mail, edit tx: Tx, scores: [Score]) {
   proved require @game is none
+  proved require if @contest is some(contest) { contest.is_seating_of(scores) }
+
+  // A match goes on until all of its games are played, and the first player moves to the end.
+  claim (@contest is not none)
+    == (old @contest is some(before) and before.finished + 1 < before.length)
+  claim every seat, sitter in @sitters {
+    if @contest is not none {
+      sitter.name == (old @sitters)[(seat + 1) % @sitters.size].name
+    }
+  }
 
   if edit @contest is some(contest) {
     contest.record(scores)
