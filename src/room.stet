@@ -66,6 +66,11 @@ pub type Room {
     }
   }
 
+  // Nothing that happens in a break moves the time at which it ends.
+  claim every method {
+    if (old self).is_in_break() and @is_in_break() and @contest == old @contest { @due == old @due }
+  }
+
 spec fn is_played_by(game: Game, sitters: [Sitter]) -> Bool {
   game.players.size == sitters.size
     and every seat, sitter in sitters { game.players[seat].name == sitter.name }
@@ -136,6 +141,10 @@ spec fn Room.waits_for(self, seat: Int) -> Bool {
   @sitters.get(seat)?.kind is some(:person | :absent)
 }
 
+spec fn Room.has_unready_person(self) -> Bool {
+  any sitter in @sitters { sitter.kind is :person and not sitter.is_ready }
+}
+
 fn Room.announce(self, edit mail: Mail, edit tx: Tx, lines: Str) {
   for sitter in @sitters {
     if sitter.kind is :person { mail.tell(edit tx, sitter.name, lines) }
@@ -182,13 +191,15 @@ fn Room.sit(edit self, edit mail: Mail, edit tx: Tx, sitter: Sitter) {
 
 pub fn Room.leave(edit self, edit mail: Mail, edit tx: Tx, name: Str) {
   // Leaving changes nothing in the game, nor anyone else's seat or time, and makes no move later.
-  // It may end a break, though.
   claim if not (old self).is_in_break() { @game == old @game and @due <= old @due }
   claim every seat, sitter in old @sitters {
     if @is_playing() and sitter.name != name {
       @sitters[seat] == sitter and (@game?.mover() != seat or @due == old @due)
     }
   }
+
+  // It ends a break if nobody else is awaited.
+  claim if (old self).is_in_break() { (@game is none) == @has_unready_person() }
 
   @announce(edit mail, edit tx, "{name} leaves the table.")
   seat = @seat_of(name)
@@ -206,7 +217,7 @@ pub fn Room.leave(edit self, edit mail: Mail, edit tx: Tx, name: Str) {
 pub fn Room.lose_connection(edit self, edit mail: Mail, edit tx: Tx, name: Str) {
   require @is_playing()
 
-  // It changes nothing in the game, nor its clock, nor anyone else's seat. It may end a break.
+  // It changes nothing in the game, nor its clock, nor anyone else's seat.
   claim if not (old self).is_in_break() {
     @game == old @game and @due == old @due and @last_step == old @last_step
   }
@@ -214,6 +225,9 @@ pub fn Room.lose_connection(edit self, edit mail: Mail, edit tx: Tx, name: Str) 
   claim every seat, sitter in old @sitters {
     if sitter.name != name { @sitters[seat] == sitter }
   }
+
+  // It ends a break if nobody else is awaited.
+  claim if (old self).is_in_break() { (@game is none) == @has_unready_person() }
 
   @sitters[@seat_of(name)].kind = :absent
   @announce(edit mail, edit tx, "{name} has lost the connection.")
@@ -286,6 +300,16 @@ pub fn Room.start_match(edit self, edit mail: Mail, edit tx: Tx, name: Str, leng
 }
 
 pub fn Room.ready(edit self, edit mail: Mail, edit tx: Tx, name: Str) {
+  // It only speaks for this person, and ends the break if nobody else is awaited.
+  claim if fails { identical(self, old self) and identical(mail, old mail) }
+  claim if succeeds {
+    (old self).is_in_break() and (@game is none) == @has_unready_person()
+  }
+
+  claim every seat, sitter in old @sitters {
+    if sitter.name != name { @sitters[seat] == sitter }
+  }
+
   if not @is_in_break() { fail Refusal.no_break }
   seat = @seat_of(name)
   if @sitters[seat].is_ready { fail Refusal.already_ready }
@@ -335,6 +359,9 @@ fn Room.why_no_game(self) -> Refusal {
 
 // Takes the step that has fallen due.
 pub fn Room.advance(edit self, edit mail: Mail, edit tx: Tx) {
+  claim if (old self).is_in_break() { @game is not none }
+  claim if @is_in_break() { @has_unready_person() }
+
   if @is_in_break() { return @deal(edit mail, edit tx) }
   @make_own_move(edit mail, edit tx) catch _ { panic("the server's own move was refused") }
   @end_break_if_ready(edit mail, edit tx)
@@ -475,6 +502,12 @@ fn Room.end_game(edit self, edit mail: Mail, edit tx: Tx, scores: [Score]) {
     }
   }
 
+  // A break is set to end one turn time from now, and nobody is ready yet.
+  claim if @contest is not none {
+    @sitters.all(sitter => not sitter.is_ready)
+      and any Clock.monotonic() returned now { @due == now + @pace.turn_time }
+  }
+
   if edit @contest is some(contest) {
     contest.record(scores)
     @sitters.push(@sitters.remove(0))
@@ -483,7 +516,10 @@ fn Room.end_game(edit self, edit mail: Mail, edit tx: Tx, scores: [Score]) {
   if @contest is some(contest) {
     @announce(edit mail, edit tx, "\n{report.standings(contest, @departed())}")
     if not contest.is_over() {
-      return @begin_break(edit mail, edit tx, ready_prompt(contest))
+      @announce(edit mail, edit tx, "\n{ready_prompt(contest)}")
+      for edit sitter in @sitters { sitter.is_ready = false }
+      @due = Clock.monotonic() + @pace.turn_time
+      return
     }
 
     @announce(edit mail, edit tx, "\n{report.titles(contest, @departed())}")
@@ -491,13 +527,6 @@ fn Room.end_game(edit self, edit mail: Mail, edit tx: Tx, scores: [Score]) {
 
   @clear_table()
   @announce(edit mail, edit tx, play_again)
-}
-
-fn Room.begin_break(edit self, edit mail: Mail, edit tx: Tx, prompt: Str) {
-  for edit sitter in @sitters { sitter.is_ready = false }
-  @announce(edit mail, edit tx, "\n{prompt}")
-  @last_step = Clock.monotonic()
-  @due = @last_step + @pace.turn_time
 }
 
 // This follows a panic, and a second would end the server. A missing outbox may have caused the
