@@ -50,8 +50,8 @@ pub type Room {
   arrivals: Window = Window(),
   game: Game? = none,
   contest: Match? = none,
-  due: MonotonicTime = MonotonicTime.distant_future(),      // when the game moves on by itself
-  last_step: MonotonicTime = MonotonicTime.distant_past(),  // when it began to wait for that
+  due: MonotonicTime = MonotonicTime.distant_future(),      // when play moves on by itself
+  last_step: MonotonicTime = MonotonicTime.distant_past(),  // when a game began to wait for that
   last_game_end: MonotonicTime = MonotonicTime.distant_past(),
   released: List<Text> = [],  // the people whose game has ended, until the hall collects them
 }
@@ -492,6 +492,7 @@ fn Room.continue_with(edit self, edit mail: Mail, edit tx: Tx, take game: Game) 
 fn Room.end_game(edit self, edit mail: Mail, edit tx: Tx, scores: [Score]) {
   proved require @game is none
   proved require if @contest is some(contest) { contest.is_seating_of(scores) }
+  claim @game is none
 
   // A match goes on until all of its games are played, and the first player moves to the end.
   claim (@contest is not none)
