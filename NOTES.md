@@ -1,10 +1,12 @@
 # Notes
 
 ## Open questions about the spec
-The owner has settled the earlier ones. This one is decided here, and the owner may want it otherwise.
+The owner has settled the earlier ones. This one is decided here, and the owner may want it
+otherwise.
 
 - **Should someone who is absent when a match ends be able to take a title?** They can, since only
-  `leave` and `quit` rule that out. So a player can hang up in the first game, and win on a bot's play.
+  `leave` and `quit` rule that out. So a player can hang up in the first game, and win on a bot's
+  play.
 
 ## Rules that must always hold
 1. Every unfilled place belongs to exactly one deed, and a filled place belongs to none.
@@ -59,8 +61,8 @@ The owner has settled the earlier ones. This one is decided here, and the owner 
 - Bots go by a rule of thumb, which they misjudge by up to a fifth. They stay for the next game.
 - Anyone at a table may add a bot, or start a game or a match. Nobody can join during a game.
 - A match counts as one running game, breaks included, in the rules here for joining, codes, kept
-  seats and names, bots that play for people, unattended tables and idling. If a bug stops one of its
-  games, the match ends too, with no titles.
+  seats and names, bots that play for people, unattended tables and idling. If a bug stops one of
+  its games, the match ends too, with no titles.
 - `match` with any one word but a number from 2 to 12 is told the range, whatever else is wrong.
 - A match's first game is seated in the order of joining. For each later one, the first player moves
   to the end. Afterward the table is in the order of joining again.
@@ -68,9 +70,10 @@ The owner has settled the earlier ones. This one is decided here, and the owner 
   for each sharer. A match title goes to the best total, which may be a bot's, and a tie is shared.
 - The row of someone who has left a match reads `ed (left)` from then on. Their seat can still win a
   game, which counts in that row, but it can't take a match title.
-- A break ends as soon as no connected person is unready, even if that's because the last one dropped
-  or left, and one turn time after the reckoning at the latest. Someone who returns in a break is
-  awaited again, unless they were ready. A second `ready`, or one outside a break, is refused.
+- A break ends as soon as no connected person is unready, even if that's because the last one
+  dropped or left, and one turn time after the reckoning at the latest. Someone who returns in a
+  break is awaited again, unless they were ready. A second `ready`, or one outside a break, is
+  refused.
 - A table that's opened with a word is private until it closes, and joining it takes that word. A
   wrong or missing word is refused even if the table is full or playing, uses no arrival, and is
   told to nobody there. Guesses aren't limited. A word for a public table is refused too.

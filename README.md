@@ -18,9 +18,9 @@ worth, and splits your result into judgment and luck:
     tmp/main --listen 127.0.0.1:6666
 
 `--turn-time 2m` is how long a player has for a move, and `--pause 1s` is the wait before each roll
-and each move by a bot. The pause can't be longer than the turn time. `--idle-time 30m` is how long a
-player who isn't in a game may go without sending a line before they're disconnected. A client that
-keeps typing keeps its place, even with blank lines, so such clients can still fill the server.
+and each move by a bot. The pause can't be longer than the turn time. `--idle-time 30m` is how long
+a player who isn't in a game may go without sending a line before they're disconnected. A client
+that keeps typing keeps its place, even with blank lines, so such clients can still fill the server.
 Nothing is saved, and there are no accounts or encryption.
 
 Connect with any line client, such as `nc 127.0.0.1 6666`. To play a bot, type:
@@ -102,8 +102,8 @@ At a table:
   the command, and knowing whose connection it came from, are only tested.
 - The server only moves once the time that it set has come, and it gives a person the whole turn
   time, even an absent one, until a bot has taken over. Leaving a game changes no other player's
-  seat or time, and makes no move later. That the server does move then, so that every game ends, is
-  only tested.
+  seat or time, and makes no move later, though it can end a break. That the server does move then,
+  so that every game ends, is only tested.
 - A bot's seat gets just the move that the bot picked, and a late person's gets the careless one.
   Those moves are always legal, and picking one never panics.
 - A table's word never changes, and a table refuses a `join` without it, with no arrival used and no
@@ -113,11 +113,11 @@ At a table:
   should be, and that no other message has one in it, is only tested.
 - Once a connection has been replaced, it gets none of its player's mail, and its commands and its
   closing change nothing. Knowing which connection is the latest is only tested.
-- At its table, a drop or a return changes nothing in the game, nor anyone else's seat or time. A
-  return can only reset the clock to one turn time after the move was first asked for. When a table
-  with everyone absent closes is only tested.
-- The idle time never disconnects someone who sits in a running game. When it disconnects the others
-  is only tested.
+- At its table, a drop or a return changes nothing in the game, nor anyone else's seat or time,
+  though a drop can end a break. A return can only reset the clock to one turn time after the move
+  was first asked for. When a table with everyone absent closes is only tested.
+- The idle time never disconnects someone who sits in a running game or match. When it disconnects
+  the others is only tested.
 - The reckoning is only worked out for the report on a game that's over. The compiler keeps the
   server from calling anything else in src/sealed/, or looking up a deed's worth by another route.
   It wouldn't stop a new public constant there, or a second formula elsewhere. That no such figure
@@ -125,6 +125,19 @@ At a table:
 - Abandoning a game after a panic can't itself panic, and puts its table back in the index that
   `tables` reads, if it's public and has a free seat. Printing that list is only tested, and so is
   the step after, which frees the game's codes and its absent players' names.
+
+In a match:
+
+- Your totals begin at nothing. Each finished game is counted once, and adds the result, judgment
+  and luck that its reckoning has for your seat, and a win if nobody's result was higher. Nothing
+  else changes them. Printing the standings, and who takes the titles, are only tested.
+- After each game the first player moves to the end, so in as many successive games as there are
+  players, each has every seat once. That the table returns to the order of joining is only tested.
+- A break is set to end one turn time after the reckoning, and nothing that anyone does in it moves
+  that time. That the server does begin the next game then is only tested.
+- Nobody is ready when a break begins, and your `ready` counts for nobody else. A `ready`, a drop or
+  a `leave` ends the break exactly when no connected person is still unready. A refused `ready`
+  changes nothing and sends no news. That `ready` is accepted when it should be is only tested.
 
 ## What's only tested
 
@@ -134,13 +147,14 @@ At a table:
 - The deal, and the text that's sent. src/referee.tests plays a game for each mix of people and
   bots beside a plain model, which has to account for every byte before the reckoning from just the
   dice and the moves, while people drop and return. It then checks the printed figures against the
-  second formula.
+  second formula. It does the same for matches, with their breaks, standings and titles.
 - How well the bots play, and which deed the turn clock halves, and where.
 - Names, tables, slow and silent clients, and commands that race with each other or the clock.
 - That nobody can flood another player with news, and that no command slows down as tables open.
-- That a panic in a roll, or in sending its news, ends only that game, and that one in a player's
-  command ends only their connection.
-- Load: test/run.stet plays a hundred full tables at once, and checks the printed results.
+- That a panic in a roll, or in sending its news, ends only that game and its match, and that one in
+  a player's command ends only their connection.
+- Load: test/run.stet plays a game and a match at a hundred full tables at once, and checks the
+  printed results. slow/longest_match.sh, which `stet test` doesn't run, makes that match 12 games.
   test/absent.stet leaves 1,001 tables unattended, and returns to each.
 
 Apart from the two cases above, it isn't proved that the code never panics. Ranges and lookups are
