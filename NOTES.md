@@ -1,12 +1,16 @@
 # Notes
 
 ## Open questions about the spec
-The owner has settled the earlier ones. This one is decided here, and the owner may want it
+The owner has settled the earlier ones. These are decided here, and the owner may want them
 otherwise.
 
-- **Should someone who is absent when a match ends be able to take a title?** They can, since only
-  `leave` and `quit` rule that out. So a player can hang up in the first game, and win on a bot's
-  play.
+- **How fast may someone talk?** The ticket for `say` sets no limit, but with none a player could
+  get the others disconnected, against rule 8. So a `say` is refused once its speaker has used up
+  4,096 bytes, which come back at 100 a second.
+- **May someone say a seat's code?** The ticket allows any text, but rule 9 has a code sent to nobody
+  else. So a `say` with a live code in it is refused, even if it's the speaker's own.
+- **Are Unicode's direction marks and line separators control characters?** Here they aren't, since
+  the text may be any UTF-8. A client that obeys them may draw a line out of order, or as two.
 
 ## Rules that must always hold
 1. Every unfilled place belongs to exactly one deed, and a filled place belongs to none.
@@ -28,6 +32,8 @@ otherwise.
     I had.
 13. In as many successive games of a match as there are players, each has every seat once.
 14. Nobody can make a break outlast the turn time.
+15. What I say is sent only to the people at my table, and always under my own name.
+16. Talk changes no deed, chip, turn or readiness, and gains nobody any time for a move or a break.
 
 ## Other rules
 - The deed and the chips in a cut are the cutter's own. Rent is paid after the sixes have left.
@@ -67,7 +73,8 @@ otherwise.
 - A match's first game is seated in the order of joining. For each later one, the first player moves
   to the end. Afterward the table is in the order of joining again.
 - Standings have the best total result first, and ties in the order of joining. A shared win counts
-  for each sharer. A match title goes to the best total, which may be a bot's, and a tie is shared.
+  for each sharer. A match title goes to the best total, which may be a bot's or an absent
+  player's, and a tie is shared.
 - The row of someone who has left a match reads `ed (left)` from then on. Their seat can still win a
   game, which counts in that row, but it can't take a match title.
 - A break ends as soon as no connected person is unready, even if that's because the last one
@@ -80,6 +87,12 @@ otherwise.
 - A table takes at most 20 arrivals in any 10 seconds, and tells anyone else to try again.
 - The name of a player or a table, and a table's word, is 1 to 12 ASCII letters or digits, and is put
   in lower case. A player's name is theirs only while they're connected, or their seat is kept.
+- What's said keeps its capitals and inner spaces, and loses the spaces at each end. It's refused if
+  it's empty, isn't UTF-8, or has a control character (U+0000 to U+001F, or U+007F to U+009F), even
+  at an end. A refused `say` is told to nobody else. Bots don't answer, and no prompt is repeated.
+- A table has six allowances for talk, and each speaker has one to themselves while they sit there.
+  A line costs its bytes as it's sent, with the name and the newline. A new speaker takes over the
+  fullest spare allowance, so coming back under another name adds nothing to the six.
 - `tables` lists the first 20 public tables that have a free seat, by name, and counts the rest.
 - The server refuses to start if `--pause` is longer than `--turn-time`, even if one is the default.
 - A line may have 256 bytes. A bad or longer one gets a reply that begins with `!`, but one that's
@@ -88,4 +101,4 @@ otherwise.
   line, or if 64 KB of news piles up behind what it hasn't read.
 - A named client who isn't in a running game is disconnected after the idle time. That runs from
   their last whole line, even a blank or refused one, or from the end of their last game if that's
-  later. News doesn't restart it.
+  later. News doesn't restart it, and nor does other people's talk.
