@@ -50,6 +50,13 @@ good. At most 1,000 tables play on with all of their people absent.
 
 The other commands are `tables`, `look`, `leave`, `help` and `quit`.
 
+## Talking
+
+`say Good luck, Ed!` sends `ann says: Good luck, Ed!` to everyone who's connected at your table,
+including you. It works before a game, during one and in a break. The text may be any UTF-8 that
+fits in a line of 256 bytes, with no control characters such as tabs. Talk isn't kept, so someone
+who is absent or joins later never reads it.
+
 ## Matches
 
 One game says little about skill, and the seats aren't equal. In place of `start`, `match` plays as

@@ -1,4 +1,4 @@
-// Reads the lines that players type. Case and extra spaces don't matter.
+// Reads the lines that players type. Case and extra spaces don't matter, except in what's said.
 
 import ./deeds { Place, Side }
 import ./game { Cut }
@@ -12,9 +12,10 @@ pub type Command =
   | tables
   | join(table_name: Text, word: Text?)
   | leave
+  | say(Remark)
   | play(Play)
 
-// The commands that only concern the player's own table.
+// The commands that look at the player's own table, or change it.
 pub type Play =
   | look
   | add_bot
@@ -24,6 +25,9 @@ pub type Play =
   | ready
   | cut(Cut)
   | choose(Side)
+
+// With a control character, such as a carriage return, a remark could pass for someone else's.
+pub type Remark = Text where not it.is_empty() and not it.has_controls()
 
 // Other players see a name, so it mustn't be able to pass for a message or move their cursor.
 fn is_name(word: Str) -> Bool {
@@ -42,8 +46,8 @@ pub fn parse_code(line: Str) -> Text? {
   code
 }
 
-pub fn parse(line: Str) -> Command? {
-  lower = line.lower_ascii()
+pub fn parse(line: [u8]) -> Command? {
+  lower = line.utf8_lossy().lower_ascii()
   match lower.words().list() {
     ["help"] => :help
     ["rules"] => :rules
@@ -52,6 +56,7 @@ pub fn parse(line: Str) -> Command? {
     ["join", name] => :join(try parse_name(name), none)
     ["join", name, word] => :join(try parse_name(name), try parse_name(word))
     ["leave"] => :leave
+    ["say", ..] => :say(parse_remark(line.trim_start()["say".size..]))
     ["look"] => :play(:look)
     ["bot"] => :play(:add_bot)
     ["start"] => :play(:start)
@@ -70,6 +75,13 @@ pub fn parse(line: Str) -> Command? {
   }
 }
 
+// Only spaces are trimmed, so that a tab at either end is refused like any other.
+fn parse_remark(bytes: [u8]) -> Remark {
+  text = bytes.trim_chars(" ").utf8() else fail Refusal.not_plain_text
+  if text.is_empty() { fail Refusal.nothing_said }
+  Remark.of(text) else fail Refusal.not_plain_text
+}
+
 fn parse_place(word: Str) -> Place? { Place.of(try word.parse_digits(10)) }
 
 fn parse_length(word: Str) -> Length? { Length.of(try word.parse_digits(10)) }
@@ -83,6 +95,10 @@ expect parse(each("cut 0", "cut 101", "cut 60 7", "cut 60 late -7", "take both")
 expect parse("cut 60 late 99999999999999999999999") is none
 expect parse("Match 12") == :play(:start_match(12))
 expect parse("match {each("1", "13", "-2", "2.5", "two", "9".repeat(30))}") fails :match_length
+expect parse("\t Say  Say  it ") == :say("Say  it")
+expect parse(each("sayhello", "says hello")) is none
+expect parse(each("say", " SAY  ")) fails :nothing_said
+expect parse(each("say\thi", "say \thi", "say hi\t", "say hi\r", "say \t")) fails :not_plain_text
 expect parse_name(" Ann2 ") == "ann2"
 expect parse_name(each("", "ann lee", "thirteenchars", "a\rb", "é")) is none
 expect parse_code(" Back  A1b2 ") == "a1b2"

@@ -44,6 +44,7 @@ pub const help = """
     cut 60            divide your deed, so that its early part ends at place 60
     cut 60 early 15   the same, and add 15 chips to the early (or late) part
     take early        choose the early (or late) part
+    say TEXT          say something to the people at your table
     look              show the table again
     leave             get up from your table
     back CODE         in place of your name, return to a game that you were cut off from

@@ -2,7 +2,7 @@
 // so if it fails or panics, the state stays as it was and the other connections carry on.
 import shared_state { SharedState, Table, Tx, Visitor }
 import ./codes { Codes }
-import ./command { Command, Play }
+import ./command { Command, Play, Remark }
 import ./guide
 import ./mail { Login, Mail }
 import ./refusal { Refusal }
@@ -130,8 +130,13 @@ pub fn Hall.obey(edit self, edit tx: Tx, login: Login, command: Command) {
     :tables => @mail.tell(edit tx, name, @open_tables())
     :join(room_name, word) => @join(edit tx, name, room_name, word)
     :leave => @leave(edit tx, name, @room_name_of(name))
+    :say(remark) => @say(edit tx, name, remark)
     :play(play) => @play(edit tx, name, play)
   }
+}
+
+fn Hall.say(edit self, edit tx: Tx, name: Str, remark: Remark) {
+  @rooms.at(@room_name_of(name)).say(edit @mail, edit tx, name, remark)
 }
 
 fn Hall.play(edit self, edit tx: Tx, name: Str, play: Play) {

@@ -1058,3 +1058,169 @@ test "readies that race a quit and the clock begin just one game" with scenarios
     expect in_game?.contains("is ready.") == false and heard.count("\nGame ") == 1
   })
 }
+
+fn seat_ann_and_ed() {
+  for name in ["ann", "ed"] { _ = send(name, "{name}\njoin den\n") }
+  _ = receive("ann")
+}
+
+// Has ann or ed say something, and checks that both read just that.
+fn say_to_both(speaker: Str, remark: Str) {
+  line = "{speaker} says: {remark}\n"
+  expect send(speaker, "say {remark}\n") == line
+  expect receive(if speaker == "ann" { "ed" } else { "ann" }) == line
+}
+
+test "talk only reaches those who are at the table at the time" with scenarios {
+  with_flags("--pause 0s", () => {
+    seat_ann_and_ed()
+    _ = send("cy", "cy\njoin pub\n")
+    sign_in("dee")
+    say_to_both("ann", "Good luck, Ed!")
+    expect receive("cy") == "" and receive("dee") == ""
+    expect send("dee", "help\n").contains("\n  say TEXT  ")
+
+    heard = send("dee", "join den\nlook\n")
+    expect heard.ends_with("\nAt the table: ann, ed, dee.\n") and not heard.contains("Good luck")
+    _ = send("ed", "leave\n")
+    expect send("ann", "say Bye\n").ends_with("ed leaves the table.\nann says: Bye\n")
+    expect receive("ed") == ""
+  })
+}
+
+test "what's said keeps its capitals and inner spaces, and may fill a line" with scenarios {
+  with_flags("--pause 0s", () => {
+    seat_ann_and_ed()
+    _ = send("ann", "  SAY   Café,  anyone?  \r\n")
+    expect receive("ed") == "ann says: Café,  anyone?\n"
+    say_to_both("ed", "> Your cut")
+    say_to_both("ed", "x".repeat(252))
+    expect send("ed", "say {"x".repeat(253)}\n") == "! That line is too long.\n"
+    expect receive("ann") == ""
+
+    _ = send("ed", "say {"🎲".repeat(63)}\r")
+    _ = send("ed", "\n")
+    expect receive("ann") == "ed says: {"🎲".repeat(63)}\n"
+
+    // The first is what bad bytes are decoded as, and the rest aren't control characters.
+    say_to_both("ann", "\u{fffd} \u{200d} \u{200f} \u{2028} \u{a0}")
+  })
+}
+
+test "a refused say gets one reply, and nobody else is told" with scenarios {
+  with_flags("--pause 0s", () => {
+    seat_ann_and_ed()
+    for line in ["say\n", "say   \n"] {
+      expect send("ann", line) == "! Type 'say' and then what you want to say.\n"
+    }
+
+    // The last four are U+009B, half of a character, a surrogate and an overlong newline.
+    odd_bytes: List<List<u8>> = [
+      ['\t'],
+      [0x1b],
+      ['\r'],
+      [0xff],
+      [0],
+      [0x7f],
+      [0xc2, 0x9b],
+      [0xc3],
+      [0xed, 0xa0, 0x80],
+      [0xc0, 0x8a],
+    ]
+
+    for odd in odd_bytes {
+      expect write_bytes("ann", concat(["say a", odd, "b\n"]), 200ms).bytes()
+        == "! You can only say UTF-8 text, with no tabs or other control characters.\n"
+    }
+
+    sign_in("dee")
+    expect send("dee", "say hello\n")
+      == "! You aren't at a table. Type 'join' and a table's name.\n"
+    expect receive("ed") == ""
+    say_to_both("ann", "Still here")
+  })
+}
+
+test "talk changes no offer, repeats no prompt and buys no time" with scenarios {
+  with_flags("--pause 0s --turn-time 3s", () => {
+    _ = offer_to_ed()
+    start = checkpoint().at - 100
+    _ = receive("ed")
+    position = send("ed", "look\n")
+    wait_until(start, 1s)
+    say_to_both("ed", "take early")
+    wait_until(start, 2s)
+    say_to_both("ann", "hurry up")
+    expect send("ed", "look\n") == position
+
+    wait_until(start, 2700ms)
+    expect receive("ann") == ""
+    wait_until(start, 3200ms)
+    expect receive("ann").starts_with("ed is out of time, so a coin chooses.\n")
+  })
+}
+
+test "saying ready isn't being ready" with scenarios {
+  with_flags("--pause 0s", () => {
+    _ = match_with_ed(2)
+    _ = play_to_standings(["ann", "ed"])
+    _ = send("ann", "ready\n")
+    _ = receive("ed")
+    say_to_both("ed", "ready")
+    expect send("ann", "look\n").ends_with("\nWaiting for ed.\n")
+    expect send("ed", "ready\n").starts_with("ed is ready.\n\nGame 2 of 2.\n")
+  })
+}
+
+test "bots don't answer, and someone who is absent never reads what was said" with scenarios {
+  with_flags("--pause 0s", () => {
+    seat_ann_and_ed()
+    back = back_line(send("ed", "bot\nstart\n"))
+    close("ed")
+    expect receive("ann").ends_with("ed has lost the connection.\n")
+    expect send("ann", "say are you there?\n") == "ann says: are you there?\n"
+    wait(5s)
+    expect receive("ann") == ""
+
+    heard = send("ed", back)
+    expect heard.contains("Welcome back, ed.") and not heard.contains("are you there")
+    expect receive("ann") == "ed is back.\n"
+    say_to_both("ed", "sorry")
+  })
+}
+
+test "talk keeps its speaker connected, and not its listeners" with scenarios {
+  with_flags("--pause 0s --idle-time 3s", () => {
+    start = checkpoint().at
+    seat_ann_and_ed()
+    wait_until(start, 2s)
+    say_to_both("ann", "hello")
+    wait_until(start, 2800ms)
+    expect receive("ed") == ""
+    wait_until(start, 3300ms)
+    expect_closed("ed", "You were silent for too long.\n")
+
+    wait_until(start, 4s)
+    expect send("ann", "say hello\n") == "ed leaves the table.\nann says: hello\n"
+    wait_until(start, 5500ms)
+    expect send("ann", "look\n") == "At the table: ann.\n"
+  })
+}
+
+test "people who talk at once all read the same lines, each under its speaker's name"
+    with scenarios {
+  with_server(() => {
+    names = ["ann", "ed", "cy"]
+    for name in names { _ = send(name, "{name}\njoin den\n") }
+    for name in names { _ = receive(name) }
+    heard = simulate(only: [], () => tasks.map(names, name => {
+      send(name, "say {name} 1\nsay {name} 2\n") + receive(name)
+    }))
+
+    expect heard[0].lines().size == 6 and heard.all(text => text == heard[0])
+    for name in names {
+      expect heard[0].lines().filter(line => line.starts_with(name)).join("\n")
+        == "{name} says: {name} 1\n{name} says: {name} 2"
+    }
+  })
+}

@@ -15,6 +15,8 @@ pub table Refusal | message: Str {
   in_break        | "The next game hasn't begun."
   no_break        | "You only need 'ready' between the games of a match."
   already_ready   | "You're ready already."
+  nothing_said    | "Type 'say' and then what you want to say."
+  not_plain_text  | "You can only say UTF-8 text, with no tabs or other control characters."
   no_such_code    | "No seat has that code. What's your name?"
   seat_busy       | "That seat has been taken back too often. Try again in a few seconds."
 }

@@ -2,6 +2,7 @@
 import rate_limit { Window, WindowLimit }
 import shared_state { Tx }
 import ./bot
+import ./command { Remark }
 import ./deeds { Seat, Side, max_players }
 import ./game { Cut, Face, Game, Turn }
 import ./mail { Mail }
@@ -259,6 +260,10 @@ pub fn Room.take_back(edit self, edit mail: Mail, edit tx: Tx, name: Str) {
   }
 
   mail.tell(edit tx, name, "Welcome back, {name}.\n{@look(name)}")
+}
+
+pub fn Room.say(self, edit mail: Mail, edit tx: Tx, name: Str, remark: Remark) {
+  @announce(edit mail, edit tx, "{name} says: {remark}")
 }
 
 pub fn Room.look(self, name: Str) -> Text {

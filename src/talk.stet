@@ -54,11 +54,7 @@ pub fn handle_connection(edit connection: listener.Connection) {
 
     bytes = line else continue
     shared_state.change(Shared, (hall, _) => hall.note_line(guest.login))
-    if is_too_long {
-      tell(guest, "! That line is too long.")
-    } else {
-      answer(guest, bytes.utf8_lossy())
-    }
+    if is_too_long { tell(guest, "! That line is too long.") } else { answer(guest, bytes) }
 
     is_too_long = false
   }
@@ -95,8 +91,8 @@ fn sign_in(edit connection: listener.Connection) -> Guest {
 }
 
 // A mistyped line doesn't close the connection, since that would cost a player their game.
-fn answer(guest: Guest, line: Str) {
-  if line.is_blank() { return }
+fn answer(guest: Guest, line: [u8]) {
+  if line.utf8_lossy().is_blank() { return }
   {
     wanted = command.parse(line) else return tell(guest, "! I don't understand that. Try 'help'.")
     shared_state.change(Shared, (hall, tx) => hall.obey(edit tx, guest.login, wanted))
