@@ -57,6 +57,9 @@ including you. It works before a game, during one and in a break. The text may b
 fits in a line of 256 bytes, with no control characters such as tabs. Talk isn't kept, so someone
 who is absent or joins later never reads it.
 
+So that nobody can flood a table, you can say 4,096 bytes at once, and after that 100 a second. A
+`say` beyond that is refused.
+
 ## Matches
 
 One game says little about skill, and the seats aren't equal. In place of `start`, `match` plays as
@@ -178,6 +181,7 @@ stay taken until a restart.
 | bot | the moves that the server makes for a seat |
 | command, refusal, guide, screen, report | what players type and read |
 | room, hall, mail | one table, all the tables, and each player's outbox |
+| airtime | how much may be said at a table |
 | codes | the secret codes that take a seat back |
 | sorted_names | the index that `tables` reads |
 | talk, clockwork, main | one connection, the timers, and startup |

@@ -32,6 +32,7 @@ type Trick =
   | standings
   | cut
   | choose
+  | say
   | look
   | tables
   | help
@@ -76,6 +77,7 @@ fn perform(name: Str, trick: Trick, room_name: Str) {
     :standings => attempt(name, :play(:standings))
     :cut => attempt(name, :play(:cut(Cut { after: 90 })))
     :choose => attempt(name, :play(:choose(:late)))
+    :say => attempt(name, :say("x".repeat(252)))
     :look => attempt(name, :play(:look))
     :tables => attempt(name, :tables)
     :help => attempt(name, :help)
@@ -108,23 +110,83 @@ fn wait(time: Duration) {
   }
 }
 
+// The bytes of talk in some news, and the bytes of all the rest.
+fn talk_and_rest(news: Str) -> (Int, Int) {
+  spoken = news.lines().filter(line => line.contains(" says: ")).sum(line => line.size + 1)
+  (spoken, news.size - spoken)
+}
+
 type Routine = List<(Stranger, Trick)> where it.size <= 6
 
-// Each routine is repeated 100 times a second, for three seconds.
+// Each routine is repeated 100 times a second, for three seconds. Talk may also come in one burst
+// from each stranger.
 test "whatever others do, they send a seated player no more than a modem could carry" (
   routine: Routine,
 ) {
   for name in ["ann", "mal", "max"] { connect(name) }
   attempt("ann", :join("den", none))
 
-  for _ in 0..3 {
+  var all_spoken = 0
+  for second in 1..=3 {
     for _ in 0..100 {
       for (stranger, trick) in routine { perform(stranger.name, trick, "den") }
       wait(10ms)
     }
 
-    expect news_for("ann").size < 4000
+    (spoken, rest) = talk_and_rest(news_for("ann"))
+    all_spoken += spoken
+    expect rest < 4000 and all_spoken <= 2 * (4096 + 100 * second)
   }
+}
+
+// Has a player say one thing after another, until they're refused.
+fn talk_flat_out(name: Str) {
+  login = login_of(name) else panic("{name} isn't connected")
+  for _ in 0..1000 {
+    shared_state.change(Shared, (hall, tx) => {
+      hall.obey(edit tx, login, :say("x".repeat(100)))
+    }) catch _ {
+      return
+    }
+  }
+
+  panic("{name} was never refused")
+}
+
+test "talkers who keep changing their names get five allowances, and never a sitter's" {
+  connect("ann")
+  attempt("ann", :join("den", none))
+  attempt("ann", :say("hello"))
+  for i in 0..100 {
+    connect("m{i}")
+    attempt("m{i}", :join("den", none))
+    talk_flat_out("m{i}")
+    if i >= 4 { disconnect("m{i - 4}") }
+    wait(600ms)
+  }
+
+  // After a whole minute unread, that hasn't filled her outbox.
+  attempt("ann", :say("x".repeat(252)))
+  news = news_for("ann")
+  expect news.ends_with("\nann says: {"x".repeat(252)}\n")
+  spoken = talk_and_rest(news).0 - "ann says: hello\n".size - 263
+  expect 48_000 < spoken <= 5 * (4096 + 100 * 60)
+}
+
+test "a newcomer takes over the fullest spare allowance" {
+  flooder = each(0..6)
+  for i in 0..6 {
+    connect("p{i}")
+    attempt("p{i}", :join("den", none))
+    attempt("p{i}", :say("hello"))
+  }
+
+  talk_flat_out("p{flooder}")
+  for i in [flooder, (flooder + 3) % 6] { disconnect("p{i}") }
+  connect("ann")
+  attempt("ann", :join("den", none))
+  for _ in 0..15 { attempt("ann", :say("x".repeat(252))) }
+  expect news_for("ann").count("ann says: ") == 15
 }
 
 test "dropping and returning as fast as possible sends the table six lines in ten seconds" {
@@ -354,10 +416,13 @@ test "whatever others do, a break ends on time, and they can't flood it" (routin
   perform("ann", :start_match, "den")
   happen(:play_until_break(:den))
   expect news_for("ann").ends_with("> Type 'ready' for game 2 of 2.\n")
-  for _ in 0..120 {
+  var all_spoken = 0
+  for second in 0..120 {
     expect is_in_break("den")
     for (stranger, trick) in routine { perform(stranger.name, trick, "den") }
-    expect news_for("ann").size < 400
+    (spoken, rest) = talk_and_rest(news_for("ann"))
+    all_spoken += spoken
+    expect rest < 400 and all_spoken <= 2 * (4096 + 100 * second)
     wait(1s)
   }
 

@@ -1224,3 +1224,35 @@ test "people who talk at once all read the same lines, each under its speaker's 
     }
   })
 }
+
+test "someone who keeps talking can't get a slow reader disconnected" with scenarios {
+  with_server(() => {
+    seat_ann_and_ed()
+
+    // Ann's link is slower than ed's, so she reads none of this until it's over.
+    for _ in 0..50 { _ = send("ed", "say {"x".repeat(252)}\n".repeat(40)) }
+    expect not receive("ann").contains("You fell too far behind.")
+    expect send("ann", "look\n") == "At the table: ann, ed.\n"
+  })
+}
+
+test "a player may say 4,096 bytes at once and then 100 a second, whatever the others say"
+    with scenarios {
+  with_server(() => {
+    seat_ann_and_ed()
+    remark = "x".repeat(246)
+    (line, sent) = ("say {remark}\n", "ed says: {remark}\n")
+    refusal = "! You're talking too fast. Try again in a few seconds.\n"
+    expect sent.size == 256
+    start = checkpoint().at
+    expect send("ed", line.repeat(20)) == sent.repeat(16) + refusal.repeat(4)
+    expect receive("ann") == sent.repeat(16)
+    say_to_both("ann", remark)
+
+    expect send("ed", "leave\njoin den\n{line}").ends_with(refusal)
+    wait_until(start, 2400ms)
+    expect send("ed", line) == refusal
+    wait_until(start, 2700ms)
+    expect send("ed", line.repeat(2)) == sent + refusal
+  })
+}

@@ -17,6 +17,7 @@ pub table Refusal | message: Str {
   already_ready   | "You're ready already."
   nothing_said    | "Type 'say' and then what you want to say."
   not_plain_text  | "You can only say UTF-8 text, with no tabs or other control characters."
+  too_much_talk   | "You're talking too fast. Try again in a few seconds."
   no_such_code    | "No seat has that code. What's your name?"
   seat_busy       | "That seat has been taken back too often. Try again in a few seconds."
 }

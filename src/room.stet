@@ -1,6 +1,7 @@
 // One gaming table, and those who sit at it. It's called a room here, since a Table is a map.
 import rate_limit { Window, WindowLimit }
 import shared_state { Tx }
+import ./airtime { Airtime }
 import ./bot
 import ./command { Remark }
 import ./deeds { Seat, Side, max_players }
@@ -35,8 +36,8 @@ fn Sitter.is_awaited(self) -> Bool { @kind is :person and not @is_ready }
 // No person's name has a hyphen.
 const bot_names: List<Text> = ["ada-bot", "blaise-bot", "carl-bot", "pierre-bot", "thomas-bot"]
 
-// Coming and going is the only news that isn't paced by a game or limited by the seats. With no
-// limit, a stranger could fill the outbox of everyone at a table, and so disconnect them.
+// Like talk, coming and going isn't paced by a game or limited by the seats. With no limit, a
+// stranger could fill the outbox of everyone at a table, and so disconnect them.
 const arrival_limit = WindowLimit { n: 20, per: 10s }
 
 const play_again = "\nType 'start' to play again, or 'leave'."
@@ -49,6 +50,7 @@ pub type Room {
   word: Text? = none,  // what it takes to join, if the table is private
   sitters: List<Sitter> = [],
   arrivals: Window = Window(),
+  airtime: Airtime = Airtime(),
   game: Game? = none,
   contest: Match? = none,
   due: MonotonicTime = MonotonicTime.distant_future(),      // when play moves on by itself
@@ -262,8 +264,10 @@ pub fn Room.take_back(edit self, edit mail: Mail, edit tx: Tx, name: Str) {
   mail.tell(edit tx, name, "Welcome back, {name}.\n{@look(name)}")
 }
 
-pub fn Room.say(self, edit mail: Mail, edit tx: Tx, name: Str, remark: Remark) {
-  @announce(edit mail, edit tx, "{name} says: {remark}")
+pub fn Room.say(edit self, edit mail: Mail, edit tx: Tx, name: Str, remark: Remark) {
+  line = "{name} says: {remark}"
+  @airtime.spend(name, @people(), line.size + "\n".size, Clock.monotonic())
+  @announce(edit mail, edit tx, line)
 }
 
 pub fn Room.look(self, name: Str) -> Text {
