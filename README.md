@@ -58,7 +58,7 @@ fits in a line of 256 bytes, with no control characters such as tabs. Talk isn't
 who is absent or joins later never reads it.
 
 So that nobody can flood a table, you can say 4,096 bytes at once, and after that 100 a second. A
-`say` beyond that is refused.
+`say` beyond that is refused, and so is one that has a seat's code in it.
 
 ## Matches
 

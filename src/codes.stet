@@ -48,6 +48,16 @@ pub fn Codes.revoke(edit self, name: Str) {
   @codes.remove(name)
 }
 
+// Whether a code that still works is anywhere in this text, in any case.
+pub fn Codes.appear_in(self, text: Str) -> Bool {
+  lower = text.lower_ascii()
+  for at in 0..=lower.size - code_size {
+    if lower.slice(at, at + code_size) is some(piece) and @holders.has(piece) { return true }
+  }
+
+  false
+}
+
 // Counts one use of a code, and returns the name of its holder.
 pub fn Codes.redeem(edit self, code: Str) -> Text {
   claim if succeeds { (old self).is_held_by(code, result) }

@@ -136,7 +136,9 @@ pub fn Hall.obey(edit self, edit tx: Tx, login: Login, command: Command) {
 }
 
 fn Hall.say(edit self, edit tx: Tx, name: Str, remark: Remark) {
-  @rooms.at_to_edit(@room_name_of(name)).say(edit @mail, edit tx, name, remark)
+  room_name = @room_name_of(name)
+  if @codes.appear_in(remark) { fail Refusal.code_is_secret }
+  @rooms.at_to_edit(room_name).say(edit @mail, edit tx, name, remark)
 }
 
 fn Hall.play(edit self, edit tx: Tx, name: Str, play: Play) {

@@ -33,6 +33,7 @@ type Trick =
   | cut
   | choose
   | say
+  | say_code
   | look
   | tables
   | help
@@ -78,6 +79,7 @@ fn perform(name: Str, trick: Trick, room_name: Str) {
     :cut => attempt(name, :play(:cut(Cut { after: 90 })))
     :choose => attempt(name, :play(:choose(:late)))
     :say => attempt(name, :say("x".repeat(252)))
+    :say_code => attempt(name, :say("back {Notebook.code_of(name) else ""}"))
     :look => attempt(name, :play(:look))
     :tables => attempt(name, :tables)
     :help => attempt(name, :help)

@@ -1256,3 +1256,20 @@ test "a player may say 4,096 bytes at once and then 100 a second, whatever the o
     expect send("ed", line.repeat(2)) == sent + refusal
   })
 }
+
+test "nobody can say a code while it works" with scenarios {
+  with_flags("--pause 0s", () => {
+    back = offer_to_ed()
+    _ = receive("ed")
+    code = back.trim().trim_prefix("back ")
+    remark = each("{code}", "type 'back {code}'.", "é{code.upper_ascii()}é", "x{code}x")
+    for name in ["ed", "ann"] {
+      expect send(name, "say {remark}\n")
+        == "! That has a seat's code in it, which has to stay secret.\n"
+    }
+
+    say_to_both("ed", code[1..])
+    _ = send("ed", "leave\n")
+    expect send("ann", "say {remark}\n").contains("\nann says: {remark}\n")
+  })
+}

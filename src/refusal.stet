@@ -18,6 +18,7 @@ pub table Refusal | message: Str {
   nothing_said    | "Type 'say' and then what you want to say."
   not_plain_text  | "You can only say UTF-8 text, with no tabs or other control characters."
   too_much_talk   | "You're talking too fast. Try again in a few seconds."
+  code_is_secret  | "That has a seat's code in it, which has to stay secret."
   no_such_code    | "No seat has that code. What's your name?"
   seat_busy       | "That seat has been taken back too often. Try again in a few seconds."
 }
