@@ -277,11 +277,19 @@ fn Referee.come_and_go(edit self, prompts: [Text]) {
   }
 }
 
+// Someone who's connected says this, which changes nothing in the model.
+fn Referee.talk(edit self, remark: Str) {
+  people = @people()
+  speaker = people[@rng.below(people.size)]
+  @send(speaker, "Say  {remark} \n")
+  @all_hear("{@name(speaker)} says: {remark}")
+}
+
 // Who ends up making a move.
 type Mover = person | clock | bot
 
-// While the game waits for a person, everyone looks at the table, and the others try `move` for
-// them. Then that person may stall, or leave, which is rarer in a match.
+// While the game waits for a person, someone says `move` aloud, everyone looks at the table, and
+// the others try it for them. Then that person may stall, or leave, which is rarer in a match.
 fn Referee.wait_for(edit self, mover: Int, prompts: [Text], move: Str, refusal: Str) -> Mover {
   for seat in @people() { @hears(seat, prompts[seat]) }
   if not @sitters[mover].is_person or @sitters[mover].is_covered { return :bot }
@@ -293,6 +301,7 @@ fn Referee.wait_for(edit self, mover: Int, prompts: [Text], move: Str, refusal: 
     return :bot
   }
 
+  @talk(move)
   for seat in @people() {
     @send(seat, if seat == mover { "look\n" } else { "look\n{move}\n" })
     @hears(seat, "{@dice_left()} left.\n{@board()}\n{prompts[seat]}")
@@ -469,8 +478,8 @@ fn Referee.hears_of_break(edit self, seat: Int) {
   if @awaited().has(seat) { @hears(seat, @ready_prompt()) }
 }
 
-// Each person may return, and then looks and does one thing. If anyone is still awaited after that,
-// the clock ends the break.
+// Each person may return, and then looks and does one thing, with some talk in between. If anyone
+// is still awaited after that, the clock ends the break.
 fn Referee.take_break(edit self) {
   @sitters.push(@sitters.remove(0))
   @all_hear("\n{@ready_prompt()}")
@@ -482,6 +491,7 @@ fn Referee.take_break(edit self) {
     }
 
     if not @people().has(seat) { continue }
+    if @rng.below(3) == 0 { @talk("ready") }
     @send(seat, "look\n")
     @hears_of_break(seat)
     match @rng.below(8) {
@@ -516,6 +526,8 @@ fn referee_a_table(players: Int, people: Int, games: Int) {
 
     if games > 1 { referee.check_titles() }
     referee.all_hear("\nType 'start' to play again, or 'leave'.")
+
+    referee.talk("Good  game, ¡Olé!")
 
     // Those who left have been sent nothing since.
     persons = referee.sitters.filter(sitter => sitter.code != "")
