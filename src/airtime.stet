@@ -12,6 +12,7 @@ data Allowance { speaker: Text, bytes: Bucket }
 // Each speaker has an allowance of their own, so that nobody can silence the others. Allowances
 // stay with the table, so that coming back under another name doesn't make a new one.
 pub type Airtime { allowances: List<Allowance> = [] }
+  claim @allowances.size <= max_players
 
 pub fn Airtime.new() -> Airtime { Airtime {} }
 

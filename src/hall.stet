@@ -118,8 +118,19 @@ fn Hall.dismiss(edit self, edit tx: Tx, name: Str, farewell: Str) {
   if @room_names.get(name) is some(room_name) { @leave(edit tx, name, copy room_name) }
 }
 
+// Whether only the mail and the tables' airtime differ.
+spec fn Hall.is_same_but_for_talk(self, other: Hall) -> Bool {
+  identical(self, Hall { ..other, mail: @mail, rooms: @rooms }) and every key: Text {
+    if other.rooms.get(key) is some(before) {
+      @rooms.get(key) is some(after) and after.is_same_but_for_airtime(before)
+    }
+  }
+}
+
 pub fn Hall.obey(edit self, edit tx: Tx, login: Login, command: Command) {
   claim if not (old @mail).is_current(login) { identical(self, old self) }
+  claim before Hall.say(_, _, speaker, remark) { speaker == login.name and command == :say(remark) }
+  claim if command is :say(_) { @is_same_but_for_talk(old self) }
 
   if not @mail.is_current(login) { return }
   name = login.name
@@ -136,6 +147,17 @@ pub fn Hall.obey(edit self, edit tx: Tx, login: Login, command: Command) {
 }
 
 fn Hall.say(edit self, edit tx: Tx, name: Str, remark: Remark) {
+  // It's said at the speaker's own table, and nothing else is sent.
+  claim before Room.say(room, _, _, speaker, said) {
+    speaker == name
+      and said == remark
+      and (old @room_names).get(name) is some(own)
+      and identical((old @rooms).get(own), some(room))
+  }
+
+  claim if fails { identical(@mail, old @mail) }
+  claim never uses Mail.tell except [Room.say]
+
   room_name = @room_name_of(name)
   if @codes.appear_in(remark) { fail Refusal.code_is_secret }
   @rooms.at_to_edit(room_name).say(edit @mail, edit tx, name, remark)

@@ -47,6 +47,10 @@ pub fn Mail.close(edit self, name: Str) { @boxes.remove(name) }
 
 // Queues one or more lines, and adds the last newline.
 pub fn Mail.tell(edit self, edit tx: Tx, name: Str, lines: Str) {
+  claim every other: Text {
+    other == name or identical(@boxes.get(other), (old @boxes).get(other))
+  }
+
   edit outbox = @boxes.at_to_edit(name).outbox
   if outbox.is_last { return }
   outbox.is_last = outbox.text.size + lines.size > max_outbox_size

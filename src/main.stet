@@ -37,6 +37,10 @@ claim never uses Room.end_game except [Room.continue_with]
 // A person only sits down by joining, which checks the table's word.
 claim never uses Room.sit except [Room.join, Room.add_bot]
 
+// Talk only comes from the speaker's own command.
+claim never uses Room.say except [Hall.say]
+claim never uses Hall.say except [Hall.obey]
+
 // A seat only gets a new connection by its code. `sign_in` refuses the name of anyone with a seat.
 claim never uses Room.take_back except [Hall.take_back]
 claim never uses Mail.open except [Hall.sign_in, Hall.take_back]

@@ -264,7 +264,26 @@ pub fn Room.take_back(edit self, edit mail: Mail, edit tx: Tx, name: Str) {
   mail.tell(edit tx, name, "Welcome back, {name}.\n{@look(name)}")
 }
 
+pub spec fn Room.is_same_but_for_airtime(self, other: Room) -> Bool {
+  identical(self, Room { ..other, airtime: @airtime })
+}
+
 pub fn Room.say(edit self, edit mail: Mail, edit tx: Tx, name: Str, remark: Remark) {
+  // It changes no deed, chip, turn, readiness or clock.
+  claim @is_same_but_for_airtime(old self)
+
+  // Just the people who are connected here are sent it, under the speaker's name.
+  claim before Mail.tell(_, _, receiver, lines) {
+    lines == "{name} says: {remark}"
+      and any sitter in old @sitters { sitter.kind is :person and sitter.name == receiver }
+  }
+
+  claim every sitter in old @sitters {
+    if succeeds and sitter.kind is :person { Mail.tell(name: sitter.name) called }
+  }
+
+  claim if fails { identical(mail, old mail) }
+
   line = "{name} says: {remark}"
   @airtime.spend(name, @people(), line.size + "\n".size, Clock.monotonic())
   @announce(edit mail, edit tx, line)
