@@ -149,6 +149,17 @@ In a match:
   a `leave` ends the break exactly when no connected person is still unready. A refused `ready`
   changes nothing and sends no news. That `ready` is accepted when it should be is only tested.
 
+Talk:
+
+- What you say is put in the outboxes of just the connected people at your table, after your own
+  name, and a refused `say` sends them nothing. Reading the command, knowing whose connection it
+  came from, and that a `say` is accepted when it should be are only tested. That the text has no
+  control character is checked on every call.
+- A `say` changes nothing at any table but how much more may be said there. So it changes no deed,
+  chip, turn or readiness, nor the time for a move or a break.
+- A table never has more than six allowances for talk. Their size, that nobody can spend yours while
+  you sit there, and that a code can't be said are only tested.
+
 ## What's only tested
 
 - The expected values themselves. They match a second formula to a hundredth of a chip, for every
@@ -156,16 +167,18 @@ In a match:
 - That luck is just what the rolls did to your chips and deeds, and averages out.
 - The deal, and the text that's sent. src/referee.tests plays a game for each mix of people and
   bots beside a plain model, which has to account for every byte before the reckoning from just the
-  dice and the moves, while people drop and return. It then checks the printed figures against the
-  second formula. It does the same for matches, with their breaks, standings and titles.
+  dice and the moves, while people talk, drop and return. It then checks the printed figures against
+  the second formula. It does the same for matches, with their breaks, standings and titles.
 - How well the bots play, and which deed the turn clock halves, and where.
 - Names, tables, slow and silent clients, and commands that race with each other or the clock.
-- That nobody can flood another player with news, and that no command slows down as tables open.
+- That nobody can flood another player with news or talk, and that no command slows down as tables
+  open.
 - That a panic in a roll, or in sending its news, ends only that game and its match, and that one in
   a player's command ends only their connection.
 - Load: test/run.stet plays a game and a match at a hundred full tables at once, and checks the
   printed results. slow/longest_match.sh, which `stet test` doesn't run, makes that match 12 games.
-  test/absent.stet leaves 1,001 tables unattended, and returns to each.
+  test/absent.stet leaves 1,001 tables unattended, and returns to each. test/flood.stet has
+  everyone at a hundred full tables send the longest remarks as fast as they can.
 
 Apart from the two cases above, it isn't proved that the code never panics. Ranges and lookups are
 checked at run time. If one failed while a player was being signed out, their name and seat would
