@@ -7,8 +7,9 @@ otherwise.
 - **How fast may someone talk?** The ticket for `say` sets no limit, but with none a player could
   get the others disconnected, against rule 8. So a `say` is refused once its speaker has used up
   4,096 bytes, which come back at 100 a second.
-- **May someone say a seat's code?** The ticket allows any text, but rule 9 has a code sent to nobody
-  else. So a `say` with a live code in it is refused, even if it's the speaker's own.
+- **May someone say a seat's code?** The ticket allows any text, but rule 9 has a code sent to
+  nobody else. So a `say` with a live code in it is refused, even if it's the speaker's own. A
+  spent code isn't remembered, and may be said.
 - **Are Unicode's direction marks and line separators control characters?** Here they aren't, since
   the text may be any UTF-8. A client that obeys them may draw a line out of order, or as two.
 

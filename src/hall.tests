@@ -366,9 +366,13 @@ FairRandom is Random {
   fn bytes(edit self, n: Int) -> List<u8> { List.filled_by(n, _ => u8(@rng.below(256))) }
 }
 
-test "a code only takes its own seat in a running game, and nothing outlasts the games" (
-  events: Events,
-) with Random = FairRandom { rng: random.new(1) } {
+// Whether this is its holder's latest code, and they still have a seat in a running game.
+fn is_live(code: Str, holder: Str) -> Bool {
+  room_name = shared_state.read(Shared, hall => copy hall.room_names.get(holder))
+  Notebook.code_of(holder) == code and is_playing(room_name else "")
+}
+
+fn check_codes_through(events: [Event]) {
   for guest in Guest.all { connect(guest.name) }
   var holders = Map<Text, Text>()
   for event in events {
@@ -379,7 +383,17 @@ test "a code only takes its own seat in a running game, and nothing outlasts the
 
     for guest in Guest.all {
       news = news_for(guest.name)
-      for code, holder in holders { expect holder == guest.name or not news.contains(code) }
+      for code, holder in holders {
+        // Once a code is spent, its holder may say it like any other text.
+        rest = if is_live(code, holder) {
+          news
+        } else {
+          news.replace("{holder} says: back {code}\n", "")
+        }
+
+        expect holder == guest.name or not rest.contains(code)
+      }
+
       if Notebook.code_of(guest.name) is some(code) {
         expect holders.get_or_insert(code, guest.name) == guest.name
       }
@@ -388,9 +402,8 @@ test "a code only takes its own seat in a running game, and nothing outlasts the
 
   _ = tasks.sleep(11s)
   for code, holder in holders {
-    room_name = shared_state.read(Shared, hall => copy hall.room_names.get(holder))
-    is_live = Notebook.code_of(holder) == code and is_playing(room_name else "")
-    expect take_back(code)?.name == if is_live { some(holder) } else { none }
+    expected = if is_live(code, holder) { some(holder) } else { none }
+    expect take_back(code)?.name == expected
   }
 
   for guest in Guest.all { disconnect(guest.name) }
@@ -405,6 +418,18 @@ test "a code only takes its own seat in a running game, and nothing outlasts the
       hall.open_rooms.size(),
     ]
   }) == [0, 0, 0, 0, 0]
+}
+
+test "a code only takes its own seat in a running game, and nothing outlasts the games" (
+  events: Events,
+) with Random = FairRandom { rng: random.new(1) } {
+  check_codes_through(events)
+}
+
+test "a code that's said only reaches the table once it's spent"
+    with Random = FairRandom { rng: random.new(1) } {
+  say_code = Event.act(:ann, :say_code, :d)
+  check_codes_through([:begin(:ann, :d), :play_out, :begin(:cy, :d), say_code, :play_out, say_code])
 }
 
 // Ann is never ready, so only the clock can end this break. The routine is repeated every second.
