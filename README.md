@@ -82,13 +82,16 @@ games, your row reads `ed (left)`, and you can take no title.
 
 ## What's proved
 
+These rules are proved of the game, the table and the match themselves. What lies between them and
+you is only tested: reading a command, knowing whose connection it came from, passing it to your
+table, keeping the game that results, and printing and delivering what you're told.
+
 The rules of play:
 
 - Every unfilled place belongs to exactly one deed, held by someone in the game, and a filled place
   to none.
-- A cut is accepted only from the seat whose turn it is, for its own deed and chips, and every such
-  cut is accepted. Only the chooser's seat can choose. A refused move leaves the game as it was,
-  though it's only tested that the table still has its game afterward.
+- A cut is accepted exactly when it's your turn, it divides a deed of yours in two, and you have the
+  chips. Only the chooser can choose. A refused move leaves the game as it was.
 - A choice moves the chosen part and its chips to the chooser. No other place changes hands, no chip
   is made or lost, and only the cutter can lose any.
 - A roll fills one place for each six, and pays a chip for each place that's still unfilled, so a
@@ -108,39 +111,39 @@ At a table:
 
 - Each die is one draw from six equal chances, and the coin for a late chooser is one from two. That
   trusts the system's random numbers.
-- A player's command only makes the move that it names, for the seat that has their name. Reading
-  the command, and knowing whose connection it came from, are only tested.
-- The server only moves once the time that it set has come, and it gives a person the whole turn
-  time, even an absent one, until a bot has taken over. Leaving a game changes no other player's
-  seat or time, and makes no move later, though it can end a break. That the server does move then,
-  so that every game ends, is only tested.
-- A bot's seat gets just the move that the bot picked, and a late person's gets the careless one.
-  Those moves are always legal, and picking one never panics.
-- A table's word never changes, and a table refuses a `join` without it, with no arrival used and no
-  news sent. That the word does let you in, and that `tables` leaves the table out, are only tested.
-- A name that has a seat only gets a new connection by a code that's on record for that name, and
-  issuing a code sends mail to nobody else. That codes are random, work, and are spent when they
-  should be, and that no other message has one in it, is only tested.
-- Once a connection has been replaced, it gets none of its player's mail, and its commands and its
+- Your `cut` or `take` makes only the move that it names, and only for your own seat.
+- The server doesn't move for you until you've had the whole turn time. That holds even if you're
+  absent, until a bot has taken over. That it does move then, so that every game ends, is only
+  tested.
+- A bot's seat gets just the move that the bot picked. If you run out of time, you get a cut with no
+  chips, or a coin chooses. Those moves are always legal, and picking one never panics.
+- A private table's word never changes. A `join` without it is refused, changes nothing there, and
+  is told to nobody there. That the table is given the word that you opened it with, that the word
+  lets you in, and that `tables` leaves the table out are only tested.
+- While you have a seat, a new connection can only take your name with your code, and the message
+  that gives you the code is addressed to you alone. That codes are random, work, and are spent when
+  they should be, and that no other message has one in it, is only tested.
+- Once your seat is taken back, the old connection gets none of your news, and its commands and its
   closing change nothing. Knowing which connection is the latest is only tested.
-- At its table, a drop or a return changes nothing in the game, nor anyone else's seat or time,
-  though a drop can end a break. A return can only reset the clock to one turn time after the move
-  was first asked for. When a table with everyone absent closes is only tested.
-- The idle time never disconnects someone who sits in a running game or match. When it disconnects
-  the others is only tested.
-- The reckoning is only worked out for the report on a game that's over. The compiler keeps the
-  server from calling anything else in src/sealed/, or looking up a deed's worth by another route.
-  It wouldn't stop a new public constant there, or a second formula elsewhere. That no such figure
-  is sent is only tested.
-- Abandoning a game after a panic can't itself panic, and puts its table back in the index that
-  `tables` reads, if it's public and has a free seat. Printing that list is only tested, and so is
-  the step after, which frees the game's codes and its absent players' names.
+- Leaving, dropping or returning changes nothing in the game, nor anyone else's seat or time, though
+  leaving or dropping can end a break. Leaving makes no move later, and a return gives you at most
+  what's left of your turn time.
+- Closing a table is outside that rule, and is only tested. When the last connected person goes, the
+  game ends at once if nobody could come back, or if 1,000 other tables have everyone absent.
+- The idle time never disconnects someone who sits in a running game or match, though a minute's
+  silence partway through a line still does. When it disconnects the others is only tested.
+- The sealed prices are only looked up for the reckoning, once the game is over. That wouldn't stop
+  new code from publishing them as a constant, or working them out by a second formula, so it's only
+  tested that no expected value is sent early.
+- If a bug stops a game, abandoning it can't itself panic, and a public table with a free seat goes
+  back on the list for `tables`. That the game's codes and its absent players' names are then freed
+  is only tested.
 
 In a match:
 
 - Your totals begin at nothing. Each finished game is counted once, and adds the result, judgment
   and luck that its reckoning has for your seat, and a win if nobody's result was higher. Nothing
-  else changes them. Printing the standings, and who takes the titles, are only tested.
+  else changes them. The order of the standings, and who takes the titles, are only tested.
 - After each game the first player moves to the end, so in as many successive games as there are
   players, each has every seat once. That the table returns to the order of joining is only tested.
 - A break is set to end one turn time after the reckoning, and nothing that anyone does in it moves
@@ -151,14 +154,14 @@ In a match:
 
 Talk:
 
-- What you say is put in the outboxes of just the connected people at your table, after your own
-  name, and a refused `say` sends them nothing. Reading the command, knowing whose connection it
-  came from, and that a `say` is accepted when it should be are only tested. That the text has no
-  control character is checked on every call.
+- What you say is addressed to just the connected people at your table, after your own name, and a
+  refused `say` sends them nothing. That a `say` is accepted when it should be, and refused if it
+  has a code in it, is only tested. That the text has no control character is checked on every call.
 - A `say` changes nothing at any table but how much more may be said there. So it changes no deed,
   chip, turn or readiness, nor the time for a move or a break.
-- A table never has more than six allowances for talk. Their size, that nobody can spend yours while
-  you sit there, and that a code can't be said are only tested.
+- A table has at most six allowances for talk, however many people come and go. That each is 4,096
+  bytes and then 100 a second is only tested. Nobody should be able to spend yours while you sit
+  there, but that isn't proved, and it can fail if you haven't spoken yet (see REVIEWS.md).
 
 ## What's only tested
 
@@ -180,9 +183,9 @@ Talk:
   test/absent.stet leaves 1,001 tables unattended, and returns to each. test/flood.stet has
   everyone at a hundred full tables send the longest remarks as fast as they can.
 
-Apart from the two cases above, it isn't proved that the code never panics. Ranges and lookups are
-checked at run time. If one failed while a player was being signed out, their name and seat would
-stay taken until a restart.
+Apart from picking the server's own moves and abandoning a game, it isn't proved that the code never
+panics. Ranges and lookups are checked at run time. If one failed while a player was being signed
+out, their name and seat would stay taken until a restart.
 
 ## The code
 
