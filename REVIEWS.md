@@ -51,3 +51,43 @@ These follow the notes, but could hurt a player.
   shutdown during a game, and a code from before a restart.
 - Turn times from 1 ms to 292 years, three clients flooding each of seven kinds of input, and nearly
   15,000 seated clients. Under those loads, another player's `look` took at most 6 ms.
+
+## 2027-01-09, of 3fc9900
+This looked where the review above didn't, again on the built server. It found no new bug. The code
+hasn't changed, so the bug above is still open.
+
+### For the owner to decide
+- **With little memory, a stranger can end others' games, and leave names and tables stuck.**
+  README.md names part of this gap. The stranger left 990 tables unattended, each with six people
+  who had typed `say hi`, and one `match 12`. Then it took every connection, six to a table. Each
+  sent 15 of the longest remarks and `rules` 30,000 times, and read nothing.
+  - With `STET_MEMORY=16M` and the default times, four names were still taken after their
+    connections had closed, and `tables` showed them seated. In a run with `--idle-time 70s`, the
+    idle time freed the seats, but three names stayed taken.
+  - With `--pause 200ms --turn-time 1s --idle-time 20s` too, and `match 12` at the stranger's new
+    tables, a bystander was disconnected from her match after 8 s, and 968 games were abandoned.
+    Over four minutes after everyone had gone, `tables` still listed tables with nobody at them.
+  - At 32M, that abandoned 21 games. At 64M to 256M, no such flood did any harm, and the server
+    never exited at any size. README.md doesn't say how much memory it needs.
+- **Someone who drops in the last rolls never learns their result.** ann played a bot until three
+  dice or fewer were left, and dropped. With `--pause 100ms`, her `back CODE` 8 s later got
+  `! No seat has that code.` A code is meant to end with its game, but nothing else shows a reckoning.
+- **A dropped player who types their name is led away from their seat.** `cy` gets
+  `! That name is taken. Try another.`, with no word of the code. Once they're `cy2`, `back CODE` gets
+  `! I don't understand that.`, and they have to connect again.
+
+### What else was tried, with nothing found
+- The real dice, over 3,000 games of two to six players and 1.8 million faces. Single faces and
+  pairs were even, no first roll or code came twice, and the first seat's luck averaged zero within
+  sampling error.
+- 225 clients for two minutes, with 560,000 random lines, competing for the same names and for
+  public and private tables. They reset connections, idled out and took seats back 8,000 times.
+  Nobody got the wrong seat, talk under the wrong name, or a roll or talk while at no table. Every
+  name and table was free afterward, and nothing was logged.
+- 14,500 six-seat matches at once. Another player's `look` took at most 0.26 s, or 0.85 s with no
+  pause and a turn time of 1 ms. Also 14,500 open tables with long random names.
+- One connection that opened, started and left 150,000 matches. Memory stayed at 3 MB.
+- A server that was stopped for longer than the turn time and the idle time. A choice and a line that
+  were sent in time still counted.
+- Typing one byte every 15 s for 90 s, in a name and during a game. HTTP, TLS and telnet bytes in the
+  middle of a session, odd bytes before `say`, and numbers such as `+2`, `1_0` and `٢`.
