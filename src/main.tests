@@ -1273,3 +1273,36 @@ test "nobody can say a code while it works" with scenarios {
     expect send("ann", "say {remark}\n").contains("\nann says: {remark}\n")
   })
 }
+
+// The lines that use up an allowance for talk, to the last few bytes.
+fn flat_out() -> Text {
+  sizes = List.filled(17, 252) + [128, 64, 32, 16, 8, 1, 1]
+  sizes.map(size => "say {"x".repeat(size)}\n").join("")
+}
+
+test "a stranger who swaps names through the last seat can't silence a player who hasn't spoken"
+    with scenarios {
+  with_server(() => {
+    _ = send("ann", "ann\njoin den\n")
+    for name in ["bo", "cy", "di", "ed"] { _ = send(name, "{name}\njoin den\nsay hi\n") }
+    strangers = ["m1", "m2"]
+    for name in strangers { sign_in(name) }
+
+    remark = "x".repeat(252)
+    start = checkpoint().at
+    for turn in 0..14 {
+      stranger = strangers[turn % 2]
+      wait_until(start, 530ms * turn)
+      expect send(stranger, "join den\n{flat_out()}").starts_with("{stranger} sits down.")
+      if turn == 4 { _ = send("ann", "say {remark}\n".repeat(15)) }
+      if turn == 13 { _ = send("ann", "say Shall we play a match?\n") }
+      wait_until(start, 530ms * turn + 400ms)
+      expect send(stranger, "{flat_out()}leave\n").ends_with("{stranger} leaves the table.\n")
+    }
+
+    heard = receive("bo")
+    expect heard.count("ann says: {remark}\n") == 15
+    expect heard.contains("ann says: Shall we play a match?\n")
+    expect send("ann", "look\n").ends_with("\nAt the table: ann, bo, cy, di, ed.\n")
+  })
+}
