@@ -16,6 +16,11 @@ pub type Airtime { allowances: List<Allowance> = [] }
 
 pub fn Airtime.new() -> Airtime { Airtime {} }
 
+pub spec fn Airtime.allowance_of(self, name: Str) -> Bucket? {
+  index = try @allowances.find_where(allowance => allowance.speaker == name)
+  @allowances[index].bytes
+}
+
 // `people` are those who have a seat, including the speaker.
 pub fn Airtime.spend(edit self, speaker: Str, people: [Text], bytes: Int, now: MonotonicTime) {
   index = @allowances.find_where(allowance => allowance.speaker == speaker)

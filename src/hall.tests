@@ -175,6 +175,35 @@ test "talkers who keep changing their names get five allowances, and never a sit
   expect 48_000 < spoken <= 5 * (4096 + 100 * 60)
 }
 
+type Passer = Int where 0 <= it < 8
+type Visit = sit(Passer) | flood(Passer) | leave(Passer) | flood_and_leave(Passer) | pause
+type Visits = List<Visit> where it.size <= 30
+
+fn pay_visit(visit: Visit) {
+  match visit {
+    :sit(i) => attempt("m{i}", :join("den", none))
+    :flood(i) => talk_flat_out("m{i}")
+    :leave(i) => attempt("m{i}", :leave)
+    :flood_and_leave(i) => for step in [Visit.sit(i), :flood(i), :leave(i)] { pay_visit(step) }
+    :pause => wait(1s)
+  }
+}
+
+test "whatever others do, a seated player's allowance only goes on her own talk" (
+  visits: Visits,
+  has_spoken: Bool,
+) {
+  for i in 0..8 { connect("m{i}") }
+  connect("ann")
+  attempt("ann", :join("den", none))
+  if has_spoken { attempt("ann", :say("x")) }
+  for visit in visits { pay_visit(visit) }
+
+  _ = news_for("ann")
+  for _ in 0..15 { attempt("ann", :say("x".repeat(252))) }
+  expect news_for("ann").count("ann says: ") == 15
+}
+
 test "a newcomer takes over the fullest spare allowance" {
   flooder = each(0..6)
   for i in 0..6 {

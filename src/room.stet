@@ -62,6 +62,11 @@ pub type Room {
   claim if @contest is some(contest) { is_seated_for(contest, @sitters) }
   claim every method { @word == old @word }
 
+  // Everyone who has a seat has an allowance for talk, whether or not they've spoken.
+  claim every sitter in @sitters {
+    if sitter.kind.is_own_seat { @airtime.allowance_of(sitter.name) is not none }
+  }
+
   // A match is never replaced by another, and only changes when one of its games ends.
   claim every method {
     if old @contest is some(before) and @contest is some(after) {
@@ -159,6 +164,8 @@ pub fn Room.join(edit self, edit mail: Mail, edit tx: Tx, name: Str, word: Text?
   claim if word != old @word {
     fails and identical(self, old self) and identical(mail, old mail)
   }
+
+  claim @keeps_allowances_of_all_but(name, old self)
 
   if word != @word {
     fail if @word is none { Refusal.table_public } else { Refusal.table_private }
@@ -268,9 +275,19 @@ pub spec fn Room.is_same_but_for_airtime(self, other: Room) -> Bool {
   identical(self, Room { ..other, airtime: @airtime })
 }
 
+// Whether everyone else who had a seat may say just as much as before.
+spec fn Room.keeps_allowances_of_all_but(self, name: Str, before: Room) -> Bool {
+  every sitter in before.sitters {
+    if sitter.kind.is_own_seat and sitter.name != name {
+      @airtime.allowance_of(sitter.name) == before.airtime.allowance_of(sitter.name)
+    }
+  }
+}
+
 pub fn Room.say(edit self, edit mail: Mail, edit tx: Tx, name: Str, remark: Remark) {
   // It changes no deed, chip, turn, readiness or clock.
   claim @is_same_but_for_airtime(old self)
+  claim @keeps_allowances_of_all_but(name, old self)
 
   // Just the people who are connected here are sent it, under the speaker's name.
   claim before Mail.tell(_, _, receiver, lines) {
