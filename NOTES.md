@@ -4,12 +4,9 @@
 The owner has settled the earlier ones. These are decided here, and the owner may want them
 otherwise.
 
-- **How fast may someone talk?** The ticket for `say` sets no limit, but with none a player could
-  get the others disconnected, against rule 8. So a `say` is refused once its speaker has used up
-  4,096 bytes, which come back at 100 a second.
-- **May someone say a seat's code?** The ticket allows any text, but rule 9 has a code sent to
-  nobody else. So a `say` with a live code in it is refused, even if it's the speaker's own. A
-  spent code isn't remembered, and may be said.
+- **Does someone who leaves a table and sits down again get the fullest spare allowance?** Only if
+  their own has gone to someone else. Otherwise they get it back as it is, so that `leave` and
+  `join` don't lift the limit on talk. That goes by their name, even on a new connection.
 - **Are Unicode's direction marks and line separators control characters?** Here they aren't, since
   the text may be any UTF-8. A client that obeys them may draw a line out of order, or as two.
 
@@ -35,6 +32,8 @@ otherwise.
 14. Nobody can make a break outlast the turn time.
 15. What I say is sent only to the people at my table, and always under my own name.
 16. Talk changes no deed, chip, turn or readiness, and gains nobody any time for a move or a break.
+17. Nobody else can spend my allowance for talk while I sit at the table, and nobody can flood me
+    with talk.
 
 ## Other rules
 - The deed and the chips in a cut are the cutter's own. Rent is paid after the sixes have left.
@@ -91,9 +90,10 @@ otherwise.
 - What's said keeps its capitals and inner spaces, and loses the spaces at each end. It's refused if
   it's empty, isn't UTF-8, or has a control character (U+0000 to U+001F, or U+007F to U+009F), even
   at an end. A refused `say` is told to nobody else. Bots don't answer, and no prompt is repeated.
-- A table has six allowances for talk, and each speaker has one to themselves while they sit there.
-  A line costs its bytes as it's sent, with the name and the newline. A new speaker takes over the
-  fullest spare allowance, so coming back under another name adds nothing to the six.
+- A `say` with a live code in it is refused, even the speaker's own. A spent code may be said.
+- A table has six allowances for talk, and each person has one to themselves from when they sit
+  down. A line costs its bytes as it's sent, with the name and the newline. A newcomer takes over
+  the fullest spare allowance, so coming back under another name adds nothing to the six.
 - `tables` lists the first 20 public tables that have a free seat, by name, and counts the rest.
 - The server refuses to start if `--pause` is longer than `--turn-time`, even if one is the default.
 - A line may have 256 bytes. A bad or longer one gets a reply that begins with `!`, but one that's

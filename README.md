@@ -159,9 +159,9 @@ Talk:
   has a code in it, is only tested. That the text has no control character is checked on every call.
 - A `say` changes nothing at any table but how much more may be said there. So it changes no deed,
   chip, turn or readiness, nor the time for a move or a break.
-- A table has at most six allowances for talk, however many people come and go. That each is 4,096
-  bytes and then 100 a second is only tested. Nobody should be able to spend yours while you sit
-  there, but that isn't proved, and it can fail if you haven't spoken yet (see REVIEWS.md).
+- A table has at most six allowances for talk, however many people come and go. You have one from
+  when you sit down, and nobody else's `join` or `say` changes it while you're there. That each is
+  4,096 bytes and then 100 a second, and that a newcomer gets the fullest spare one, is only tested.
 
 ## What's only tested
 

@@ -9,10 +9,11 @@ const limit = BucketLimit { n: 100, per: 1s, burst: 4096 }
 
 data Allowance { speaker: Text, bytes: Bucket }
 
-// Each speaker has an allowance of their own, so that nobody can silence the others. Allowances
-// stay with the table, so that coming back under another name doesn't make a new one.
+// Each person has an allowance of their own, so that nobody can silence the others. Allowances stay
+// with the table, so that coming back under another name doesn't make a new one.
 pub type Airtime { allowances: List<Allowance> = [] }
   claim @allowances.size <= max_players
+  claim @allowances.all_distinct(allowance => allowance.speaker)
 
 pub fn Airtime.new() -> Airtime { Airtime {} }
 
@@ -21,28 +22,41 @@ pub spec fn Airtime.allowance_of(self, name: Str) -> Bucket? {
   @allowances[index].bytes
 }
 
-// `people` are those who have a seat, including the speaker.
-pub fn Airtime.spend(edit self, speaker: Str, people: [Text], bytes: Int, now: MonotonicTime) {
+// Gives someone who sits down the fullest allowance that none of the `seated` has. If their name
+// still has one from an earlier visit, they keep that.
+pub fn Airtime.assign(edit self, name: Str, seated: [Text], now: MonotonicTime) {
+  proved require seated.size < max_players
+  claim @allowance_of(name) is not none
+  claim every other in seated {
+    if other != name { @allowance_of(other) == (old self).allowance_of(other) }
+  }
+
+  if @allowances.any(allowance => allowance.speaker == name) { return }
+  if @allowances.size < max_players {
+    @allowances.push(Allowance { speaker: name, bytes: Bucket.full(limit, now) })
+    return
+  }
+
+  // There are more allowances than people, so one is spare.
+  prove any allowance in @allowances { not seated.has(allowance.speaker) } by {
+    if every allowance in @allowances { seated.has(allowance.speaker) } {
+      pigeonhole(@allowances, allowance => allowance.speaker, seated)
+    }
+  }
+
+  index = @allowances.find_max_by(allowance => {
+    (not seated.has(allowance.speaker), allowance.bytes.remaining(limit, now))
+  }) else panic("there are six allowances")
+
+  @allowances[index].speaker = name
+}
+
+pub fn Airtime.spend(edit self, speaker: Str, bytes: Int, now: MonotonicTime) {
   index = @allowances.find_where(allowance => allowance.speaker == speaker)
-    else @assign(speaker, people, now)
+    else panic("everyone with a seat has an allowance")
   decision = @allowances[index].bytes.try_take_many(limit, now, bytes) catch _ {
     panic("a line is shorter than a burst")
   }
 
   if decision is :wait(_) { fail Refusal.too_much_talk }
-}
-
-// Gives a new speaker the fullest allowance that nobody with a seat has, and returns its index.
-fn Airtime.assign(edit self, speaker: Str, people: [Text], now: MonotonicTime) -> Int {
-  if @allowances.size < max_players {
-    @allowances.push(Allowance { speaker, bytes: Bucket.full(limit, now) })
-    return @allowances.size - 1
-  }
-
-  index = @allowances.find_max_by(allowance => {
-    (not people.has(allowance.speaker), allowance.bytes.remaining(limit, now))
-  }) else panic("there are six allowances")
-
-  @allowances[index].speaker = speaker
-  index
 }

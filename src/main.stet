@@ -3,6 +3,7 @@ import cli
 import net
 import tasks
 import server/listener
+import ./airtime { Airtime }
 import ./clockwork
 import ./game { Game }
 import ./hall { Hall, Shared }
@@ -40,6 +41,10 @@ claim never uses Room.sit except [Room.join, Room.add_bot]
 // Talk only comes from the speaker's own command.
 claim never uses Room.say except [Hall.say]
 claim never uses Hall.say except [Hall.obey]
+
+// An allowance for talk only changes hands when someone joins, and is only spent on a remark.
+claim never uses Airtime.assign except [Room.join]
+claim never uses Airtime.spend except [Room.say]
 
 // A seat only gets a new connection by its code. `sign_in` refuses the name of anyone with a seat.
 claim never uses Room.take_back except [Hall.take_back]

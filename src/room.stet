@@ -58,6 +58,7 @@ pub type Room {
   last_game_end: MonotonicTime = MonotonicTime.distant_past(),
   released: List<Text> = [],  // the people whose game has ended, until the hall collects them
 }
+  claim @sitters.size <= max_players
   claim if @game is some(game) { game.phase is not :over and is_played_by(game, @sitters) }
   claim if @contest is some(contest) { is_seated_for(contest, @sitters) }
   claim every method { @word == old @word }
@@ -173,6 +174,7 @@ pub fn Room.join(edit self, edit mail: Mail, edit tx: Tx, name: Str, word: Text?
 
   @require_free_seat()
   if @arrivals.try_take(arrival_limit, Clock.monotonic()) is :wait(_) { fail Refusal.table_busy }
+  @airtime.assign(name, @people(), Clock.monotonic())
   @sit(edit mail, edit tx, Sitter { name, kind: :person })
   mail.tell(
     edit tx,
@@ -193,7 +195,8 @@ fn Room.require_free_seat(self) {
 }
 
 fn Room.sit(edit self, edit mail: Mail, edit tx: Tx, sitter: Sitter) {
-  proved require not @is_playing()
+  proved require not @is_playing() and @sitters.size < max_players
+  proved require if sitter.kind.is_own_seat { @airtime.allowance_of(sitter.name) is not none }
 
   @sitters.push(sitter)
   @announce(edit mail, edit tx, "{sitter.name} sits down. At the table: {@roster()}.")
@@ -302,7 +305,7 @@ pub fn Room.say(edit self, edit mail: Mail, edit tx: Tx, name: Str, remark: Rema
   claim if fails { identical(mail, old mail) }
 
   line = "{name} says: {remark}"
-  @airtime.spend(name, @people(), line.size + "\n".size, Clock.monotonic())
+  @airtime.spend(name, line.size + "\n".size, Clock.monotonic())
   @announce(edit mail, edit tx, line)
 }
 
