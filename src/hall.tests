@@ -4,6 +4,7 @@ import sim
 import tasks
 import server/listener
 import server/scenarios { write_bytes }
+import ./deeds { Place }
 import ./game { Cut }
 import ./talk
 
@@ -322,6 +323,50 @@ test "a thousand tables play on with everyone absent, and one more closes at onc
   shared_state.change(Shared, (hall, _) => hall.settle("t0"))
   disconnect("p1001")
   expect is_playing("t1001")
+}
+
+// Has someone start a game or a match with a bot, at a table of their own name.
+fn play_a_bot(name: Str, start: Play) {
+  connect(name)
+  for command in [Command.join(name, none), :play(:add_bot), :play(start)] {
+    attempt(name, command)
+  }
+}
+
+fn cut_and_drop(name: Str, after: Place) {
+  attempt(name, :play(:cut(Cut { after })))
+  perform(name, :drop, name)
+}
+
+fn gets_seat_back(name: Str) -> Bool {
+  take_back(Notebook.code_of(name) else panic("{name} was sent no code"))?.name == name
+}
+
+test "a thousand unplayed matches don't take away anyone's kept seat" {
+  play_a_bot("ed", :start_match(4))
+  wait(1s)
+  cut_and_drop("ed", 60)
+  for i in 1..=1000 {
+    play_a_bot("t{i}", :start_match(12))
+    perform("t{i}", :drop, "")
+  }
+
+  play_a_bot("ann", :start_match(4))
+  perform("ann", :drop, "")
+  expect ["t1", "t2", "ed", "ann", "t3"].filter(name => gets_seat_back(name)) == ["ed", "ann", "t3"]
+}
+
+test "a refused cut doesn't keep a table, and of those with one cut, the longest unattended closes" {
+  for i in 1..=1000 { play_a_bot("t{i}", :start_match(2)) }
+  play_a_bot("ann", :start)
+  play_a_bot("cy", :start)
+  wait(1s)
+  for i in 1..=1000 { cut_and_drop("t{i}", 60) }
+
+  cut_and_drop("ann", 100)
+  expect not gets_seat_back("ann") and is_playing("t1")
+  cut_and_drop("cy", 60)
+  expect ["cy", "t2", "t1"].filter(name => gets_seat_back(name)) == ["cy", "t2"]
 }
 
 type Guest = ann | bob | cy
