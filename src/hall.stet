@@ -10,7 +10,6 @@ import ./room { Pace, Room }
 import ./sorted_names { SortedNames }
 
 const max_tables_listed = 20
-const max_unattended = 1000
 
 pub shared port Shared = SharedState<Hall>
 
@@ -20,6 +19,7 @@ pub type Hall {
   pub mail: Mail,
   pace: Pace,
   idle_time: Duration,
+  max_unattended: Size = 1000,
   last_lines: Table<Text, MonotonicTime> = Table(),  // when each connected player last sent one
   rooms: Table<Text, Room> = Table(),
   room_names: Table<Text, Text> = Table(),  // by the name of each player who has a seat
@@ -220,7 +220,7 @@ fn Hall.room_name_of(self, name: Str) -> Text { @room_names.get(name) else fail 
 pub fn Hall.settle(edit self, room_name: Str) {
   edit room = @rooms.get_to_edit(room_name) else return
   @unattended.remove(room_name)
-  if room.is_unattended() and @unattended.size() >= max_unattended { room.clear_table() }
+  if room.is_unattended() and @unattended.size() >= @max_unattended { room.clear_table() }
   for name in room.collect_released() {
     @codes.revoke(name)
     if not @mail.is_open(name) { @room_names.remove(name) }

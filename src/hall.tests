@@ -4,6 +4,7 @@ import sim
 import tasks
 import server/listener
 import server/scenarios { write_bytes }
+import ./command
 import ./deeds { Place }
 import ./game { Cut }
 import ./talk
@@ -504,6 +505,66 @@ test "a code that's said only reaches the table once it's spent"
     with Random = FairRandom { rng: random.new(1) } {
   say_code = Event.act(:ann, :say_code, :d)
   check_codes_through([:begin(:ann, :d), :play_out, :begin(:cy, :d), say_code, :play_out, say_code])
+}
+
+// Takes the next step at a player's own table, and returns whether they typed a move for it. They
+// always try a move that's refused. If they don't follow the prompt, the clock moves for them.
+fn step_at_own_table(name: Str, follows_prompt: Bool) -> Bool {
+  _ = news_for(name)
+  for play in [Play.cut(Cut { after: 100 }), :look] { attempt(name, :play(play)) }
+  if follows_prompt and news_for(name).cut('>').1?.split('\'').get(1) is some(example) {
+    attempt(name, command.parse(example.bytes) else panic("not a command: {example}"))
+    return example != "ready"
+  }
+
+  _ = tasks.sleep(2m)
+  shared_state.change(Shared, (hall, tx) => hall.advance(edit tx, name))
+  false
+}
+
+type Player = Int where 0 <= it < 5
+type Steps = Int where 0 <= it <= 100  // A game has about 75.
+type Stay { player: Player, is_match: Bool, steps: Steps, follows_prompts: Bool }
+type Stays = List<Stay> where it.size <= 16
+
+// In each stay, a player returns to their game or starts one, plays for a while and drops.
+test "the table that closes to make room has the fewest typed moves, and then the longest wait" (
+  stays: Stays,
+) with Random = FairRandom { rng: random.new(1) } {
+  shared_state.change(Shared, (hall, _) => { hall.max_unattended = 2 })
+  var kept = List<Text>(), typed_moves = Map<Text, Int>()
+  for stay in stays {
+    name = "p{stay.player}"
+    start: Play = if stay.is_match { :start_match(2) } else { :start }
+    if kept.has(name) {
+      expect gets_seat_back(name)
+      kept.retain(other => other != name)
+    } else {
+      play_a_bot(name, start)
+      typed_moves[name] = 0
+    }
+
+    for _ in 0..stay.steps {
+      if step_at_own_table(name, stay.follows_prompts) { typed_moves.increment(name) }
+      if not is_playing(name) {
+        attempt(name, :play(start))
+        typed_moves[name] = 0
+      }
+    }
+
+    perform(name, :drop, name)
+    kept.push(name)
+    if kept.size > 2 {
+      fewest = kept.map(other => typed_moves[other]).min()
+      kept.remove(kept.find_where(other => typed_moves[other] == fewest) else panic("no table"))
+    }
+
+    for other, _ in typed_moves { expect is_playing(other) == kept.has(other) }
+
+    // The unattended tables play on, and one may finish.
+    wait(2m)
+    kept.retain(other => is_playing(other))
+  }
 }
 
 // Ann is never ready, so only the clock can end this break. The routine is repeated every second.
