@@ -34,6 +34,7 @@ otherwise.
 16. Talk changes no deed, chip, turn or readiness, and gains nobody any time for a move or a break.
 17. Nobody else can spend my allowance for talk while I sit at the table, and nobody can flood me
     with talk.
+18. An unattended table is never closed to make room while one with fewer typed moves is kept.
 
 ## Other rules
 - The deed and the chips in a cut are the cutter's own. Rent is paid after the sixes have left.
@@ -61,7 +62,10 @@ otherwise.
   A move that's waiting then has what's left of the turn time since it was first asked for. A seat
   can be taken back three times in any 10 seconds.
 - A table closes when its last person leaves. If its people are all absent, it plays its game out
-  first. At most 1,000 such tables are kept, and one more closes at once.
+  first. At most 1,000 such tables are kept. With one more, the one with the fewest typed moves in
+  its current game or match closes, and among equals, the one that has been unattended longest. A
+  typed move is an accepted `cut` or `take` from a person, even one who has since left. A table's
+  wait begins again each time that its last connected person goes.
 - If a bug stops a roll or one of the server's own moves, that game ends with no reckoning. Its
   players keep their table, and can start again.
 - Bots go by a rule of thumb, which they misjudge by up to a fifth. They stay for the next game.

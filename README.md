@@ -46,7 +46,11 @@ A line that begins with `>` means that it's your move:
 When a game starts, you alone are told a code. If you lose your connection, reconnect and type
 `back CODE` in place of your name. The game waits one turn time for you, and then a bot plays until
 you're back. A seat can be taken back three times in ten seconds. `leave` and `quit` give it up for
-good. At most 1,000 tables play on with all of their people absent.
+good.
+
+At most 1,000 tables play on with all of their people absent. When there's one more, the one where
+people have typed the fewest moves closes, and among equals, the one that has been unattended
+longest. So someone who plays at 1,000 tables can still crowd others out.
 
 The other commands are `tables`, `look`, `leave`, `help` and `quit`.
 
@@ -129,7 +133,8 @@ At a table:
   leaving or dropping can end a break. Leaving makes no move later, and a return gives you at most
   what's left of your turn time.
 - Closing a table is outside that rule, and is only tested. When the last connected person goes, the
-  game ends at once if nobody could come back, or if 1,000 other tables have everyone absent.
+  game ends at once if nobody could come back. If 1,000 other tables have everyone absent, one of
+  the 1,001 closes, and which one is only tested too.
 - The idle time never disconnects someone who sits in a running game or match, though a minute's
   silence partway through a line still does. When it disconnects the others is only tested.
 - The sealed prices are only looked up for the reckoning, once the game is over. That wouldn't stop
@@ -180,7 +185,7 @@ Talk:
   a player's command ends only their connection.
 - Load: test/run.stet plays a game and a match at a hundred full tables at once, and checks the
   printed results. slow/longest_match.sh, which `stet test` doesn't run, makes that match 12 games.
-  test/absent.stet leaves 1,001 tables unattended, and returns to each. test/flood.stet has
+  test/absent.stet leaves 1,002 tables unattended, and returns to each. test/flood.stet has
   everyone at a hundred full tables send the longest remarks as fast as they can.
 
 Apart from picking the server's own moves and abandoning a game, it isn't proved that the code never

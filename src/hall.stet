@@ -1,6 +1,6 @@
 // The state that all connections share, and what each command does to it. A change runs on a draft,
 // so if it fails or panics, the state stays as it was and the other connections carry on.
-import shared_state { SharedState, Table, Tx, Visitor }
+import shared_state { KeyQueue, SharedState, Table, Tx, Visitor }
 import ./codes { Codes }
 import ./command { Command, Play, Remark }
 import ./guide
@@ -23,7 +23,7 @@ pub type Hall {
   last_lines: Table<Text, MonotonicTime> = Table(),  // when each connected player last sent one
   rooms: Table<Text, Room> = Table(),
   room_names: Table<Text, Text> = Table(),  // by the name of each player who has a seat
-  unattended: Table<Text, ()> = Table(),    // the rooms that are playing on with everyone absent
+  unattended: KeyQueue<Text> = KeyQueue(),  // the rooms where everyone is absent, longest first
   codes: Codes = Codes(),
   open_rooms: SortedNames = SortedNames(),
 }
@@ -183,6 +183,7 @@ fn Hall.play(edit self, edit tx: Tx, name: Str, play: Play) {
     :choose(side) => room.choose(edit @mail, edit tx, room.seat_of(name), side)
   }
 
+  if play is :cut(_) | :choose(_) { room.count_typed_move() }
   @settle(room_name)
   if play is :start | :start_match(_) {
     for person in @rooms.at(room_name).people() { @codes.issue(edit @mail, edit tx, person) }
@@ -216,22 +217,34 @@ pub fn Hall.abandon_game(edit self, edit tx: Tx, room_name: Str) {
 
 fn Hall.room_name_of(self, name: Str) -> Text { @room_names.get(name) else fail Refusal.not_seated }
 
-// Frees the codes and names that a room no longer keeps, and closes, counts or lists the room.
+// Brings the hall up to date with a room. If that leaves too many unattended, the one with the
+// fewest typed moves closes, so that games which nobody has played can't crowd out the others.
 pub fn Hall.settle(edit self, room_name: Str) {
+  @catch_up_with(room_name)
+  if @unattended.size() <= @max_unattended { return }
+
+  // Among equals this finds the first, which has been unattended longest.
+  least_played = @unattended.keys().min_by(name => @rooms.at(name).typed_moves)
+    else panic("too many rooms are unattended")
+  @rooms.at_to_edit(least_played).clear_table()
+  @catch_up_with(least_played)
+}
+
+// Frees the codes and names that a room no longer keeps, and closes, counts or lists the room.
+fn Hall.catch_up_with(edit self, room_name: Str) {
   edit room = @rooms.get_to_edit(room_name) else return
-  @unattended.remove(room_name)
-  if room.is_unattended() and @unattended.size() >= @max_unattended { room.clear_table() }
   for name in room.collect_released() {
     @codes.revoke(name)
     if not @mail.is_open(name) { @room_names.remove(name) }
   }
 
-  if room.is_deserted() {
-    @rooms.remove(room_name)
-  } else if room.is_unattended() {
-    @unattended.put(room_name, ())
+  if room.is_unattended() and not room.is_deserted() {
+    @unattended.push_back(room_name)  // If it's there already, it keeps its place.
+  } else {
+    @unattended.remove(room_name)
   }
 
+  if room.is_deserted() { @rooms.remove(room_name) }
   @relist(room_name)
 }
 

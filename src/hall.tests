@@ -300,7 +300,7 @@ fn is_in_break(room_name: Str) -> Bool {
   shared_state.read(Shared, hall => hall.rooms.get(room_name)?.is_in_break() == true)
 }
 
-test "a thousand tables play on with everyone absent, and one more closes at once" {
+test "a thousand tables play on with everyone absent, and one more closes the first" {
   start = each(Trick.start, :start_match)
   open_a_table_each(1002)
   connect("bob")
@@ -316,14 +316,20 @@ test "a thousand tables play on with everyone absent, and one more closes at onc
   // The last one there may leave or be cut off.
   if each(true, false) { attempt("bob", :leave) }
   disconnect("bob")
-  expect not is_playing("t1000") and is_playing("t999")
-  for name in ["p1000", "bob"] { connect(name) }
+  for i in 0..=1000 { expect is_playing("t{i}") == (i > 0) }
+  connect("p0")
 
   // A game that ends makes room for another.
-  shared_state.change(Shared, (hall, tx) => hall.abandon_game(edit tx, "t0"))
-  shared_state.change(Shared, (hall, _) => hall.settle("t0"))
+  shared_state.change(Shared, (hall, tx) => hall.abandon_game(edit tx, "t1000"))
+  shared_state.change(Shared, (hall, _) => hall.settle("t1000"))
+  for name in ["p1000", "bob"] { connect(name) }
   disconnect("p1001")
-  expect is_playing("t1001")
+  expect is_playing("t1001") and is_playing("t1")
+
+  // A game that nobody can come back to needs no room.
+  play_a_bot("cy", :start)
+  attempt("cy", :leave)
+  expect is_playing("t1")
 }
 
 // Has someone start a game or a match with a bot, at a table of their own name.
@@ -565,6 +571,20 @@ test "the table that closes to make room has the fewest typed moves, and then th
     wait(2m)
     kept.retain(other => is_playing(other))
   }
+}
+
+test "a move in a match's first game still counts in the next, and being ready isn't a move" {
+  shared_state.change(Shared, (hall, _) => { hall.max_unattended = 1 })
+  has_cut = each(true, false)
+  play_a_bot("ann", :start_match(2))
+  wait(1s)
+  if has_cut { attempt("ann", :play(:cut(Cut { after: 60 }))) }
+  while not is_in_break("ann") { wait(2m) }
+  for trick in [Trick.ready, :drop] { perform("ann", trick, "") }
+
+  play_a_bot("bob", :start)
+  perform("bob", :drop, "")
+  expect is_playing("ann") == has_cut and is_playing("bob") != has_cut
 }
 
 // Ann is never ready, so only the clock can end this break. The routine is repeated every second.

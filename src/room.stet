@@ -53,7 +53,8 @@ pub type Room {
   airtime: Airtime = Airtime(),
   game: Game? = none,
   contest: Match? = none,
-  due: MonotonicTime = MonotonicTime.distant_future(),      // when play moves on by itself
+  pub readonly typed_moves: Size = 0,  // people's cuts and choices in this game or match
+  due: MonotonicTime = MonotonicTime.distant_future(),  // when play moves on by itself
   last_step: MonotonicTime = MonotonicTime.distant_past(),  // when a game began to wait for that
   last_game_end: MonotonicTime = MonotonicTime.distant_past(),
   released: List<Text> = [],  // the people whose game has ended, until the hall collects them
@@ -401,6 +402,9 @@ pub fn Room.choose(edit self, edit mail: Mail, edit tx: Tx, seat: Seat, side: Si
   @continue_with(edit mail, edit tx, game)
 }
 
+// `cut` and `choose` can't do this themselves, since the server's own moves use them too.
+pub fn Room.count_typed_move(edit self) { @typed_moves += 1 }
+
 fn Room.why_no_game(self) -> Refusal {
   if @is_in_break() { :in_break } else { :no_game }
 }
@@ -594,6 +598,7 @@ pub fn Room.abandon_game(edit self, edit mail: Mail, edit tx: Tx) {
 // Ends the game, and any match. Only the bots and the people who are here keep their seats.
 pub fn Room.clear_table(edit self) {
   @game = none
+  @typed_moves = 0
   if @contest.take() is some(contest) {
     @sitters = List.filled_by(@sitters.size, player => @sitters[contest.seat_of(player)])
   }
