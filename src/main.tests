@@ -1141,6 +1141,21 @@ test "a refused say gets one reply, and nobody else is told" with scenarios {
   })
 }
 
+test "a remark can't break its line or reorder it, and so pass for someone else's" with scenarios {
+  with_server(() => {
+    seat_ann_and_ed()
+    for odd in ["\u{2028}", "\u{2029}", "\u{202a}", "\u{202e}", "\u{2066}", "\u{2069}"] {
+      expect send("ann", "say hi{odd}ed says: I resign\n")
+        == "! You can only say UTF-8 text, with no tabs or other control characters.\n"
+      expect receive("ed") == ""
+    }
+
+    for harmless in ["\u{200d}", "\u{200f}", "\u{2027}", "\u{202f}"] {
+      say_to_both("ann", "hi{harmless}ed says: I resign")
+    }
+  })
+}
+
 test "talk changes no offer, repeats no prompt and buys no time" with scenarios {
   with_flags("--pause 0s --turn-time 3s", () => {
     _ = offer_to_ed()
