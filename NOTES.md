@@ -7,8 +7,6 @@ otherwise.
 - **Does someone who leaves a table and sits down again get the fullest spare allowance?** Only if
   their own has gone to someone else. Otherwise they get it back as it is, so that `leave` and
   `join` don't lift the limit on talk. That goes by their name, even on a new connection.
-- **Are Unicode's direction marks and line separators control characters?** Here they aren't, since
-  the text may be any UTF-8. A client that obeys them may draw a line out of order, or as two.
 
 ## Rules that must always hold
 1. Every unfilled place belongs to exactly one deed, and a filled place belongs to none.
@@ -93,7 +91,8 @@ otherwise.
   in lower case. A player's name is theirs only while they're connected, or their seat is kept.
 - What's said keeps its capitals and inner spaces, and loses the spaces at each end. It's refused if
   it's empty, isn't UTF-8, or has a control character (U+0000 to U+001F, or U+007F to U+009F), even
-  at an end. A refused `say` is told to nobody else. Bots don't answer, and no prompt is repeated.
+  at an end. U+2028, U+2029, U+202A to U+202E and U+2066 to U+2069 are refused in the same way. A
+  refused `say` is told to nobody else. Bots don't answer, and no prompt is repeated.
 - A `say` with a live code in it is refused, even the speaker's own. A spent code may be said.
 - A table has six allowances for talk, and each person has one to themselves from when they sit
   down. A line costs its bytes as it's sent, with the name and the newline. A newcomer takes over

@@ -58,8 +58,10 @@ The other commands are `tables`, `look`, `leave`, `help` and `quit`.
 
 `say Good luck, Ed!` sends `ann says: Good luck, Ed!` to everyone who's connected at your table,
 including you. It works before a game, during one and in a break. The text may be any UTF-8 that
-fits in a line of 256 bytes, with no control characters such as tabs. Talk isn't kept, so someone
-who is absent or joins later never reads it.
+fits in a line of 256 bytes, with no control characters such as tabs, and none of Unicode's
+characters that break a line or override its direction. Padding can still make a wrapped line look
+like a new one, from someone else. Talk isn't kept, so someone who is absent or joins later never
+reads it.
 
 So that nobody can flood a table, you can say 4,096 bytes at once, and after that 100 a second. A
 `say` beyond that is refused, and so is one that has a seat's code in it.
@@ -161,7 +163,8 @@ Talk:
 
 - What you say is addressed to just the connected people at your table, after your own name, and a
   refused `say` sends them nothing. That a `say` is accepted when it should be, and refused if it
-  has a code in it, is only tested. That the text has no control character is checked on every call.
+  has a code in it, is only tested. That the text has no control character, line separator or
+  direction override is checked on every call.
 - A `say` changes nothing at any table but how much more may be said there. So it changes no deed,
   chip, turn or readiness, nor the time for a move or a break.
 - A table has at most six allowances for talk, however many people come and go. You have one from

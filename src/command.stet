@@ -27,7 +27,13 @@ pub type Play =
   | choose(Side)
 
 // With a control character, such as a carriage return, a remark could pass for someone else's.
-pub type Remark = Text where not it.is_empty() and not it.has_controls()
+pub type Remark = Text
+  where not it.is_empty() and not it.has_controls() and not has_layout_marks(it)
+
+// Unicode's line and paragraph separators do the same, and so can its marks that reorder a line.
+fn has_layout_marks(text: Str) -> Bool {
+  text.chars.any(char => char is '\u{2028}'..='\u{202e}' | '\u{2066}'..='\u{2069}')
+}
 
 // Other players see a name, so it mustn't be able to pass for a message or move their cursor.
 fn is_name(word: Str) -> Bool {

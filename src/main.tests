@@ -1103,7 +1103,7 @@ test "what's said keeps its capitals and inner spaces, and may fill a line" with
     expect receive("ann") == "ed says: {"🎲".repeat(63)}\n"
 
     // The first is what bad bytes are decoded as, and the rest aren't control characters.
-    say_to_both("ann", "\u{fffd} \u{200d} \u{200f} \u{2028} \u{a0}")
+    say_to_both("ann", "\u{fffd} \u{200d} \u{200f} \u{a0}")
   })
 }
 
