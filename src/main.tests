@@ -640,6 +640,32 @@ test "a dropped player takes their seat back with their code" with scenarios {
   })
 }
 
+const name_has_seat = "! That name is taken. If it's your seat, type 'back' and your code.\n"
+
+test "a name or a code that's typed at the wrong time points the way to the seat" with scenarios {
+  with_flags("--pause 0s", () => {
+    seat_ann_and_ed()
+    sign_in("dee")
+    _ = receive("new")
+    expect send("new", "ed\n") == "! That name is taken. Try another.\n"
+    anns = back_line(send("ann", "start\n"))
+    eds = back_line(receive("ed"))
+    close("ed")
+    expect receive("ann").ends_with("ed has lost the connection.\n")
+
+    for name in ["ed", "ann"] { expect send("new", "{name}\n") == name_has_seat }
+    expect send("new", "dee\n") == "! That name is taken. Try another.\n"
+    expect send("new", eds).starts_with("Welcome back, ed.\n")
+    expect receive("ann") == "ed is back.\n"
+
+    too_late = "! That only works in place of a name, on a new connection.\n"
+    for line in [anns, "back nonsense\n"] { expect send("dee", line) == too_late }
+    expect receive("ann") == ""
+    expect send("ann", anns.upper_ascii()) == too_late
+    expect send("ann", "cut 60\n").starts_with("ann cuts 51-75:")
+  })
+}
+
 test "a code takes a seat from a connection that still seems alive" with scenarios {
   with_flags("--pause 0s", () => {
     back = offer_to_ed()
