@@ -68,6 +68,17 @@ test "the help and the rules describe matches" with scenarios {
   })
 }
 
+test "every command that the help lists is understood" with scenarios {
+  with_server(() => {
+    sign_in("ann")
+    for line in send("ann", "help\n").lines()[1..] {
+      usage = line.trim().cut_text("  ").0
+      reply = send("ann", "{usage}\n")
+      expect reply != "" and not reply.contains("I don't understand")
+    }
+  })
+}
+
 test "a shutdown doesn't wait for an idle player" with scenarios {
   with_server(() => {
     sign_in("ann")

@@ -229,7 +229,26 @@ fn Referee.take_turn(edit self) {
   @deeds.sort_by(deed => deed.first)
 }
 
+// The reply to a line that's typed in place of a name, on a new connection.
+fn reply_to_newcomer(line: Str) -> Text {
+  reply = write_bytes("newcomer", "{line}\n", 1s).bytes().utf8_lossy()
+  close("newcomer")
+  reply.trim_prefix("THE LAST DICE STANDING\nWhat's your name?\n")
+}
+
+// Whoever could still use a code is told so if they type their name. Those who left are still
+// connected, so their names are taken too.
+fn Referee.try_name(self, seat: Int) {
+  expect reply_to_newcomer(@name(seat))
+    == if @sitters[seat].is_person {
+      "! That name is taken. If it's your seat, type 'back' and your code.\n"
+    } else {
+      "! That name is taken. Try another.\n"
+    }
+}
+
 fn Referee.drop(edit self, seat: Int) {
+  @try_name(seat)
   expect @sitters[seat].unread == ""
   close(@name(seat))
   @sitters[seat].is_away = true
@@ -242,6 +261,7 @@ fn Referee.may_return(self, seat: Int) -> Bool {
 }
 
 fn Referee.come_back(edit self, seat: Int) {
+  @try_name(seat)
   name = @name(seat)
   @send(seat, "back {@sitters[seat].code}\n")
   @all_hear("{name} is back.")
@@ -260,6 +280,7 @@ fn Referee.leave(edit self, seat: Int) {
   @all_hear("{name} leaves the table.")
   @sitters[seat].is_person = false
   @all_hear("A bot will play out {name}'s hand.")
+  @try_name(seat)
   for edit standing in @standings {
     if standing.name == name { standing.has_left = true }
   }
@@ -528,6 +549,7 @@ fn referee_a_table(players: Int, people: Int, games: Int) {
     referee.all_hear("\nType 'start' to play again, or 'leave'.")
 
     referee.talk("Good  game, ¡Olé!")
+    expect reply_to_newcomer("p0") == "! That name is taken. Try another.\n"
 
     // Those who left have been sent nothing since.
     persons = referee.sitters.filter(sitter => sitter.code != "")
