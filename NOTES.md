@@ -59,6 +59,9 @@ otherwise.
 - `back CODE`, in place of a name, takes the seat back, and closes any connection that still has it.
   A move that's waiting then has what's left of the turn time since it was first asked for. A seat
   can be taken back three times in any 10 seconds.
+- A taken name that has a seat in a running game or match gets a reply that points to `back`, even
+  if its player seems connected. After a name is given, `back` and any one word is refused, whether
+  or not the word is a code.
 - A table closes when its last person leaves. If its people are all absent, it plays its game out
   first. At most 1,000 such tables are kept. With one more, the one with the fewest typed moves in
   its current game or match closes, and among equals, the one that has been unattended longest. A

@@ -44,9 +44,9 @@ A line that begins with `>` means that it's your move:
 | `take early` | choose the early (or `late`) part |
 
 When a game starts, you alone are told a code. If you lose your connection, reconnect and type
-`back CODE` in place of your name. The game waits one turn time for you, and then a bot plays until
-you're back. A seat can be taken back three times in ten seconds. `leave` and `quit` give it up for
-good.
+`back CODE` in place of your name. If you type your name instead, you're reminded of that. The game
+waits one turn time for you, and then a bot plays until you're back. A seat can be taken back three
+times in ten seconds. `leave` and `quit` give it up for good.
 
 At most 1,000 tables play on with all of their people absent. When there's one more, the one where
 people have typed the fewest moves closes, and among equals, the one that has been unattended

@@ -42,11 +42,14 @@ pub fn new(pace: Pace, idle_time: Duration) -> SharedState<Hall> {
   shared_state.new(Hall { mail: Mail(), pace, idle_time }, Hall.visit_tables)
 }
 
-// Returns none if the name is taken.
-pub fn Hall.sign_in(edit self, edit tx: Tx, name: Str) -> Login? {
-  claim if (old @room_names).has(name) { result is none and identical(self, old self) }
+pub fn Hall.sign_in(edit self, edit tx: Tx, name: Str) -> Login {
+  claim if (old @room_names).has(name) { fails and identical(self, old self) }
 
-  if @mail.is_open(name) or @room_names.has(name) { return none }
+  if @room_names.get(name) is some(room_name) {
+    fail if @rooms.at(room_name).is_playing() { Refusal.name_has_seat } else { Refusal.name_taken }
+  }
+
+  if @mail.is_open(name) { fail Refusal.name_taken }
   login = @mail.open(name)
   @note_line(login)
   @mail.tell(

@@ -49,7 +49,7 @@ fn attempt(name: Str, command: Command) {
 }
 
 fn connect(name: Str) {
-  expect shared_state.change(Shared, (hall, tx) => hall.sign_in(edit tx, name)) is not none
+  expect shared_state.change(Shared, (hall, tx) => hall.sign_in(edit tx, name)) succeeds
 }
 
 fn disconnect(name: Str) {
@@ -100,7 +100,7 @@ fn perform(name: Str, trick: Trick, room_name: Str) {
     }
     :reconnect => {
       perform(name, :drop, room_name)
-      _ = shared_state.change(Shared, (hall, tx) => hall.sign_in(edit tx, name))
+      _ = shared_state.change(Shared, (hall, tx) => hall.sign_in(edit tx, name)) catch _ {}
     }
   }
 }

@@ -565,6 +565,8 @@ test "a start that races a silent player's time either keeps them or begins with
   })
 }
 
+const name_has_seat = "! That name is taken. If it's your seat, type 'back' and your code.\n"
+
 test "a game waits once for a dropped player, and keeps their name until it ends" with scenarios {
   with_flags("--pause 0s --turn-time 3s", () => {
     for name in ["ann", "ed"] { _ = send(name, "{name}\njoin den\n") }
@@ -574,7 +576,7 @@ test "a game waits once for a dropped player, and keeps their name until it ends
     _ = send("ann", "cut 60\n")
     close("ed")
     expect receive("ann") == "ed has lost the connection.\n"
-    expect send("other", "ed\n").ends_with("! That name is taken. Try another.\n")
+    expect send("other", "ed\n").ends_with(name_has_seat)
 
     wait_until(start, 2700ms)
     expect receive("ann") == ""
@@ -643,15 +645,13 @@ test "a dropped player takes their seat back with their code" with scenarios {
     close("ed")
     expect receive("ann") == "ed has lost the connection.\n"
 
-    expect send("new", "ed\n").ends_with("! That name is taken. Try another.\n")
+    expect send("new", "ed\n").ends_with(name_has_seat)
     expect send("new", each("back ed\n", "back ?!\n", "{back.trim()}0\n")) == no_such_code
     expect send("new", back.upper_ascii()) == "Welcome back, ed.\n{position}"
     expect receive("ann") == "ed is back.\n"
     expect send("new", "take early\n").starts_with("ed takes places 51-60.")
   })
 }
-
-const name_has_seat = "! That name is taken. If it's your seat, type 'back' and your code.\n"
 
 test "a name or a code that's typed at the wrong time points the way to the seat" with scenarios {
   with_flags("--pause 0s", () => {
@@ -1014,7 +1014,7 @@ test "a bot that has taken over carries on into the next game, until its player 
     back = match_with_ed(3)
     close("ed")
     expect play_to_standings(["ann"])[0].count("A bot will play for ed") == 1
-    expect send("other", "ed\n").ends_with("! That name is taken. Try another.\n")
+    expect send("other", "ed\n").ends_with(name_has_seat)
 
     var heard = send("ann", "ready\n")
     expect heard.starts_with("ann is ready.\n\nGame 2 of 3.\n  ed   100 chips  1-25, 51-75\n")

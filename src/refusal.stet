@@ -1,6 +1,8 @@
 // Why a player's command was turned down, apart from the rules of play.
 
 pub table Refusal | message: Str {
+  name_taken      | "That name is taken. Try another."
+  name_has_seat   | "That name is taken. If it's your seat, type 'back' and your code."
   not_seated      | "You aren't at a table. Type 'join' and a table's name."
   already_seated  | "You're at a table already. Type 'leave' first."
   table_full      | "That table is full."
@@ -21,4 +23,5 @@ pub table Refusal | message: Str {
   code_is_secret  | "That has a seat's code in it, which has to stay secret."
   no_such_code    | "No seat has that code. What's your name?"
   seat_busy       | "That seat has been taken back too often. Try again in a few seconds."
+  back_too_late   | "That only works in place of a name, on a new connection."
 }

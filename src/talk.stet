@@ -82,11 +82,12 @@ fn sign_in(edit connection: listener.Connection) -> Guest {
       continue
     }
 
-    if shared_state.change(Shared, (hall, tx) => hall.sign_in(edit tx, name)) is some(login) {
-      return Guest { login }
+    login = shared_state.change(Shared, (hall, tx) => hall.sign_in(edit tx, name)) catch reason {
+      connection.send("! {reason.message}\n")
+      continue
     }
 
-    connection.send("! That name is taken. Try another.\n")
+    return Guest { login }
   }
 }
 
