@@ -1358,3 +1358,62 @@ test "a stranger who swaps names through the last seat can't silence a player wh
     expect send("ann", "look\n").ends_with("\nAt the table: ann, bo, cy, di, ed.\n")
   })
 }
+
+// Waits for the end of a game or a match, and returns all that this connection was sent.
+fn watch_to_the_end(connection: Str) -> Text {
+  var heard = ""
+  while not heard.contains("play again") { heard.add(receive(connection)) }
+  heard
+}
+
+// What a code should show of the game or match whose end is in this text.
+fn ending_in(heard: Str) -> Text {
+  last = heard.split_text("THE RECKONING").last() else panic("there's no reckoning")
+  "That game is over.\nTHE RECKONING{last.cut_text("\nType 'start'").0}What's your name?\n"
+}
+
+test "a code shows how its game ended, as often as it's asked, and takes nothing" with scenarios {
+  with_flags("--pause 0s --turn-time 200ms", () => {
+    for name in ["ann", "ed", "cy"] { _ = send(name, "{name}\njoin den\n") }
+    anns = back_line(send("ann", "start\n"))
+    cys = back_line(send("cy", "leave\n"))
+    eds = back_line(receive("ed"))
+    close("ed")
+    ending = ending_in(watch_to_the_end("ann"))
+    expect ending.lines().last_items(2)[0].starts_with("Best luck: ")
+
+    for connection in ["new", "other"] { _ = receive(connection) }
+    for _ in 0..2 { expect send("new", eds) == ending }
+    expect send("new", eds.upper_ascii().repeat(5)) == ending.repeat(5)
+    expect send("new", "ed\n").starts_with("Welcome, ed.")
+    expect send("new", "look\n").starts_with("! You aren't at a table.")
+    expect send("other", anns) == ending
+    expect send("other", cys) == no_such_code
+    expect send("ann", "look\n") == "At the table: ann.\n"
+    expect send("ann", "say {eds}") == "ann says: {eds}"
+
+    next = back_line(send("ann", "bot\nstart\n"))
+    expect send("other", anns) == ending
+    second = ending_in(watch_to_the_end("ann"))
+    expect send("other", anns) == ending
+    expect send("other", next) == second and second != ending
+  })
+}
+
+test "a match's code shows its last reckoning, its standings and its titles" with scenarios {
+  with_flags("--pause 0s --turn-time 200ms", () => {
+    back = back_line(send("ann", "ann\njoin den\nbot\nmatch 2\n"))
+    close("ann")
+    wait(1m)
+    _ = receive("new")
+    ending = send("new", back)
+    expect ending.starts_with("That game is over.\nTHE RECKONING\n")
+    expect ending.count("THE RECKONING") == 1 and ending.count("STANDINGS") == 1
+    expect ending.contains("\n\nSTANDINGS after 2 of 2 games\n")
+
+    // The bot has the first seat in game 2, so it makes the first cut.
+    expect ending.cut_text("edge\n").1?.words().get(1) == "ada-bot"
+    expect ending.lines().last_items(4).map(line => line.cut(':').0)
+      == ["Match winner", "Match judgment", "Match luck", "What's your name?"]
+  })
+}
