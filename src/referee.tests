@@ -43,6 +43,7 @@ type Referee {
   rolls: Int = 0,
   next_cutter: Int = 0,
   trades: List<Row> = [],
+  ending: Text = "",  // all that the table has read since the latest reckoning began
 }
 
 const sides = ["early", "late"]
@@ -107,6 +108,7 @@ fn Referee.hears(edit self, seat: Int, lines: Str) {
 
 fn Referee.all_hear(edit self, lines: Str) {
   for seat in @people() { @hears(seat, lines) }
+  @ending.add("{lines}\n")
 }
 
 fn Referee.start(edit self, players: Int, people: Int) {
@@ -424,7 +426,9 @@ fn check_row(line: Str, row: Row, rounding: F64) -> List<F64> {
 fn Referee.check_reckoning(edit self) {
   (trades, players) = (@trades.size, @sitters.size)
   lines = @peek(@host(), 12 + trades + players)
-  @all_hear(lines.join("\n"))
+  @all_hear(lines[0])
+  @ending.clear()
+  @all_hear(lines[1..].join("\n"))
   expect lines[1] == "THE RECKONING"
   for index, trade in @trades { _ = check_row(lines[5 + index], trade, 0.015) }
 
@@ -546,6 +550,7 @@ fn referee_a_table(players: Int, people: Int, games: Int) {
     }
 
     if games > 1 { referee.check_titles() }
+    ending = "That game is over.\n{referee.ending}What's your name?\n"
     referee.all_hear("\nType 'start' to play again, or 'leave'.")
 
     referee.talk("Good  game, ¡Olé!")
@@ -557,9 +562,10 @@ fn referee_a_table(players: Int, people: Int, games: Int) {
       expect sitter.unread == "" and write_bytes(sitter.name, "", 1s).bytes().is_empty()
     }
 
+    // All of the others can read the ending, whether they were here for it or not.
     for sitter in persons {
-      reply = write_bytes("latecomer", "back {sitter.code}\n", 1s).bytes()
-      expect reply.ends_with("! No seat has that code. What's your name?\n")
+      expect reply_to_newcomer("back {sitter.code}")
+        == if sitter.is_person { ending } else { "! No seat has that code. What's your name?\n" }
     }
 
     still_here = referee.standings.map(standing => standing.name).filter(name => {
