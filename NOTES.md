@@ -33,6 +33,7 @@ otherwise.
 17. Nobody else can spend my allowance for talk while I sit at the table, and nobody can flood me
     with talk.
 18. An unattended table is never closed to make room while one with fewer typed moves is kept.
+19. A finished game's code shows only its own ending, and never takes a seat.
 
 ## Other rules
 - The deed and the chips in a cut are the cutter's own. Rent is paid after the sixes have left.
@@ -59,6 +60,13 @@ otherwise.
 - `back CODE`, in place of a name, takes the seat back, and closes any connection that still has it.
   A move that's waiting then has what's left of the turn time since it was first asked for. A seat
   can be taken back three times in any 10 seconds.
+- When a single game or a whole match is played to its end, each code that still worked then shows
+  the ending, even if its player seemed connected. `back CODE` sends `That game is over.`, the lines
+  that the table read from the last `THE RECKONING` to the last title, and `What's your name?` That
+  can be repeated without limit. It takes no seat or name, closes no connection and is told to
+  nobody. Such a code otherwise counts as spent, so anyone who is told it can read the ending too.
+- Only the latest 1,000 endings are kept, one for each game or match. One that's closed early or
+  stopped by a bug keeps none, even if some of a match's games were finished.
 - A taken name that has a seat in a running game or match gets a reply that points to `back`, even
   if its player seems connected. After a name is given, `back` and any one word is refused, whether
   or not the word is a code.

@@ -48,6 +48,9 @@ When a game starts, you alone are told a code. If you lose your connection, reco
 waits one turn time for you, and then a bot plays until you're back. A seat can be taken back three
 times in ten seconds. `leave` and `quit` give it up for good.
 
+If your game or match has been played to its end, `back CODE` shows you how it ended, and then asks
+for your name. The latest 1,000 endings are kept.
+
 At most 1,000 tables play on with all of their people absent. When there's one more, the one where
 people have typed the fewest moves closes, and among equals, the one that has been unattended
 longest. So someone who plays at 1,000 tables can still crowd others out.
@@ -129,6 +132,8 @@ At a table:
 - While you have a seat, a new connection can only take your name with your code, and the message
   that gives you the code is addressed to you alone. That codes are random, work, and are spent when
   they should be, and that no other message has one in it, is only tested.
+- A code that has an ending kept for it gets just that ending. It takes no seat or name, and changes
+  nothing. That the ending is its own game's, and how long it's kept, are only tested.
 - Once your seat is taken back, the old connection gets none of your news, and its commands and its
   closing change nothing. Knowing which connection is the latest is only tested.
 - Leaving, dropping or returning changes nothing in the game, nor anyone else's seat or time, though
@@ -206,6 +211,6 @@ out, their name and seat would stay taken until a restart.
 | command, refusal, guide, screen, report | what players type and read |
 | room, hall, mail | one table, all the tables, and each player's outbox |
 | airtime | how much may be said at a table |
-| codes | the secret codes that take a seat back |
+| codes | the secret codes that take a seat back, and the endings that they show afterward |
 | sorted_names | the index that `tables` reads |
 | talk, clockwork, main | one connection, the timers, and startup |

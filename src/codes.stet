@@ -1,8 +1,8 @@
-// The secret codes with which people take their seats back. A code only leaves this module in the
-// mail to its holder.
+// The secret codes with which people take their seats back, or read how their game ended. A code
+// only leaves this module in the mail to its holder.
 import clock
 import rate_limit { Window, WindowLimit }
-import shared_state { Table, Tx, Visitor }
+import shared_state { Queue, Table, Tx, Visitor }
 import ./mail { Mail }
 import ./refusal { Refusal }
 
@@ -13,18 +13,26 @@ const alphabet = "abcdefghijklmnopqrstuvwxyz0123456789"
 // Each return is news for the whole table, and so is the lost connection before it.
 const return_limit = WindowLimit { n: 3, per: 10s }
 
+const max_endings = 1000
+
 data Holder { name: Text, returns: Window = Window() }
 
 pub type Codes {
-  holders: Table<Text, Holder>,  // by code
-  codes: Table<Text, Text>,      // by name
+  holders: Table<Text, Holder>,        // by code
+  codes: Table<Text, Text>,            // by name
+  endings: Table<Text, Frozen<Text>>,  // by spent code
+  finished: Queue<List<Text>>,         // the codes for each of those endings, oldest first
 }
 
-pub fn Codes.new() -> Codes { Codes { holders: Table(), codes: Table() } }
+pub fn Codes.new() -> Codes {
+  Codes { holders: Table(), codes: Table(), endings: Table(), finished: Queue() }
+}
 
 pub fn Codes.visit_tables(edit self, edit visitor: Visitor) {
   @holders.visit(edit visitor)
   @codes.visit(edit visitor)
+  @endings.visit(edit visitor)
+  @finished.visit(edit visitor)
 }
 
 pub spec fn Codes.is_held_by(self, code: Str, name: Str) -> Bool {
@@ -48,7 +56,21 @@ pub fn Codes.revoke(edit self, name: Str) {
   @codes.remove(name)
 }
 
-// Whether a code that still works is anywhere in this text, in any case.
+// Lets these people's codes show how their game ended. Call it before they're revoked.
+pub fn Codes.keep_ending(edit self, names: [Text], take ending: Text) {
+  if @finished.size() == max_endings and @finished.pop_front() is some(oldest) {
+    for code in oldest { @endings.remove(code) }
+  }
+
+  codes = names.map(name => copy @codes.at(name))
+  text = Frozen.of(ending)
+  for code in codes { @endings.put(code, text) }
+  @finished.push_back(codes)
+}
+
+pub fn Codes.ending_for(self, code: Str) -> Text? { @endings.get(code)?.value }
+
+// Whether a code that still takes a seat is anywhere in this text, in any case.
 pub fn Codes.appear_in(self, text: Str) -> Bool {
   lower = text.lower_ascii()
   for at in 0..=lower.size - code_size {

@@ -60,18 +60,26 @@ pub fn Hall.sign_in(edit self, edit tx: Tx, name: Str) -> Login {
   login
 }
 
+pub type Comeback = seated(Login) | too_late(ending: Text)
+
 // Signs in as the holder of a code, in place of any connection that they still have.
-pub fn Hall.take_back(edit self, edit tx: Tx, code: Str) -> Login {
-  claim if succeeds { (old @codes).is_held_by(code, result.name) }
+pub fn Hall.take_back(edit self, edit tx: Tx, code: Str) -> Comeback {
+  claim if succeeds and result is :seated(login) { (old @codes).is_held_by(code, login.name) }
   claim before Room.take_back(_, _, _, name) { (old @codes).is_held_by(code, name) }
 
+  // A code that has an ending only shows it. It takes no seat or name, and nobody is told.
+  claim if (old @codes).ending_for(code) is some(ending) {
+    succeeds and result == :too_late(ending) and identical(self, old self)
+  }
+
+  if @codes.ending_for(code) is some(ending) { return :too_late(ending) }
   name = @codes.redeem(code)
   login = @mail.open(name)
   @note_line(login)
   room_name = copy @room_names.at(name)
   @rooms.at_to_edit(room_name).take_back(edit @mail, edit tx, name)
   @settle(room_name)
-  login
+  :seated(login)
 }
 
 pub fn Hall.sign_out(edit self, edit tx: Tx, login: Login) {
@@ -236,7 +244,9 @@ pub fn Hall.settle(edit self, room_name: Str) {
 // Frees the codes and names that a room no longer keeps, and closes, counts or lists the room.
 fn Hall.catch_up_with(edit self, room_name: Str) {
   edit room = @rooms.get_to_edit(room_name) else return
-  for name in room.collect_released() {
+  released = room.collect_released()
+  if room.collect_ending() is some(ending) { @codes.keep_ending(released, ending) }
+  for name in released {
     @codes.revoke(name)
     if not @mail.is_open(name) { @room_names.remove(name) }
   }

@@ -64,8 +64,16 @@ fn news_for(name: Str) -> Text {
   news
 }
 
-fn take_back(code: Str) -> Login? {
+fn use_code(code: Str) -> Comeback? {
   shared_state.change(Shared, (hall, tx) => hall.take_back(edit tx, code)) catch _ { none }
+}
+
+fn take_back(code: Str) -> Login? {
+  if use_code(code) is some(:seated(login)) { login } else { none }
+}
+
+fn ending_for(code: Str) -> Text? {
+  if use_code(code) is some(:too_late(ending)) { ending } else { none }
 }
 
 fn perform(name: Str, trick: Trick, room_name: Str) {
@@ -345,9 +353,9 @@ fn cut_and_drop(name: Str, after: Place) {
   perform(name, :drop, name)
 }
 
-fn gets_seat_back(name: Str) -> Bool {
-  take_back(Notebook.code_of(name) else panic("{name} was sent no code"))?.name == name
-}
+fn code_of(name: Str) -> Text { Notebook.code_of(name) else panic("{name} was sent no code") }
+
+fn gets_seat_back(name: Str) -> Bool { take_back(code_of(name))?.name == name }
 
 test "a thousand unplayed matches don't take away anyone's kept seat" {
   play_a_bot("ed", :start_match(4))
@@ -435,8 +443,13 @@ test "a code is refused as soon as its game is abandoned" {
   before = login_of("bob")
 
   happen(:abandon(:den))
-  expect take_back(Notebook.code_of("bob") else panic("no code was sent")) is none
+  code = code_of("bob")
+  expect use_code(code) is none
   expect login_of("bob") == before
+
+  // It keeps no ending, either.
+  shared_state.change(Shared, (hall, _) => hall.settle("den"))
+  expect use_code(code) is none
 }
 
 // A test with parameters would otherwise get generated draws, with which a die may never leave.
@@ -585,6 +598,15 @@ test "a move in a match's first game still counts in the next, and being ready i
   play_a_bot("bob", :start)
   perform("bob", :drop, "")
   expect is_playing("ann") == has_cut and is_playing("bob") != has_cut
+}
+
+test "a match that's closed early keeps no ending, even of a game that was finished" {
+  shared_state.change(Shared, (hall, _) => { hall.max_unattended = 0 })
+  play_a_bot("ann", :start_match(2))
+  while not is_in_break("ann") { wait(2m) }
+  expect news_for("ann").contains("THE RECKONING")
+  perform("ann", each(Trick.drop, :leave), "")
+  expect not is_playing("ann") and use_code(code_of("ann")) is none
 }
 
 // Ann is never ready, so only the clock can end this break. The routine is repeated every second.

@@ -767,15 +767,15 @@ test "a code is spent when its game ends, and the next game has a new one" with 
   with_flags("--pause 0s --turn-time 3s", () => {
     back = offer_to_ed()
     if is_absent { close("ed") }
-    _ = if is_absent { play_to_the_end(["ann"]) } else { play_to_the_end(["ann", "ed"]) }
-    expect send("new", back).ends_with(no_such_code)
+    heard = if is_absent { play_to_the_end(["ann"]) } else { play_to_the_end(["ann", "ed"]) }
+    expect send("new", back).ends_with(ending_in(heard[0]))
 
     if is_absent {
       expect send("ed", "ed\njoin den\n").contains("ed sits down.")
     }
 
     next = back_line(send("ed", "start\n"))
-    expect send("new", back) == no_such_code
+    expect send("new", back) == ending_in(heard[0])
     expect send("new", next).starts_with("Welcome back, ed.")
   })
 }
@@ -1026,8 +1026,9 @@ test "a bot that has taken over carries on into the next game, until its player 
     rest = play_to_standings(["ann", "ed"])[1]
     expect rest.contains("> Your choice") and rest.contains("> Your cut, for ann.")
     for name in ["ann", "ed"] { _ = send(name, "ready\n") }
-    expect play_to_standings(["ann", "ed"])[1].contains("Match winner: ")
-    expect send("other", back) == no_such_code
+    last = play_to_standings(["ann", "ed"])[1]
+    expect last.contains("Match winner: ")
+    expect send("other", back) == ending_in(last)
   })
 }
 
@@ -1071,7 +1072,7 @@ test "a match is played out with everyone absent, and has no breaks" with scenar
     expect send("cy", "cy\njoin den\n").ends_with("! That table is private.\n")
 
     wait(1m)
-    expect send("ann", back).ends_with(no_such_code)
+    expect send("ann", back).contains("\nSTANDINGS after 2 of 2 games\n")
     expect send("ann", "ann\njoin den\n").contains("ann sits down. At the table: ann.\n")
     expect send("cy", "tables\n") == "Tables with a free seat:\n  den: ann\n"
   })

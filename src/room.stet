@@ -58,6 +58,7 @@ pub type Room {
   last_step: MonotonicTime = MonotonicTime.distant_past(),  // when a game began to wait for that
   last_game_end: MonotonicTime = MonotonicTime.distant_past(),
   released: List<Text> = [],  // the people whose game has ended, until the hall collects them
+  ending: Text? = none,  // what the table read then, if the game or match was played to its end
 }
   claim @sitters.size <= max_players
   claim if @game is some(game) { game.phase is not :over and is_played_by(game, @sitters) }
@@ -119,6 +120,8 @@ fn Room.departed(self) -> List<Text> {
 }
 
 pub fn Room.collect_released(edit self) -> List<Text> { replace(edit @released, []) }
+
+pub fn Room.collect_ending(edit self) -> Text? { @ending.take() }
 
 pub fn Room.is_due(self, now: MonotonicTime) -> Bool {
   claim if result { now >= @due }  // Hall.advance's claim relies on this.
@@ -525,8 +528,7 @@ fn Room.continue_with(edit self, edit mail: Mail, edit tx: Tx, take game: Game) 
 
   if game.phase is :over {
     Report { text, scores } = report.final_report(game)
-    @announce(edit mail, edit tx, text)
-    return @end_game(edit mail, edit tx, scores)
+    return @end_game(edit mail, edit tx, text, scores)
   }
 
   for seat, sitter in @sitters {
@@ -541,7 +543,7 @@ fn Room.continue_with(edit self, edit mail: Mail, edit tx: Tx, take game: Game) 
   @game = game
 }
 
-fn Room.end_game(edit self, edit mail: Mail, edit tx: Tx, scores: [Score]) {
+fn Room.end_game(edit self, edit mail: Mail, edit tx: Tx, reckoning: Str, scores: [Score]) {
   proved require @game is none
   proved require if @contest is some(contest) { contest.is_seating_of(scores) }
   claim @game is none
@@ -566,18 +568,21 @@ fn Room.end_game(edit self, edit mail: Mail, edit tx: Tx, scores: [Score]) {
     @sitters.push(@sitters.remove(0))
   }
 
+  var results = Text(reckoning)
   if @contest is some(contest) {
-    @announce(edit mail, edit tx, "\n{report.standings(contest, @departed())}")
+    results.add("\n\n{report.standings(contest, @departed())}")
     if not contest.is_over() {
-      @announce(edit mail, edit tx, "\n{ready_prompt(contest)}")
+      @announce(edit mail, edit tx, "{results}\n\n{ready_prompt(contest)}")
       for edit sitter in @sitters { sitter.is_ready = false }
       @due = Clock.monotonic() + @pace.turn_time
       return
     }
 
-    @announce(edit mail, edit tx, "\n{report.titles(contest, @departed())}")
+    results.add("\n\n{report.titles(contest, @departed())}")
   }
 
+  @announce(edit mail, edit tx, results)
+  @ending = results.trim_start()
   @clear_table()
   @announce(edit mail, edit tx, play_again)
 }

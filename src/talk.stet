@@ -66,7 +66,7 @@ fn sign_in(edit connection: listener.Connection) -> Guest {
     connection.mark_idle()
     line = connection.read_line(max_line_size).utf8_lossy()
     if command.parse_code(line) is some(code) {
-      login = shared_state.change(
+      comeback = shared_state.change(
         Shared,
         (hall, tx) => hall.take_back(edit tx, code),
       ) catch reason {
@@ -74,7 +74,12 @@ fn sign_in(edit connection: listener.Connection) -> Guest {
         continue
       }
 
-      return Guest { login }
+      match comeback {
+        :seated(login) => return Guest { login }
+        :too_late(ending) => connection.send("That game is over.\n{ending}\nWhat's your name?\n")
+      }
+
+      continue
     }
 
     name = command.parse_name(line) else {
