@@ -468,7 +468,7 @@ fn is_live(code: Str, holder: Str) -> Bool {
 
 fn check_codes_through(events: [Event]) {
   for guest in Guest.all { connect(guest.name) }
-  var holders = Map<Text, Text>()
+  var holders = Map<Text, Text>(), endings = Map<Text, Text?>()
   for event in events {
     happen(event)
     if event is :abandon(venue) {
@@ -490,7 +490,23 @@ fn check_codes_through(events: [Event]) {
 
       if Notebook.code_of(guest.name) is some(code) {
         expect holders.get_or_insert(code, guest.name) == guest.name
+
+        // Whoever has just read an ending can read it again. Whoever saw a game fail has none.
+        if news.contains("The game can't go on.") and not endings.has(code) {
+          expect ending_for(code) is none
+        } else if news.contains("THE RECKONING") and not is_live(code, guest.name) {
+          last = news.split_text("THE RECKONING").last()?.cut_text("\n\nType 'start'").0
+          expect ending_for(code) == "THE RECKONING{last else ""}"
+        }
       }
+    }
+
+    // What a code shows once it's spent never changes, and is of a game that its holder was in.
+    for code, holder in holders {
+      if is_live(code, holder) { continue }
+      ending = ending_for(code)
+      expect endings.get_or_insert(code, ending) == ending
+      expect ending?.contains("\n  {holder} ") != false
     }
   }
 
@@ -514,7 +530,7 @@ fn check_codes_through(events: [Event]) {
   }) == [0, 0, 0, 0, 0]
 }
 
-test "a code only takes its own seat in a running game, and nothing outlasts the games" (
+test "a code only takes its own seat or shows its own ending, and nothing else outlasts a game" (
   events: Events,
 ) with Random = FairRandom { rng: random.new(1) } {
   check_codes_through(events)
@@ -598,6 +614,36 @@ test "a move in a match's first game still counts in the next, and being ready i
   play_a_bot("bob", :start)
   perform("bob", :drop, "")
   expect is_playing("ann") == has_cut and is_playing("bob") != has_cut
+}
+
+// Has this many tables play a game to its end, each with two people.
+fn finish_games(prefix: Str, count: Int) {
+  for i in 0..count {
+    for name in ["{prefix}{i}", "{prefix}{i}x"] {
+      connect(name)
+      attempt(name, :join("{prefix}{i}", none))
+    }
+
+    perform("{prefix}{i}", :start, "")
+    for name in ["{prefix}{i}", "{prefix}{i}x"] { perform(name, :drop, "") }
+  }
+
+  while shared_state.read(Shared, hall => not hall.rooms.is_empty()) { wait(2m) }
+}
+
+test "an ending is kept until a thousand more games have ended" {
+  finish_games("a", 1)
+  ending = ending_for(code_of("a0")) else panic("no ending was kept")
+  finish_games("b", 999)
+  for name in ["a0", "a0x"] { expect ending_for(code_of(name)) == ending }
+
+  finish_games("c", 1)
+  for name in ["a0", "a0x"] { expect use_code(code_of(name)) is none }
+  for i in 0..999 {
+    expect ending_for(code_of("b{i}"))?.contains("\n  b{i}x ") == true
+  }
+
+  expect ending_for(code_of("c0"))?.contains("\n  c0x ") == true
 }
 
 test "a match that's closed early keeps no ending, even of a game that was finished" {

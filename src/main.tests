@@ -1401,6 +1401,31 @@ test "a code shows how its game ended, as often as it's asked, and takes nothing
   })
 }
 
+test "a code that races the end of its game gets either the seat or the ending" with scenarios {
+  with_flags("--pause 0s --turn-time 200ms", () => {
+    seat_ann_and_ed()
+    back = back_line(send("ed", "start\n"))
+    close("ed")
+    var heard = ""
+    while not heard.contains("leaving 0 dice") and not heard.contains("last die standing") {
+      heard.add(receive("ann"))
+    }
+
+    replies = simulate(only: [], () => tasks.map_index(3, i => {
+      wait(200ms * i)
+      send("ed{i}", back)
+    }))
+
+    if not heard.contains("play again") { heard.add(watch_to_the_end("ann")) }
+    ending = ending_in(heard)
+    for reply in replies {
+      expect reply.contains("Welcome back, ed.") != reply.ends_with(ending)
+    }
+
+    expect send("last", back).ends_with(ending)
+  })
+}
+
 test "a match's code shows its last reckoning, its standings and its titles" with scenarios {
   with_flags("--pause 0s --turn-time 200ms", () => {
     back = back_line(send("ann", "ann\njoin den\nbot\nmatch 2\n"))
