@@ -697,6 +697,7 @@ fn serve_with_a_missing_table() -> u8 {
 }
 
 test "a panic in a command ends only that connection, and the seat is kept" with scenarios {
+  run_as_written()  // Any damage that left another `tables` would only meet the planted bug again.
   sim.allow_panics(1)
   scenarios.run(serve_with_a_missing_table, () => {
     _ = write_bytes("ann", "ann\njoin den\n", 1s)
