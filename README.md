@@ -194,7 +194,8 @@ Talk:
 - Load: test/run.stet plays a game and a match at a hundred full tables at once, and checks the
   printed results. slow/longest_match.sh, which `stet test` doesn't run, makes that match 12 games.
   test/absent.stet leaves 1,002 tables unattended, and returns to each. test/flood.stet has
-  everyone at a hundred full tables send the longest remarks as fast as they can.
+  everyone at a hundred full tables send the longest remarks as fast as they can. test/endings.stet
+  finishes 1,001 games, and reads their endings.
 
 Apart from picking the server's own moves and abandoning a game, it isn't proved that the code never
 panics. Ranges and lookups are checked at run time. If one failed while a player was being signed
