@@ -38,11 +38,7 @@ pub fn Airtime.assign(edit self, name: Str, seated: [Text], now: MonotonicTime) 
   }
 
   // There are more allowances than people, so one is spare.
-  prove any allowance in @allowances { not seated.has(allowance.speaker) } by {
-    if every allowance in @allowances { seated.has(allowance.speaker) } {
-      pigeonhole(@allowances, allowance => allowance.speaker, seated)
-    }
-  }
+  prove any allowance in @allowances { not seated.has(allowance.speaker) }
 
   index = @allowances.find_max_by(allowance => {
     (not seated.has(allowance.speaker), allowance.bytes.remaining(limit, now))
