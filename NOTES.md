@@ -68,8 +68,8 @@ otherwise.
 - Only the latest 1,000 endings are kept, one for each game or match. One that's closed early or
   stopped by a bug keeps none, even if some of a match's games were finished.
 - A taken name that has a seat in a running game or match gets a reply that points to `back`, even
-  if its player seems connected. After a name is given, `back` and any one word is refused, whether
-  or not the word is a code.
+  if its player seems connected. Someone who has typed `leave` has no seat. After a name is given,
+  `back` and any one word is refused, whether or not the word is a code.
 - A table closes when its last person leaves. If its people are all absent, it plays its game out
   first. At most 1,000 such tables are kept. With one more, the one with the fewest typed moves in
   its current game or match closes, and among equals, the one that has been unattended longest. A

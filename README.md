@@ -184,7 +184,8 @@ Talk:
 - The deal, and the text that's sent. src/referee.tests plays a game for each mix of people and
   bots beside a plain model, which has to account for every byte before the reckoning from just the
   dice and the moves, while people talk, drop and return. It then checks the printed figures against
-  the second formula. It does the same for matches, with their breaks, standings and titles.
+  the second formula. It does the same for matches, with their breaks, standings and titles, and
+  for the ending that each code shows afterward.
 - How well the bots play, and which deed the turn clock halves, and where.
 - Names, tables, slow and silent clients, and commands that race with each other or the clock.
 - That nobody can flood another player with news or talk, and that no command slows down as tables
