@@ -1,13 +1,5 @@
 # Notes
 
-## Open questions about the spec
-The owner has settled the earlier ones. These are decided here, and the owner may want them
-otherwise.
-
-- **Does someone who leaves a table and sits down again get the fullest spare allowance?** Only if
-  their own has gone to someone else. Otherwise they get it back as it is, so that `leave` and
-  `join` don't lift the limit on talk. That goes by their name, even on a new connection.
-
 ## Rules that must always hold
 1. Every unfilled place belongs to exactly one deed, and a filled place belongs to none.
 2. Dividing a deed neither loses nor duplicates a place or a chip. The chooser gets the part that
@@ -107,7 +99,9 @@ otherwise.
 - A `say` with a live code in it is refused, even the speaker's own. A spent code may be said.
 - A table has six allowances for talk, and each person has one to themselves from when they sit
   down. A line costs its bytes as it's sent, with the name and the newline. A newcomer takes over
-  the fullest spare allowance, so coming back under another name adds nothing to the six.
+  the fullest spare allowance, so coming back under another name adds nothing to the six. Someone
+  who sits down again under the same name, even on a new connection, gets their own allowance back
+  as it is, unless it has gone to someone else.
 - `tables` lists the first 20 public tables that have a free seat, by name, and counts the rest.
 - The server refuses to start if `--pause` is longer than `--turn-time`, even if one is the default.
 - A line may have 256 bytes. A bad or longer one gets a reply that begins with `!`, but one that's
