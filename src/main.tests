@@ -90,6 +90,36 @@ test "a shutdown doesn't wait for an idle player" with scenarios {
   })
 }
 
+test "a shutdown doesn't wait for a move, and tells the players nothing else" with scenarios {
+  with_flags("--pause 0s", () => {
+    _ = offer_to_ed()
+    _ = receive("ed")
+    since = checkpoint()
+    send_sigterm()
+    expect since.exit_codes() == [0]
+    expect checkpoint().at - since.at < 1000
+    for name in ["ann", "ed"] {
+      reply = write_bytes(name, "", 200ms)
+      expect reply.bytes() == "The server is shutting down.\n" and reply.is_closed()
+    }
+  })
+}
+
+test "a missing or bad option is named, and the server doesn't start" with scenarios {
+  (flags, option) = each(
+    ("", "--listen"),
+    ("--listen 127.0.0.1:8091 --turn-time 0s", "--turn-time"),
+    ("--listen 127.0.0.1:8091 --idle-time 0s", "--idle-time"),
+    ("--listen 127.0.0.1:8091 --pause -1s", "--pause"),
+  )
+
+  with_server(() => {
+    refused = run_command(flags)
+    expect refused.exit_code == 2 and refused.stdout == ""
+    expect refused.stderr.lines()[0].contains(option)
+  })
+}
+
 test "a pause may be as long as the turn time, but no longer" with scenarios {
   flags = each("--pause 3s --turn-time 2s", "--turn-time 999ms", "--pause 121s")
   with_flags("--pause 2s --turn-time 2s", () => {
@@ -129,6 +159,22 @@ test "a long list of tables is cut short" with scenarios {
     for i in 10..33 { _ = send("p{i}", "p{i}\njoin t{i}\n") }
     expect send("p10", "tables\n").ends_with("  t29: p29\n  and 3 more\n")
   })
+}
+
+test "twenty tables are listed, in the order of their names" with scenarios {
+  with_flags("--pause 0s", () => {
+    for i in 1..=20 { _ = send("p{i}", "p{i}\njoin t{i}\n") }
+    first = [1, 10, 11, 12, 13, 14, 15, 16, 17, 18, 19, 2, 20]
+    expect send("p1", "tables\n") == listing(first + [3, 4, 5, 6, 7, 8, 9])
+
+    _ = send("p21", "p21\njoin t21\n")
+    expect send("p1", "tables\n") == listing(first + [21, 3, 4, 5, 6, 7, 8]) + "  and 1 more\n"
+  })
+}
+
+// The list of the tables with these numbers, where p1 sits alone at t1, and so on.
+fn listing(numbers: [Int]) -> Text {
+  "Tables with a free seat:\n{numbers.map(i => "  t{i}: p{i}\n").join("")}"
 }
 
 // Seats ann and bob at one table, and waits until ann is to cut.
@@ -175,6 +221,21 @@ test "one player cuts, the other chooses, and nobody can move for another" with 
     expect send("bob", "take early\n") == news
     expect receive("ann") == news
     expect send("bob", "look\n").contains("26-50, 51-60, 76-100\n")
+  })
+}
+
+test "a cut may leave one place in the late part, but not none" with scenarios {
+  with_flags("--pause 0s", () => {
+    seat_ann_and_ed()
+    _ = send("ann", "start\n")
+    wait(200ms)
+    for name in ["ann", "ed"] { _ = receive(name) }
+    expect send("ann", "cut 75\n")
+      == "! That place ends its deed, so the late part would be empty.\n"
+    expect receive("ed") == ""
+
+    _ = send("ann", "CUT 74 Late 0\n")
+    expect receive("ed").starts_with("ann cuts 51-75:\n  early: places 51-74\n  late:  place 75\n>")
   })
 }
 
@@ -746,6 +807,27 @@ test "a bot's moves stand, and it stops when the player is back" with scenarios 
   })
 }
 
+test "a leaver's cut still keeps a table from being closed to make room" with scenarios {
+  with_server(() => {
+    seat_ann_and_ed()
+    _ = send("ann", "match 2\n")
+    eds = back_line(receive("ed"))
+    wait(1s)
+    expect send("ann", "cut 60\nleave\n").contains("ann cuts 51-75:")
+    close("ed")
+
+    var strangers = List<Text>()
+    for i in 1..=1000 {
+      strangers.push(back_line(send("s{i}", "s{i}\njoin t{i}\nbot\nmatch 12\n")))
+      close("s{i}")
+    }
+
+    expect send("first", strangers[0]).ends_with(no_such_code)
+    expect send("ed", eds).contains("Welcome back, ed.\n")
+    expect send("second", strangers[1]).contains("Welcome back, s2.\n")
+  })
+}
+
 test "a lone player can return to their game, until they give up the seat" with scenarios {
   with_flags("--pause 0s", () => {
     back = back_line(send("ann", "ann\njoin den\nbot\nstart\n"))
@@ -891,6 +973,19 @@ test "a match needs two players and 2 to 12 games, and a single game isn't one" 
     expect heard.contains("! A game is going on") and heard.contains("! No match is going on.")
     heard.add(play_to_the_end(["ann"])[0])
     for word in ["Game 1 of", "STANDINGS", "Match", "ready"] { expect not heard.contains(word) }
+  })
+}
+
+test "a match's length is checked before anything else" with scenarios {
+  with_flags("--pause 0s", () => {
+    _ = offer_to_ed()
+    _ = receive("ed")
+    sign_in("dee")
+    expect send("dee", "match 13\n") == "! A match has 2 to 12 games.\n"
+    expect send("ann", "match two\n") == "! A match has 2 to 12 games.\n"
+    expect send("dee", "match 2\n") == "! You aren't at a table. Type 'join' and a table's name.\n"
+    expect send("ann", "match 2\n") == "! A game is going on at that table.\n"
+    expect receive("ed") == ""
   })
 }
 
@@ -1310,6 +1405,22 @@ test "a player may say 4,096 bytes at once and then 100 a second, whatever the o
   })
 }
 
+test "someone who sits down again on a new connection gets their own allowance back"
+    with scenarios {
+  with_flags("--pause 0s", () => {
+    seat_ann_and_ed()
+    remark = "x".repeat(246)
+    expect send("ed", "say {remark}\n".repeat(16)) == "ed says: {remark}\n".repeat(16)
+    _ = send("ed", "quit\n")
+    expect send("again", "ed\njoin den\nsay {remark}\n")
+      .ends_with("! You're talking too fast. Try again in a few seconds.\n")
+
+    expect send("cy", "cy\njoin den\nsay {remark}\n").ends_with("cy says: {remark}\n")
+    heard = receive("ann")
+    expect heard.count("ed says: ") == 16 and heard.ends_with("cy says: {remark}\n")
+  })
+}
+
 test "nobody can say a code while it works" with scenarios {
   with_flags("--pause 0s", () => {
     back = offer_to_ed()
@@ -1324,6 +1435,21 @@ test "nobody can say a code while it works" with scenarios {
     say_to_both("ed", code[1..])
     _ = send("ed", "leave\n")
     expect send("ann", "say {remark}\n").contains("\nann says: {remark}\n")
+  })
+}
+
+test "a code can't be said at another table either, until it's spent" with scenarios {
+  with_flags("--pause 0s", () => {
+    code = offer_to_ed().trim().trim_prefix("back ")
+    for name in ["cy", "dee"] { _ = send(name, "{name}\njoin pub\n") }
+    _ = receive("cy")
+    expect send("cy", "say {code}\n")
+      == "! That has a seat's code in it, which has to stay secret.\n"
+    expect receive("dee") == ""
+
+    _ = send("ed", "leave\n")
+    expect send("cy", "say {code}\n") == "cy says: {code}\n"
+    expect receive("dee") == "cy says: {code}\n"
   })
 }
 
