@@ -56,13 +56,17 @@ pub fn Codes.revoke(edit self, name: Str) {
   @codes.remove(name)
 }
 
-// Lets these people's codes show how their game ended. Call it before they're revoked.
-pub fn Codes.keep_ending(edit self, names: [Text], take ending: Text) {
+// Spends the codes of the people whose game has ended. If it has an ending, they show that instead.
+pub fn Codes.retire(edit self, names: [Text], take ending: Text?) {
+  if take ending is some(text) { @keep_ending(names.map(name => copy @codes.at(name)), text) }
+  for name in names { @revoke(name) }
+}
+
+fn Codes.keep_ending(edit self, take codes: List<Text>, take ending: Text) {
   if @finished.size() == max_endings and @finished.pop_front() is some(oldest) {
     for code in oldest { @endings.remove(code) }
   }
 
-  codes = names.map(name => copy @codes.at(name))
   text = Frozen.of(ending)
   for code in codes { @endings.put(code, text) }
   @finished.push_back(codes)

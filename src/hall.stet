@@ -6,7 +6,7 @@ import ./command { Command, Play, Remark }
 import ./guide
 import ./mail { Login, Mail }
 import ./refusal { Refusal }
-import ./room { Pace, Room }
+import ./room { GameEnd, Pace, Room }
 import ./sorted_names { SortedNames }
 
 const max_tables_listed = 20
@@ -14,7 +14,8 @@ const max_tables_listed = 20
 pub shared port Shared = SharedState<Hall>
 
 // A room lasts only while a connected player sits in it, or while it's one of the `unattended`. So
-// connections and `max_unattended` limit all of this. Call `settle` after any change to a room.
+// connections and `max_unattended` limit all of this. Call `settle` after anything that can change
+// a room's seats or its game. Talk changes neither.
 pub type Hall {
   pub mail: Mail,
   pace: Pace,
@@ -228,45 +229,50 @@ pub fn Hall.abandon_game(edit self, edit tx: Tx, room_name: Str) {
 
 fn Hall.room_name_of(self, name: Str) -> Text { @room_names.get(name) else fail Refusal.not_seated }
 
-// Brings the hall up to date with a room. If that leaves too many unattended, the one with the
-// fewest typed moves closes, so that games which nobody has played can't crowd out the others.
+// Brings the hall's codes, names and lists up to date with a room, and closes it if it's deserted.
 pub fn Hall.settle(edit self, room_name: Str) {
-  @catch_up_with(room_name)
-  if @unattended.size() <= @max_unattended { return }
+  if not @rooms.has(room_name) { return }
+  if @rooms.at(room_name).is_deserted() { return @close_room(room_name) }
 
-  // Among equals this finds the first, which has been unattended longest.
-  least_played = @unattended.keys().min_by(name => @rooms.at(name).typed_moves)
-    else panic("too many rooms are unattended")
-  @rooms.at_to_edit(least_played).clear_table()
-  @catch_up_with(least_played)
-}
-
-// Frees the codes and names that a room no longer keeps, and closes, counts or lists the room.
-fn Hall.catch_up_with(edit self, room_name: Str) {
-  edit room = @rooms.get_to_edit(room_name) else return
-  released = room.collect_released()
-  if room.collect_ending() is some(ending) { @codes.keep_ending(released, ending) }
-  for name in released {
-    @codes.revoke(name)
-    if not @mail.is_open(name) { @room_names.remove(name) }
-  }
-
-  if room.is_unattended() and not room.is_deserted() {
+  @wind_up_games(room_name)
+  room = @rooms.at(room_name)
+  if room.is_open() { @open_rooms.add(room_name) } else { @open_rooms.remove(room_name) }
+  if room.is_unattended() {
     @unattended.push_back(room_name)  // If it's there already, it keeps its place.
   } else {
     @unattended.remove(room_name)
   }
 
-  if room.is_deserted() { @rooms.remove(room_name) }
-  @relist(room_name)
+  if @unattended.size() > @max_unattended { @close_room(@least_played()) }
 }
 
-fn Hall.relist(edit self, room_name: Str) {
-  if @rooms.get(room_name) is some(room) and room.is_open() {
-    @open_rooms.add(room_name)
-  } else {
-    @open_rooms.remove(room_name)
+// Spends the codes of a room's games that have ended, and frees the names of their absent players.
+fn Hall.wind_up_games(edit self, room_name: Str) {
+  for GameEnd { people, absent, ending } in take @rooms.at_to_edit(room_name).collect_ends() {
+    @codes.retire(people, ending)
+    for name in absent { @room_names.remove(name) }
   }
+}
+
+// The unattended room with the fewest typed moves, so that games which nobody has played can't
+// crowd out the others. Among equals this finds the first, which has been unattended longest.
+fn Hall.least_played(self) -> Text {
+  @unattended.keys().min_by(name => @rooms.at(name).typed_moves)
+    else panic("too many rooms are unattended")
+}
+
+// Removes a room where nobody is connected. A game that's still running there keeps no ending.
+fn Hall.close_room(edit self, room_name: Str) {
+  @wind_up_games(room_name)
+  for name in @rooms.at(room_name).people() { @forget_seat(name) }
+  @rooms.remove(room_name)
+  @unattended.remove(room_name)
+  @open_rooms.remove(room_name)
+}
+
+fn Hall.forget_seat(edit self, name: Str) {
+  @room_names.remove(name)
+  @codes.revoke(name)
 }
 
 fn Hall.open_tables(self) -> Text {
@@ -290,14 +296,12 @@ fn Hall.join(edit self, edit tx: Tx, name: Str, room_name: Str, word: Text?) {
 
 fn Hall.leave(edit self, edit tx: Tx, name: Str, room_name: Str) {
   @rooms.at_to_edit(room_name).leave(edit @mail, edit tx, name)
-  @room_names.remove(name)
-  @codes.revoke(name)
+  @forget_seat(name)
   @settle(room_name)
 }
 
 fn Hall.lose_connection(edit self, edit tx: Tx, name: Str, room_name: Str) {
   if not @rooms.at(room_name).is_playing() { return @leave(edit tx, name, room_name) }
   @rooms.at_to_edit(room_name).lose_connection(edit @mail, edit tx, name)
-  @mail.close(name)  // If the table closes now, `settle` only frees the names that have no outbox.
   @settle(room_name)
 }

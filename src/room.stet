@@ -42,6 +42,10 @@ const arrival_limit = WindowLimit { n: 20, per: 10s }
 
 const play_again = "\nType 'start' to play again, or 'leave'."
 
+// How a single game or a whole match ended. `people` still had a seat in it, and those of them who
+// were `absent` have now lost it. If it was played to its end, `ending` is what the table read.
+pub data GameEnd { people: List<Text>, absent: List<Text>, ending: Text? }
+
 // `sitters` is in the order of the seats, which is the order of joining except during a match. A
 // game or a match that's over is dropped.
 // A method that fails may leave a Room half changed, and relies on the hall's draft being dropped.
@@ -57,8 +61,7 @@ pub type Room {
   due: MonotonicTime = MonotonicTime.distant_future(),  // when play moves on by itself
   last_step: MonotonicTime = MonotonicTime.distant_past(),  // when a game began to wait for that
   last_game_end: MonotonicTime = MonotonicTime.distant_past(),
-  released: List<Text> = [],  // the people whose game has ended, until the hall collects them
-  ending: Text? = none,  // what the table read then, if the game or match was played to its end
+  ends: List<GameEnd> = [],  // until the hall collects them
 }
   claim @sitters.size <= max_players
   claim if @game is some(game) { game.phase is not :over and is_played_by(game, @sitters) }
@@ -115,13 +118,15 @@ pub fn Room.people(self) -> List<Text> {
   @sitters.filter(sitter => sitter.kind.is_own_seat).map(sitter => sitter.name)
 }
 
+fn Room.absent(self) -> List<Text> {
+  @sitters.filter(sitter => sitter.kind is :absent | :covered).map(sitter => sitter.name)
+}
+
 fn Room.departed(self) -> List<Text> {
   @sitters.filter(sitter => sitter.kind is :departed).map(sitter => sitter.name)
 }
 
-pub fn Room.collect_released(edit self) -> List<Text> { replace(edit @released, []) }
-
-pub fn Room.collect_ending(edit self) -> Text? { @ending.take() }
+pub fn Room.collect_ends(edit self) -> List<GameEnd> { replace(edit @ends, []) }
 
 pub fn Room.is_due(self, now: MonotonicTime) -> Bool {
   claim if result { now >= @due }  // Hall.advance's claim relies on this.
@@ -582,8 +587,7 @@ fn Room.end_game(edit self, edit mail: Mail, edit tx: Tx, reckoning: Str, scores
   }
 
   @announce(edit mail, edit tx, results)
-  @ending = results.trim_start()
-  @clear_table()
+  @clear_table(results.trim_start())
   @announce(edit mail, edit tx, play_again)
 }
 
@@ -592,7 +596,7 @@ fn Room.end_game(edit self, edit mail: Mail, edit tx: Tx, reckoning: Str, scores
 pub fn Room.abandon_game(edit self, edit mail: Mail, edit tx: Tx) {
   claim never panics
 
-  @clear_table()
+  @clear_table(none)
   for sitter in @sitters {
     if mail.is_open(sitter.name) {
       mail.tell(edit tx, sitter.name, "The game can't go on.\n{play_again}")
@@ -601,14 +605,14 @@ pub fn Room.abandon_game(edit self, edit mail: Mail, edit tx: Tx) {
 }
 
 // Ends the game, and any match. Only the bots and the people who are here keep their seats.
-pub fn Room.clear_table(edit self) {
+fn Room.clear_table(edit self, take ending: Text?) {
   @game = none
   @typed_moves = 0
   if @contest.take() is some(contest) {
     @sitters = List.filled_by(@sitters.size, player => @sitters[contest.seat_of(player)])
   }
 
-  @released.append(@people())
+  @ends.push(GameEnd { people: @people(), absent: @absent(), ending })
   @sitters.retain(sitter => sitter.kind is :person | :bot)
   @due = MonotonicTime.distant_future()
   @last_game_end = Clock.monotonic()
