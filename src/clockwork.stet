@@ -21,7 +21,7 @@ fn advance(room_name: Str) {
     Log.line("the game at table {room_name} was abandoned: {why}")
     shared_state.change(Shared, (hall, tx) => hall.abandon_game(edit tx, room_name))
     tasks.isolated(
-      () => shared_state.change(Shared, (hall, _) => hall.settle(room_name))
+      () => shared_state.change(Shared, (hall, tx) => hall.settle(edit tx, room_name))
     ) catch why_not {
       Log.line("table {room_name} couldn't be cleared: {why_not}")
     }

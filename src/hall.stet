@@ -79,7 +79,7 @@ pub fn Hall.take_back(edit self, edit tx: Tx, code: Str) -> Comeback {
   @note_line(login)
   room_name = copy @room_names.at(name)
   @rooms.at_to_edit(room_name).take_back(edit @mail, edit tx, name)
-  @settle(room_name)
+  @settle(edit tx, room_name)
   :seated(login)
 }
 
@@ -191,15 +191,11 @@ fn Hall.play(edit self, edit tx: Tx, name: Str, play: Play) {
     :start_match(length) => room.start_match(edit @mail, edit tx, name, length)
     :standings => @mail.tell(edit tx, name, room.standings())
     :ready => room.ready(edit @mail, edit tx, name)
-    :cut(cut) => room.cut(edit @mail, edit tx, room.seat_of(name), cut)
-    :choose(side) => room.choose(edit @mail, edit tx, room.seat_of(name), side)
+    :cut(cut) => room.accept_cut(edit @mail, edit tx, name, cut)
+    :choose(side) => room.accept_choice(edit @mail, edit tx, name, side)
   }
 
-  if play is :cut(_) | :choose(_) { room.count_typed_move() }
-  @settle(room_name)
-  if play is :start | :start_match(_) {
-    for person in @rooms.at(room_name).people() { @codes.issue(edit @mail, edit tx, person) }
-  }
+  @settle(edit tx, room_name)
 }
 
 pub fn Hall.rooms_due(self, now: MonotonicTime) -> List<Text> {
@@ -214,7 +210,7 @@ pub fn Hall.advance(edit self, edit tx: Tx, room_name: Str) {
 
   edit room = @rooms.get_to_edit(room_name) else return
   if room.is_due(Clock.monotonic()) { room.advance(edit @mail, edit tx) }
-  @settle(room_name)
+  @settle(edit tx, room_name)
 }
 
 // Adding or removing a row of a Table can panic, so this leaves that to a later `settle`.
@@ -230,11 +226,11 @@ pub fn Hall.abandon_game(edit self, edit tx: Tx, room_name: Str) {
 fn Hall.room_name_of(self, name: Str) -> Text { @room_names.get(name) else fail Refusal.not_seated }
 
 // Brings the hall's codes, names and lists up to date with a room, and closes it if it's deserted.
-pub fn Hall.settle(edit self, room_name: Str) {
+pub fn Hall.settle(edit self, edit tx: Tx, room_name: Str) {
   if not @rooms.has(room_name) { return }
-  if @rooms.at(room_name).is_deserted() { return @close_room(room_name) }
+  if @rooms.at(room_name).is_deserted() { return @close_room(edit tx, room_name) }
 
-  @wind_up_games(room_name)
+  @act_on_notices(edit tx, room_name)
   room = @rooms.at(room_name)
   if room.is_open() { @open_rooms.add(room_name) } else { @open_rooms.remove(room_name) }
   if room.is_unattended() {
@@ -243,14 +239,20 @@ pub fn Hall.settle(edit self, room_name: Str) {
     @unattended.remove(room_name)
   }
 
-  if @unattended.size() > @max_unattended { @close_room(@least_played()) }
+  if @unattended.size() > @max_unattended { @close_room(edit tx, @least_played()) }
 }
 
-// Spends the codes of a room's games that have ended, and frees the names of their absent players.
-fn Hall.wind_up_games(edit self, room_name: Str) {
-  for GameEnd { people, absent, ending } in take @rooms.at_to_edit(room_name).collect_ends() {
-    @codes.retire(people, ending)
-    for name in absent { @room_names.remove(name) }
+// Issues codes for a game that has begun. For one that has ended, it spends them, and frees the
+// names of the absent.
+fn Hall.act_on_notices(edit self, edit tx: Tx, room_name: Str) {
+  for notice in take @rooms.at_to_edit(room_name).collect_notices() {
+    match take notice {
+      :began(people) => for name in people { @codes.issue(edit @mail, edit tx, name) }
+      :ended(GameEnd { people, absent, ending }) => {
+        @codes.retire(people, ending)
+        for name in absent { @room_names.remove(name) }
+      }
+    }
   }
 }
 
@@ -262,8 +264,8 @@ fn Hall.least_played(self) -> Text {
 }
 
 // Removes a room where nobody is connected. A game that's still running there keeps no ending.
-fn Hall.close_room(edit self, room_name: Str) {
-  @wind_up_games(room_name)
+fn Hall.close_room(edit self, edit tx: Tx, room_name: Str) {
+  @act_on_notices(edit tx, room_name)
   for name in @rooms.at(room_name).people() { @forget_seat(name) }
   @rooms.remove(room_name)
   @unattended.remove(room_name)
@@ -291,17 +293,17 @@ fn Hall.join(edit self, edit tx: Tx, name: Str, room_name: Str, word: Text?) {
   if @room_names.has(name) { fail Refusal.already_seated }
   @rooms.get_or_insert(room_name, Room(@pace, word)).join(edit @mail, edit tx, name, word)
   @room_names.put(name, room_name)
-  @settle(room_name)
+  @settle(edit tx, room_name)
 }
 
 fn Hall.leave(edit self, edit tx: Tx, name: Str, room_name: Str) {
   @rooms.at_to_edit(room_name).leave(edit @mail, edit tx, name)
   @forget_seat(name)
-  @settle(room_name)
+  @settle(edit tx, room_name)
 }
 
 fn Hall.lose_connection(edit self, edit tx: Tx, name: Str, room_name: Str) {
   if not @rooms.at(room_name).is_playing() { return @leave(edit tx, name, room_name) }
   @rooms.at_to_edit(room_name).lose_connection(edit @mail, edit tx, name)
-  @settle(room_name)
+  @settle(edit tx, room_name)
 }

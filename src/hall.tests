@@ -329,7 +329,7 @@ test "a thousand tables play on with everyone absent, and one more closes the fi
 
   // A game that ends makes room for another.
   shared_state.change(Shared, (hall, tx) => hall.abandon_game(edit tx, "t1000"))
-  shared_state.change(Shared, (hall, _) => hall.settle("t1000"))
+  shared_state.change(Shared, (hall, tx) => hall.settle(edit tx, "t1000"))
   for name in ["p1000", "bob"] { connect(name) }
   disconnect("p1001")
   expect is_playing("t1001") and is_playing("t1")
@@ -448,7 +448,7 @@ test "a code is refused as soon as its game is abandoned" {
   expect login_of("bob") == before
 
   // It keeps no ending, either.
-  shared_state.change(Shared, (hall, _) => hall.settle("den"))
+  shared_state.change(Shared, (hall, tx) => hall.settle(edit tx, "den"))
   expect use_code(code) is none
 }
 
@@ -472,7 +472,7 @@ fn check_codes_through(events: [Event]) {
   for event in events {
     happen(event)
     if event is :abandon(venue) {
-      shared_state.change(Shared, (hall, _) => hall.settle(venue.name))
+      shared_state.change(Shared, (hall, tx) => hall.settle(edit tx, venue.name))
     }
 
     for guest in Guest.all {

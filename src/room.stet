@@ -42,6 +42,9 @@ const arrival_limit = WindowLimit { n: 20, per: 10s }
 
 const play_again = "\nType 'start' to play again, or 'leave'."
 
+// What a room has to tell the hall, which keeps the codes and the names. A match is one game here.
+pub type Notice = began(people: List<Text>) | ended(GameEnd)
+
 // How a single game or a whole match ended. `people` still had a seat in it, and those of them who
 // were `absent` have now lost it. If it was played to its end, `ending` is what the table read.
 pub data GameEnd { people: List<Text>, absent: List<Text>, ending: Text? }
@@ -61,7 +64,7 @@ pub type Room {
   due: MonotonicTime = MonotonicTime.distant_future(),  // when play moves on by itself
   last_step: MonotonicTime = MonotonicTime.distant_past(),  // when a game began to wait for that
   last_game_end: MonotonicTime = MonotonicTime.distant_past(),
-  ends: List<GameEnd> = [],  // until the hall collects them
+  notices: List<Notice> = [],  // oldest first, until the hall collects them
 }
   claim @sitters.size <= max_players
   claim if @game is some(game) { game.phase is not :over and is_played_by(game, @sitters) }
@@ -126,7 +129,7 @@ fn Room.departed(self) -> List<Text> {
   @sitters.filter(sitter => sitter.kind is :departed).map(sitter => sitter.name)
 }
 
-pub fn Room.collect_ends(edit self) -> List<GameEnd> { replace(edit @ends, []) }
+pub fn Room.collect_notices(edit self) -> List<Notice> { replace(edit @notices, []) }
 
 pub fn Room.is_due(self, now: MonotonicTime) -> Bool {
   claim if result { now >= @due }  // Hall.advance's claim relies on this.
@@ -146,7 +149,7 @@ pub spec fn Room.is_seat_of(self, seat: Int, name: Str) -> Bool {
   @is_person_in(seat) and @sitters[seat].name == name
 }
 
-pub fn Room.seat_of(self, name: Str) -> Seat {
+fn Room.seat_of(self, name: Str) -> Seat {
   claim @is_seat_of(result, name)
 
   @sitters.find_where(sitter => sitter.kind is :person and sitter.name == name)
@@ -344,15 +347,21 @@ fn Room.require_can_start(self) {
 
 pub fn Room.start(edit self, edit mail: Mail, edit tx: Tx, name: Str) {
   @require_can_start()
-  @announce(edit mail, edit tx, "\n{name} starts the game, with {@pace.turn_time} for each move.")
-  @deal(edit mail, edit tx)
+  @begin(edit mail, edit tx, "{name} starts the game")
 }
 
 // With no length, there's a game for each player.
 pub fn Room.start_match(edit self, edit mail: Mail, edit tx: Tx, name: Str, length: Length?) {
   @require_can_start()
   @contest = Match(@sitters.map(sitter => sitter.name), length else @sitters.size)
-  @announce(edit mail, edit tx, "\n{name} starts a match, with {@pace.turn_time} for each move.")
+  @begin(edit mail, edit tx, "{name} starts a match")
+}
+
+fn Room.begin(edit self, edit mail: Mail, edit tx: Tx, headline: Str) {
+  proved require @game is none
+
+  @notices.push(:began(@people()))
+  @announce(edit mail, edit tx, "\n{headline}, with {@pace.turn_time} for each move.")
   @deal(edit mail, edit tx)
 }
 
@@ -393,7 +402,18 @@ fn Room.deal(edit self, edit mail: Mail, edit tx: Tx) {
   @continue_with(edit mail, edit tx, game)
 }
 
-pub fn Room.cut(edit self, edit mail: Mail, edit tx: Tx, seat: Seat, cut: Cut) {
+pub fn Room.accept_cut(edit self, edit mail: Mail, edit tx: Tx, name: Str, cut: Cut) {
+  @cut(edit mail, edit tx, @seat_of(name), cut)
+  @typed_moves += 1
+}
+
+pub fn Room.accept_choice(edit self, edit mail: Mail, edit tx: Tx, name: Str, side: Side) {
+  @choose(edit mail, edit tx, @seat_of(name), side)
+  @typed_moves += 1
+}
+
+// The server's own moves use `cut` and `choose` too, and don't count as typed.
+fn Room.cut(edit self, edit mail: Mail, edit tx: Tx, seat: Seat, cut: Cut) {
   claim before Game.cut(game, by, made) { old @game == game and by == seat and made == cut }
 
   var game = @game.take() else fail @why_no_game()
@@ -401,7 +421,7 @@ pub fn Room.cut(edit self, edit mail: Mail, edit tx: Tx, seat: Seat, cut: Cut) {
   @continue_with(edit mail, edit tx, game)
 }
 
-pub fn Room.choose(edit self, edit mail: Mail, edit tx: Tx, seat: Seat, side: Side) {
+fn Room.choose(edit self, edit mail: Mail, edit tx: Tx, seat: Seat, side: Side) {
   claim before Game.choose(game, by, taken) { old @game == game and by == seat and taken == side }
 
   var game = @game.take() else fail @why_no_game()
@@ -409,9 +429,6 @@ pub fn Room.choose(edit self, edit mail: Mail, edit tx: Tx, seat: Seat, side: Si
   @announce(edit mail, edit tx, screen.trade(game, trade))
   @continue_with(edit mail, edit tx, game)
 }
-
-// `cut` and `choose` can't do this themselves, since the server's own moves use them too.
-pub fn Room.count_typed_move(edit self) { @typed_moves += 1 }
 
 fn Room.why_no_game(self) -> Refusal {
   if @is_in_break() { :in_break } else { :no_game }
@@ -612,7 +629,7 @@ fn Room.clear_table(edit self, take ending: Text?) {
     @sitters = List.filled_by(@sitters.size, player => @sitters[contest.seat_of(player)])
   }
 
-  @ends.push(GameEnd { people: @people(), absent: @absent(), ending })
+  @notices.push(:ended(GameEnd { people: @people(), absent: @absent(), ending }))
   @sitters.retain(sitter => sitter.kind is :person | :bot)
   @due = MonotonicTime.distant_future()
   @last_game_end = Clock.monotonic()
