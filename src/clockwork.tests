@@ -2,7 +2,7 @@ import sim
 import ./command { Command }
 import ./hall
 import ./mail { Login }
-import ./room { Pace }
+import ./turn_clock { Pace }
 
 fn login_of(name: Str) -> Login {
   shared_state.read(Shared, hall => hall.mail.login_of(name)) else panic("{name} isn't connected")

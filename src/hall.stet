@@ -6,8 +6,9 @@ import ./command { Command, Play, Remark }
 import ./guide
 import ./mail { Login, Mail }
 import ./refusal { Refusal }
-import ./room { GameEnd, Pace, Room }
+import ./room { GameEnd, Room }
 import ./sorted_names { SortedNames }
+import ./turn_clock { Pace }
 
 const max_tables_listed = 20
 

@@ -10,10 +10,11 @@ import ./hall { Hall, Shared }
 import ./mail { Mail }
 import ./matches { Match }
 import ./report
-import ./room { Pace, Room }
+import ./room { Room }
 import ./sealed/odds
 import ./sealed/reckoning
 import ./talk
+import ./turn_clock { Pace }
 
 // An expected value is only looked up for the report that ends a game. Only a table's own rolls can
 // end one, so no copy of a game can be played out early to get its prices.

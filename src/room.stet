@@ -11,10 +11,7 @@ import ./matches { Length, Match, Score }
 import ./refusal { Refusal }
 import ./report { Report }
 import ./screen
-
-// `pause` comes before each roll and each bot's move, so that people can follow the game.
-// `turn_time` is how long a person has for a move.
-pub data Pace { pause: Duration, turn_time: Duration }
+import ./turn_clock { Pace, TurnClock }
 
 // A person whose connection ends during a game is `absent`. Once a move has waited for them in
 // vain, they're `covered` by a bot. A bot also plays on for a person who has `departed` for good,
@@ -53,7 +50,7 @@ pub data GameEnd { people: List<Text>, absent: List<Text>, ending: Text? }
 // game or a match that's over is dropped.
 // A method that fails may leave a Room half changed, and relies on the hall's draft being dropped.
 pub type Room {
-  pace: Pace,
+  clock: TurnClock,
   word: Text? = none,  // what it takes to join, if the table is private
   sitters: List<Sitter> = [],
   arrivals: Window = Window(),
@@ -61,10 +58,7 @@ pub type Room {
   game: Game? = none,
   contest: Match? = none,
   pub readonly typed_moves: Size = 0,  // people's cuts and choices in this game or match
-  due: MonotonicTime = MonotonicTime.distant_future(),  // when play moves on by itself
-  last_step: MonotonicTime = MonotonicTime.distant_past(),  // when a game began to wait for that
-  last_game_end: MonotonicTime = MonotonicTime.distant_past(),
-  notices: List<Notice> = [],  // oldest first, until the hall collects them
+  notices: List<Notice> = [],          // oldest first, until the hall collects them
 }
   claim @sitters.size <= max_players
   claim if @game is some(game) { game.phase is not :over and is_played_by(game, @sitters) }
@@ -85,7 +79,9 @@ pub type Room {
 
   // Nothing that happens in a break moves the time at which it ends.
   claim every method {
-    if (old self).is_in_break() and @is_in_break() and @contest == old @contest { @due == old @due }
+    if (old self).is_in_break() and @is_in_break() and @contest == old @contest {
+      @clock.due == old @clock.due
+    }
   }
 
 spec fn is_played_by(game: Game, sitters: [Sitter]) -> Bool {
@@ -99,7 +95,7 @@ spec fn is_seated_for(contest: Match, sitters: [Sitter]) -> Bool {
   }
 }
 
-pub fn Room.new(pace: Pace, take word: Text?) -> Room { Room { pace, word } }
+pub fn Room.new(pace: Pace, take word: Text?) -> Room { Room { clock: TurnClock(pace), word } }
 
 // Whether the table is public and has a free seat.
 pub fn Room.is_open(self) -> Bool {
@@ -132,14 +128,14 @@ fn Room.departed(self) -> List<Text> {
 pub fn Room.collect_notices(edit self) -> List<Notice> { replace(edit @notices, []) }
 
 pub fn Room.is_due(self, now: MonotonicTime) -> Bool {
-  claim if result { now >= @due }  // Hall.advance's claim relies on this.
+  claim if result { now >= @clock.due }  // Hall.advance's claim relies on this.
 
-  @due <= now
+  @clock.due <= now
 }
 
 // Whether a game is on, or ended less than `time` ago.
 pub fn Room.has_played_within(self, time: Duration, now: MonotonicTime) -> Bool {
-  @is_playing() or now - @last_game_end < time
+  @is_playing() or @clock.has_stopped_within(time, now)
 }
 
 pub fn Room.roster(self) -> Text { @sitters.map(sitter => sitter.name).join(", ") }
@@ -216,10 +212,10 @@ fn Room.sit(edit self, edit mail: Mail, edit tx: Tx, sitter: Sitter) {
 
 pub fn Room.leave(edit self, edit mail: Mail, edit tx: Tx, name: Str) {
   // Leaving changes nothing in the game, nor anyone else's seat or time, and makes no move later.
-  claim if not (old self).is_in_break() { @game == old @game and @due <= old @due }
+  claim if not (old self).is_in_break() { @game == old @game and @clock.due <= old @clock.due }
   claim every seat, sitter in old @sitters {
     if @is_playing() and sitter.name != name {
-      @sitters[seat] == sitter and (@game?.mover() != seat or @due == old @due)
+      @sitters[seat] == sitter and (@game?.mover() != seat or @clock.due == old @clock.due)
     }
   }
 
@@ -235,7 +231,7 @@ pub fn Room.leave(edit self, edit mail: Mail, edit tx: Tx, name: Str) {
 
   @sitters[seat].kind = :departed
   @announce(edit mail, edit tx, "A bot will play out {name}'s hand.")
-  if @game?.mover() == seat { @due = min(@due, Clock.monotonic() + @pace.pause) }
+  if @game?.mover() == seat { @clock.shorten_to_pause() }
   @end_break_if_ready(edit mail, edit tx)
 }
 
@@ -243,9 +239,7 @@ pub fn Room.lose_connection(edit self, edit mail: Mail, edit tx: Tx, name: Str) 
   require @is_playing()
 
   // It changes nothing in the game, nor its clock, nor anyone else's seat.
-  claim if not (old self).is_in_break() {
-    @game == old @game and @due == old @due and @last_step == old @last_step
-  }
+  claim if not (old self).is_in_break() { @game == old @game and @clock == old @clock }
 
   claim every seat, sitter in old @sitters {
     if sitter.name != name { @sitters[seat] == sitter }
@@ -262,11 +256,11 @@ pub fn Room.lose_connection(edit self, edit mail: Mail, edit tx: Tx, name: Str) 
 // The person needn't be absent, since a connection can seem alive long after it's lost.
 pub fn Room.take_back(edit self, edit mail: Mail, edit tx: Tx, name: Str) {
   // It changes nothing in the game, nor anyone else's seat or time, and gains no time.
-  claim @game == old @game and @last_step == old @last_step
-  claim @due == old @due or @due == @last_step + @pace.turn_time
+  claim @game == old @game and @clock.last_step == old @clock.last_step
+  claim @clock.due == old @clock.due or @clock.due == @clock.last_step + @clock.pace.turn_time
   claim every seat, sitter in old @sitters {
     if sitter.name != name {
-      @sitters[seat] == sitter and (@game?.mover() != seat or @due == old @due)
+      @sitters[seat] == sitter and (@game?.mover() != seat or @clock.due == old @clock.due)
     }
   }
 
@@ -276,7 +270,7 @@ pub fn Room.take_back(edit self, edit mail: Mail, edit tx: Tx, name: Str) {
   seat = @sitters.find_where(sitter => sitter.kind.is_own_seat and sitter.name == name)
     else panic("a code is spent when its seat is given up")
   @sitters[seat].kind = :person
-  if @game?.mover() == seat { @due = @last_step + @pace.turn_time }
+  if @game?.mover() == seat { @clock.restore_turn_time() }
   for other in @sitters {
     if other.kind is :person and other.name != name {
       mail.tell(edit tx, other.name, "{name} is back.")
@@ -361,7 +355,7 @@ fn Room.begin(edit self, edit mail: Mail, edit tx: Tx, headline: Str) {
   proved require @game is none
 
   @notices.push(:began(@people()))
-  @announce(edit mail, edit tx, "\n{headline}, with {@pace.turn_time} for each move.")
+  @announce(edit mail, edit tx, "\n{headline}, with {@clock.pace.turn_time} for each move.")
   @deal(edit mail, edit tx)
 }
 
@@ -539,12 +533,14 @@ fn Room.continue_with(edit self, edit mail: Mail, edit tx: Tx, take game: Game) 
     any report.final_report(_) returned made { made.scores == scores }
   }
 
-  // A game always has a time at which it moves on, and a person gets all of the turn time.
-  spec waits_for_person = (old game).mover() is some(seat) and (old self).waits_for(seat)
+  // A game always has a time at which it moves on. A person gets all of the turn time, even an
+  // absent one, until a bot has taken over.
+  spec is_waited_for = (old game).mover() is some(seat) and (old self).waits_for(seat)
   claim if @game is not none {
     any Clock.monotonic() returned now {
-      @last_step == now
-        and @due == now + if waits_for_person { @pace.turn_time } else { @pace.pause }
+      @clock.last_step == now
+        and @clock.due
+          == now + if is_waited_for { @clock.pace.turn_time } else { @clock.pace.pause }
     }
   }
 
@@ -559,9 +555,7 @@ fn Room.continue_with(edit self, edit mail: Mail, edit tx: Tx, take game: Game) 
     }
   }
 
-  is_person_to_move = game.mover() is some(seat) and @sitters[seat].kind.is_waited_for
-  @last_step = Clock.monotonic()
-  @due = @last_step + if is_person_to_move { @pace.turn_time } else { @pace.pause }
+  @clock.start_step(is_waited_for: game.mover() is some(seat) and @sitters[seat].kind.is_waited_for)
   @game = game
 }
 
@@ -582,7 +576,7 @@ fn Room.end_game(edit self, edit mail: Mail, edit tx: Tx, reckoning: Str, scores
   // A break is set to end one turn time from now, and nobody is ready yet.
   claim if @contest is not none {
     @sitters.all(sitter => not sitter.is_ready)
-      and any Clock.monotonic() returned now { @due == now + @pace.turn_time }
+      and any Clock.monotonic() returned now { @clock.due == now + @clock.pace.turn_time }
   }
 
   if edit @contest is some(contest) {
@@ -596,7 +590,7 @@ fn Room.end_game(edit self, edit mail: Mail, edit tx: Tx, reckoning: Str, scores
     if not contest.is_over() {
       @announce(edit mail, edit tx, "{results}\n\n{ready_prompt(contest)}")
       for edit sitter in @sitters { sitter.is_ready = false }
-      @due = Clock.monotonic() + @pace.turn_time
+      @clock.start_break()
       return
     }
 
@@ -631,6 +625,5 @@ fn Room.clear_table(edit self, take ending: Text?) {
 
   @notices.push(:ended(GameEnd { people: @people(), absent: @absent(), ending }))
   @sitters.retain(sitter => sitter.kind is :person | :bot)
-  @due = MonotonicTime.distant_future()
-  @last_game_end = Clock.monotonic()
+  @clock.stop()
 }

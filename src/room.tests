@@ -14,7 +14,7 @@ fn after_own_move(game: Game, kind: Kind) -> Game {
   var mail = Mail(), tx = Tx.for_test()
   for player in game.players { _ = mail.open(player.name) }
   var room = Room {
-    pace: Pace { pause: 1s, turn_time: 2m },
+    clock: TurnClock(Pace { pause: 1s, turn_time: 2m }),
     sitters: game.players.map(player => Sitter { name: player.name, kind }),
     game,
   }
