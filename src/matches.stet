@@ -25,6 +25,8 @@ pub fn Match.new(names: [Text], length: Length) -> Match {
 
 pub fn Match.is_over(self) -> Bool { @finished == @length }
 
+pub fn Match.is_last_game(self) -> Bool { @finished + 1 >= @length }
+
 // Names the game that's being played, or that comes next, as in "2 of 4".
 pub fn Match.progress(self) -> Text { "{@finished + 1} of {@length}" }
 

@@ -579,23 +579,55 @@ fn Room.end_game(edit self, edit mail: Mail, edit tx: Tx, reckoning: Str, scores
       and any Clock.monotonic() returned now { @clock.due == now + @clock.pace.turn_time }
   }
 
-  if edit @contest is some(contest) {
-    contest.record(scores)
-    @sitters.push(@sitters.remove(0))
+  contest = @contest else return @finish(edit mail, edit tx, reckoning)
+  if contest.is_last_game() {
+    @end_match(edit mail, edit tx, reckoning, scores)
+  } else {
+    @begin_break(edit mail, edit tx, reckoning, scores)
   }
+}
 
-  var results = Text(reckoning)
-  if @contest is some(contest) {
-    results.add("\n\n{report.standings(contest, @departed())}")
-    if not contest.is_over() {
-      @announce(edit mail, edit tx, "{results}\n\n{ready_prompt(contest)}")
-      for edit sitter in @sitters { sitter.is_ready = false }
-      @clock.start_break()
-      return
-    }
+// Adds a game's scores to the match's totals, and moves the first player to the end.
+fn Room.record_game(edit self, scores: [Score]) {
+  proved require @has_to_record(scores)
 
-    results.add("\n\n{report.titles(contest, @departed())}")
-  }
+  edit contest = @contest else panic("only a match records its games")
+  contest.record(scores)
+  @sitters.push(@sitters.remove(0))
+}
+
+fn Room.begin_break(edit self, edit mail: Mail, edit tx: Tx, reckoning: Str, scores: [Score]) {
+  proved require @has_to_record(scores)
+
+  @record_game(scores)
+  contest = @current_match()
+  standings = report.standings(contest, @departed())
+  @announce(edit mail, edit tx, "{reckoning}\n\n{standings}\n\n{ready_prompt(contest)}")
+  for edit sitter in @sitters { sitter.is_ready = false }
+  @clock.start_break()
+}
+
+fn Room.end_match(edit self, edit mail: Mail, edit tx: Tx, reckoning: Str, scores: [Score]) {
+  proved require @has_to_record(scores)
+  claim not @is_playing()
+
+  @record_game(scores)
+  contest = @current_match()
+  standings = report.standings(contest, @departed())
+  titles = report.titles(contest, @departed())
+  @finish(edit mail, edit tx, "{reckoning}\n\n{standings}\n\n{titles}")
+}
+
+fn Room.current_match(self) -> read Match { @contest else panic("no match is going on") }
+
+// Whether a game of a match has just ended, and these are its scores.
+spec fn Room.has_to_record(self, scores: [Score]) -> Bool {
+  @game is none and @contest is some(contest) and contest.is_seating_of(scores)
+}
+
+// Ends a single game or a whole match that has been played out.
+fn Room.finish(edit self, edit mail: Mail, edit tx: Tx, results: Str) {
+  claim not @is_playing()
 
   @announce(edit mail, edit tx, results)
   @clear_table(results.trim_start())
