@@ -1,6 +1,6 @@
 // The moves that the server really makes at a table.
-import ./game { Offer }
-import ./plays { game_for, roll_sixes }
+import /src/game { Offer }
+import /src/plays { game_for, roll_sixes }
 
 // Ann, who is to cut with 80 dice left, and bob.
 fn first_turn() -> Game {
