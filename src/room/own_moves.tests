@@ -11,11 +11,16 @@ fn first_turn() -> Game {
 
 // Has a room take its own step in `game`, with a sitter of this kind in every seat.
 fn after_own_move(game: Game, kind: Kind) -> Game {
-  var mail = Mail(), tx = Tx.for_test()
-  for player in game.players { _ = mail.open(player.name) }
+  var mail = Mail(), tx = Tx.for_test(), airtime = Airtime()
+  for player in game.players {
+    _ = mail.open(player.name)
+    airtime.assign(player.name, [], Clock.monotonic())
+  }
+
   var room = Room {
     clock: TurnClock(Pace { pause: 1s, turn_time: 2m }),
     sitters: game.players.map(player => Sitter { name: player.name, kind }),
+    airtime,
     game,
   }
 
