@@ -62,7 +62,7 @@ pub fn parse(line: [u8]) -> Command? {
     ["join", name] => :join(try parse_name(name), none)
     ["join", name, word] => :join(try parse_name(name), try parse_name(word))
     ["leave"] => :leave
-    ["back", _] => fail Refusal.back_too_late
+    ["back", _] => fail Refusal.back_after_name
     ["say", ..] => :say(parse_remark(line.trim_start()["say".size..]))
     ["look"] => :play(:look)
     ["bot"] => :play(:add_bot)
@@ -106,7 +106,7 @@ expect parse("\t Say  Say  it ") == :say("Say  it")
 expect parse(each("sayhello", "says hello")) is none
 expect parse(each("say", " SAY  ")) fails :nothing_said
 expect parse(each("say\thi", "say \thi", "say hi\t", "say hi\r", "say \t")) fails :not_plain_text
-expect parse(each("back a1b2", " BACK  ?! ")) fails :back_too_late
+expect parse(each("back a1b2", " BACK  ?! ")) fails :back_after_name
 expect parse(each("back", "back a b")) is none
 expect parse_name(" Ann2 ") == "ann2"
 expect parse_name(each("", "ann lee", "thirteenchars", "a\rb", "é")) is none

@@ -62,7 +62,7 @@ pub fn Hall.sign_in(edit self, edit tx: Tx, name: Str) -> Login {
   login
 }
 
-pub type Comeback = seated(Login) | too_late(ending: Text)
+pub type Comeback = seated(Login) | game_over(ending: Text)
 
 // Signs in as the holder of a code, in place of any connection that they still have.
 pub fn Hall.take_back(edit self, edit tx: Tx, code: Str) -> Comeback {
@@ -71,10 +71,10 @@ pub fn Hall.take_back(edit self, edit tx: Tx, code: Str) -> Comeback {
 
   // A code that has an ending only shows it. It takes no seat or name, and nobody is told.
   claim if (old @codes).ending_for(code) is some(ending) {
-    succeeds and result == :too_late(ending) and identical(self, old self)
+    succeeds and result == :game_over(ending) and identical(self, old self)
   }
 
-  if @codes.ending_for(code) is some(ending) { return :too_late(ending) }
+  if @codes.ending_for(code) is some(ending) { return :game_over(ending) }
   name = @codes.redeem(code)
   login = @mail.open(name)
   @note_line(login)

@@ -7,7 +7,7 @@ import server/scenarios { write_bytes }
 import ./command
 import ./deeds { Place }
 import ./game { Cut }
-import ./talk
+import ./session
 
 // What each player's client remembers: the last code that it was sent.
 shared port Notebook = Codebook { write, code_of }
@@ -73,7 +73,7 @@ fn take_back(code: Str) -> Login? {
 }
 
 fn ending_for(code: Str) -> Text? {
-  if use_code(code) is some(:too_late(ending)) { ending } else { none }
+  if use_code(code) is some(:game_over(ending)) { ending } else { none }
 }
 
 fn perform(name: Str, trick: Trick, room_name: Str) {
@@ -686,10 +686,10 @@ fn serve_with_a_missing_table() -> u8 {
     _ = listener.serve(
       "127.0.0.1",
       8090,
-      talk.options,
+      session.options,
       _ => {},
-      connection => talk.handle_connection(edit connection),
-      talk.send_goodbye,
+      connection => session.handle_connection(edit connection),
+      session.send_goodbye,
     )
   }
 

@@ -13,7 +13,7 @@ import ./report
 import ./room { Room }
 import ./sealed/odds
 import ./sealed/reckoning
-import ./talk
+import ./session
 import ./turn_clock { Pace }
 
 // An expected value is only looked up for the report that ends a game. Only a table's own rolls can
@@ -73,10 +73,10 @@ fn main() {
     has_listened = listener.serve(
       address.host,
       address.port,
-      talk.options,
+      session.options,
       port => Console.line("listening on {address.line_with_port(port)}"),
-      connection => talk.handle_connection(edit connection),
-      talk.send_goodbye,
+      connection => session.handle_connection(edit connection),
+      session.send_goodbye,
       background: clockwork.run,
     )
     if not has_listened { tasks.quit(1) }

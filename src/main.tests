@@ -730,10 +730,10 @@ test "a name or a code that's typed at the wrong time points the way to the seat
     expect send("new", eds).starts_with("Welcome back, ed.\n")
     expect receive("ann") == "ed is back.\n"
 
-    too_late = "! That only works in place of a name, on a new connection.\n"
-    for line in [anns, "back nonsense\n"] { expect send("dee", line) == too_late }
+    after_name = "! That only works in place of a name, on a new connection.\n"
+    for line in [anns, "back nonsense\n"] { expect send("dee", line) == after_name }
     expect receive("ann") == ""
-    expect send("ann", anns.upper_ascii()) == too_late
+    expect send("ann", anns.upper_ascii()) == after_name
     expect send("ann", "cut 60\n").starts_with("ann cuts 51-75:")
   })
 }

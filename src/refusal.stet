@@ -1,6 +1,7 @@
 // Why a player's command was turned down, apart from the rules of play.
 
 pub table Refusal | message: Str {
+  bad_name        | "A name is 1 to 12 letters or digits. What's yours?"
   name_taken      | "That name is taken. Try another."
   name_has_seat   | "That name is taken. If it's your seat, type 'back' and your code."
   not_seated      | "You aren't at a table. Type 'join' and a table's name."
@@ -23,5 +24,5 @@ pub table Refusal | message: Str {
   code_is_secret  | "That has a seat's code in it, which has to stay secret."
   no_such_code    | "No seat has that code. What's your name?"
   seat_busy       | "That seat has been taken back too often. Try again in a few seconds."
-  back_too_late   | "That only works in place of a name, on a new connection."
+  back_after_name | "That only works in place of a name, on a new connection."
 }

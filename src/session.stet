@@ -29,7 +29,7 @@ fn sign_out(login: Login) {
 }
 
 pub fn handle_connection(edit connection: listener.Connection) {
-  guest = sign_in(edit connection)
+  guest = admit(edit connection)
 
   // The hall decides when a player has been silent for too long, since that depends on their game.
   connection.idle_timeout = forever
@@ -60,39 +60,34 @@ pub fn handle_connection(edit connection: listener.Connection) {
   }
 }
 
-fn sign_in(edit connection: listener.Connection) -> Guest {
+// Asks until the client gives a free name, or a code that takes a seat back.
+fn admit(edit connection: listener.Connection) -> Guest {
   connection.send("{guide.banner}\n")
   loop {
     connection.mark_idle()
     line = connection.read_line(max_line_size).utf8_lossy()
-    if command.parse_code(line) is some(code) {
-      comeback = shared_state.change(
-        Shared,
-        (hall, tx) => hall.take_back(edit tx, code),
-      ) catch reason {
-        connection.send("! {reason.message}\n")
-        continue
-      }
-
-      match comeback {
-        :seated(login) => return Guest { login }
-        :too_late(ending) => connection.send("That game is over.\n{ending}\nWhat's your name?\n")
-      }
-
-      continue
-    }
-
-    name = command.parse_name(line) else {
-      connection.send("! A name is 1 to 12 letters or digits. What's yours?\n")
-      continue
-    }
-
-    login = shared_state.change(Shared, (hall, tx) => hall.sign_in(edit tx, name)) catch reason {
+    {
+      code = command.parse_code(line) else return admit_by_name(line)
+      if admit_by_code(edit connection, code) is some(guest) { return guest }
+    } catch Refusal(reason) {
       connection.send("! {reason.message}\n")
-      continue
     }
+  }
+}
 
-    return Guest { login }
+fn admit_by_name(line: Str) -> Guest {
+  name = command.parse_name(line) else fail Refusal.bad_name
+  Guest { login: shared_state.change(Shared, (hall, tx) => hall.sign_in(edit tx, name)) }
+}
+
+// If the code's game is over, this shows how it ended, and admits nobody.
+fn admit_by_code(edit connection: listener.Connection, code: Str) -> Guest? {
+  match shared_state.change(Shared, (hall, tx) => hall.take_back(edit tx, code)) {
+    :seated(login) => Guest { login }
+    :game_over(ending) => {
+      connection.send("That game is over.\n{ending}\nWhat's your name?\n")
+      none
+    }
   }
 }
 
