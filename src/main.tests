@@ -4,13 +4,14 @@ import sim
 import tasks
 import server/scenarios { checkpoint, close, run_command, send_sigterm, wait, write_bytes }
 
-fn with_server(scenario: fn()) {
-  scenarios.run(main, settings: ["--listen", "127.0.0.1:8090"], scenario)
-}
+fn with_server(scenario: fn()) { with_flags("", scenario) }
 
-fn with_flags(flags: Str, scenario: fn()) {
+fn with_flags(flags: Str, scenario: fn()) { with_program(main, flags, scenario) }
+
+// Runs a scenario against main, or against a stand-in for it that has a bug planted.
+fn with_program(program: fn() -> u8, flags: Str, scenario: fn()) {
   settings = "--listen 127.0.0.1:8090 {flags}".words().map(word => Text(word))
-  scenarios.run(main, settings: settings, scenario)
+  scenarios.run(program, settings: settings, scenario)
 }
 
 // Sends text on the named connection, which stays open, and returns what arrives soon after.
@@ -179,7 +180,7 @@ fn listing(numbers: [Int]) -> Text {
 
 // Seats ann and bob at one table, and waits until ann is to cut.
 fn start_game() {
-  for name in ["ann", "bob"] { _ = send(name, "{name}\njoin den\n") }
+  seat_at("den", ["ann", "bob"])
   expect send("bob", "start\n").contains("  ann  100 chips  1-25, 51-75\n")
   wait(1s)
   expect receive("ann").contains("> Your cut, for bob.")
@@ -193,11 +194,13 @@ fn example_move(heard: Str) -> Text {
   "{move}\n"
 }
 
-// Has each player follow the prompts until the game is over, and returns all that each was sent.
-fn play_to_the_end(names: [Str]) -> List<Text> {
+// Has each player follow the prompts until they've read `marker`, and returns all that each was
+// sent.
+fn play_until(marker: Str, names: [Str]) -> List<Text> {
   var transcripts = names.map(_ => Text("")), moves = names.map(_ => Text("look\n"))
-  while not transcripts.all(transcript => transcript.contains("play again")) {
+  while not transcripts.all(transcript => transcript.contains(marker)) {
     for i, name in names {
+      if transcripts[i].contains(marker) { continue }
       heard = send(name, moves[i])
       transcripts[i].add(heard)
       moves[i] = example_move(heard)
@@ -206,6 +209,8 @@ fn play_to_the_end(names: [Str]) -> List<Text> {
 
   transcripts
 }
+
+fn play_to_the_end(names: [Str]) -> List<Text> { play_until("play again", names) }
 
 test "one player cuts, the other chooses, and nobody can move for another" with scenarios {
   with_server(() => {
@@ -327,7 +332,7 @@ test "a player who stalls is moved for, and other commands don't buy them time" 
 }
 
 test "a game ends even if nobody ever moves" with scenarios {
-  scenarios.run(main, settings: ["--listen", "127.0.0.1:8090", "--turn-time", "1s"], () => {
+  with_flags("--turn-time 1s", () => {
     for name in ["ann", "bob"] { _ = send(name, "{name}\njoin den\nstart\n") }
     wait(4m)
     expect receive("ann").contains("Winner: ")
@@ -373,9 +378,9 @@ fn main_with_jamming_dice() -> u8 {
 
 test "a panic ends only the game that it's in" with scenarios, Jam = Switch {} {
   sim.allow_panics(1)
-  scenarios.run(main_with_jamming_dice, settings: ["--listen", "127.0.0.1:8090"], () => {
+  with_program(main_with_jamming_dice, "", () => {
     start_game()
-    for name in ["cy", "di", "ed", "flo"] { _ = send(name, "{name}\njoin attic\n") }
+    seat_at("attic", ["cy", "di", "ed", "flo"])
     _ = send("cy", "start\n")
     _ = send("ed", "leave\n")
     close("flo")
@@ -403,7 +408,7 @@ test "a panic ends only the game that it's in" with scenarios, Jam = Switch {} {
 
 test "a choice that races the turn clock and a rival makes just one trade" with scenarios {
   delay = each(2800ms, 2900ms, 3s)
-  scenarios.run(main, settings: ["--listen", "127.0.0.1:8090", "--turn-time", "3s"], () => {
+  with_flags("--turn-time 3s", () => {
     start_game()
     _ = send("ann", "cut 60 early 15\n")
     wait(delay)
@@ -544,6 +549,9 @@ test "of those who open a table at once with different words, only one sits at i
   })
 }
 
+// When the reply that `send` has just returned arrived. It listens for another 100 ms after that.
+fn time_of_last_reply() -> Int { checkpoint().at - 100 }
+
 // Waits until this long after a checkpoint's time.
 fn wait_until(start: Int, elapsed: Duration) {
   wait(elapsed - Duration.from_ms(checkpoint().at - start))
@@ -630,7 +638,7 @@ const name_has_seat = "! That name is taken. If it's your seat, type 'back' and 
 
 test "a game waits once for a dropped player, and keeps their name until it ends" with scenarios {
   with_flags("--pause 0s --turn-time 3s", () => {
-    for name in ["ann", "ed"] { _ = send(name, "{name}\njoin den\n") }
+    seat_ann_and_ed()
     _ = send("ann", "start\n")
     wait(200ms)
     start = checkpoint().at
@@ -690,7 +698,7 @@ fn back_line(heard: Str) -> Text {
 
 // Starts a game with no pause, and has ann cut for ed. Returns the line that takes his seat back.
 fn offer_to_ed() -> Text {
-  for name in ["ann", "ed"] { _ = send(name, "{name}\njoin den\n") }
+  seat_ann_and_ed()
   anns = back_line(send("ann", "start\n"))
   eds = back_line(receive("ed"))
   expect anns != eds
@@ -772,7 +780,7 @@ test "when several connections race for a seat, just one is left with it" with s
 test "dropping and returning buys no time" with scenarios {
   with_flags("--pause 0s --turn-time 3s", () => {
     back = offer_to_ed()
-    start = checkpoint().at - 100
+    start = time_of_last_reply()
     for time in [1s, 2s] {
       wait_until(start, time)
       close("ed")
@@ -788,13 +796,13 @@ test "dropping and returning buys no time" with scenarios {
 
 test "a bot's moves stand, and it stops when the player is back" with scenarios {
   with_flags("--pause 2s --turn-time 10s", () => {
-    for name in ["ann", "ed"] { _ = send(name, "{name}\njoin den\n") }
+    seat_ann_and_ed()
     back = back_line(send("ed", "start\n"))
     close("ed")
     wait(3s)
     _ = send("ann", "cut 60\n")
     while not receive("ann").ends_with("ed is cutting for ann.\n") {}
-    start = checkpoint().at - 100
+    start = time_of_last_reply()
 
     // The bot was about to cut. He has what's left of the turn time, and no more.
     wait(1s)
@@ -883,21 +891,8 @@ test "a seat can be taken back three times in ten seconds" with scenarios {
   })
 }
 
-// Has each player follow the prompts until a game of a match is over, and returns all that each was
-// sent. It says `ready` for nobody.
-fn play_to_standings(names: [Str]) -> List<Text> {
-  var transcripts = names.map(_ => Text("")), moves = names.map(_ => Text("look\n"))
-  while not transcripts.all(transcript => transcript.contains("STANDINGS")) {
-    for i, name in names {
-      if transcripts[i].contains("STANDINGS") { continue }
-      heard = send(name, moves[i])
-      transcripts[i].add(heard)
-      moves[i] = example_move(heard)
-    }
-  }
-
-  transcripts
-}
+// Plays one game of a match, and says `ready` for nobody.
+fn play_to_standings(names: [Str]) -> List<Text> { play_until("STANDINGS", names) }
 
 // The first table of standings in this text, with its title.
 fn standings_in(heard: Str) -> Text {
@@ -923,7 +918,7 @@ fn expect_totals(games: [Text], name: Str) {
 
 test "a match moves the seats round, adds up the results and gives three titles" with scenarios {
   with_flags("--pause 0s", () => {
-    for name in ["ann", "ed"] { _ = send(name, "{name}\njoin den\n") }
+    seat_ann_and_ed()
     var heard = send("ann", "bot\nmatch\n")
     var games = List<Text>()
     for order in [["ann", "ed", "ada-bot"], ["ed", "ada-bot", "ann"], ["ada-bot", "ann", "ed"]] {
@@ -1012,7 +1007,7 @@ test "standings only change at a reckoning, and each match's begin from nothing"
 test "a panic ends a match with no titles, and the table is in the order of joining again"
     with scenarios, Jam = Switch {} {
   sim.allow_panics(1)
-  scenarios.run(main_with_jamming_dice, settings: ["--listen", "127.0.0.1:8090"], () => {
+  with_program(main_with_jamming_dice, "", () => {
     back = back_line(send("ann", "ann\njoin den\nbot\nbot\nmatch\n"))
     _ = play_to_standings(["ann"])
     expect send("ann", "ready\n").contains("Game 2 of 3.")
@@ -1027,7 +1022,7 @@ test "a panic ends a match with no titles, and the table is in the order of join
 
 // Has ann and ed start a match. Returns the line that takes his seat back.
 fn match_with_ed(games: Int) -> Text {
-  for name in ["ann", "ed"] { _ = send(name, "{name}\njoin den\n") }
+  seat_ann_and_ed()
   back_line(send("ed", "match {games}\n"))
 }
 
@@ -1070,7 +1065,7 @@ test "a break lasts one turn time, whoever drops and returns, and nobody idles o
     // Both are silent, and the turn clock plays the game.
     var heard = ""
     while not heard.contains("STANDINGS") { heard = receive("ann") }
-    start = checkpoint().at - 100
+    start = time_of_last_reply()
     for time in [1s, 2s] {
       wait_until(start, time)
       close("ed")
@@ -1176,7 +1171,7 @@ test "a match is played out with everyone absent, and has no breaks" with scenar
 test "readies that race a quit and the clock begin just one game" with scenarios {
   delay = each(0s, 2700ms, 2800ms, 2900ms)
   with_flags("--pause 0s --turn-time 3s", () => {
-    for name in ["ann", "ed", "cy"] { _ = send(name, "{name}\njoin den\n") }
+    seat_at("den", ["ann", "ed", "cy"])
     _ = send("ann", "match\n")
     while not receive("ann").contains("STANDINGS") {}
     wait(delay)
@@ -1192,8 +1187,14 @@ test "readies that race a quit and the clock begin just one game" with scenarios
   })
 }
 
+// Signs each player in, on a connection of their own name, and has them join a table.
+fn seat_at(table_name: Str, names: [Str]) {
+  for name in names { _ = send(name, "{name}\njoin {table_name}\n") }
+}
+
+// Seats ann and then ed at den, with nothing left unread.
 fn seat_ann_and_ed() {
-  for name in ["ann", "ed"] { _ = send(name, "{name}\njoin den\n") }
+  seat_at("den", ["ann", "ed"])
   _ = receive("ann")
 }
 
@@ -1292,7 +1293,7 @@ test "a remark can't break its line or reorder it, and so pass for someone else'
 test "talk changes no offer, repeats no prompt and buys no time" with scenarios {
   with_flags("--pause 0s --turn-time 3s", () => {
     _ = offer_to_ed()
-    start = checkpoint().at - 100
+    start = time_of_last_reply()
     _ = receive("ed")
     position = send("ed", "look\n")
     wait_until(start, 1s)
@@ -1359,7 +1360,7 @@ test "people who talk at once all read the same lines, each under its speaker's 
     with scenarios {
   with_server(() => {
     names = ["ann", "ed", "cy"]
-    for name in names { _ = send(name, "{name}\njoin den\n") }
+    seat_at("den", names)
     for name in names { _ = receive(name) }
     heard = simulate(only: [], () => tasks.map(names, name => {
       send(name, "say {name} 1\nsay {name} 2\n") + receive(name)
@@ -1441,7 +1442,7 @@ test "nobody can say a code while it works" with scenarios {
 test "a code can't be said at another table either, until it's spent" with scenarios {
   with_flags("--pause 0s", () => {
     code = offer_to_ed().trim().trim_prefix("back ")
-    for name in ["cy", "dee"] { _ = send(name, "{name}\njoin pub\n") }
+    seat_at("pub", ["cy", "dee"])
     _ = receive("cy")
     expect send("cy", "say {code}\n")
       == "! That has a seat's code in it, which has to stay secret.\n"
@@ -1501,7 +1502,7 @@ fn ending_in(heard: Str) -> Text {
 
 test "a code shows how its game ended, as often as it's asked, and takes nothing" with scenarios {
   with_flags("--pause 0s --turn-time 200ms", () => {
-    for name in ["ann", "ed", "cy"] { _ = send(name, "{name}\njoin den\n") }
+    seat_at("den", ["ann", "ed", "cy"])
     anns = back_line(send("ann", "start\n"))
     cys = back_line(send("cy", "leave\n"))
     eds = back_line(receive("ed"))
