@@ -3,25 +3,11 @@
 import sim
 import tasks
 import server/scenarios { checkpoint, close, run_command, send_sigterm, wait, write_bytes }
-
-fn with_server(scenario: fn()) { with_flags("", scenario) }
-
-fn with_flags(flags: Str, scenario: fn()) { with_program(main, flags, scenario) }
-
-// Runs a scenario against main, or against a stand-in for it that has a bug planted.
-fn with_program(program: fn() -> u8, flags: Str, scenario: fn()) {
-  settings = "--listen 127.0.0.1:8090 {flags}".words().map(word => Text(word))
-  scenarios.run(program, settings: settings, scenario)
+import ./scenes/clients {
+  back_line, ending_in, example_move, expect_closed, match_with_ed, name_has_seat, no_such_code,
+  offer_to_ed, play_to_standings, play_to_the_end, receive, say_to_both, seat_ann_and_ed, seat_at,
+  send, sign_in, start_game, time_of_last_reply, wait_until, with_flags, with_program, with_server,
 }
-
-// Sends text on the named connection, which stays open, and returns what arrives soon after.
-fn send(connection: Str, text: Str) -> Text {
-  write_bytes(connection, text, 200ms).bytes().utf8_lossy()
-}
-
-fn receive(connection: Str) -> Text { send(connection, "") }
-
-fn sign_in(name: Str) { expect send(name, "{name}\n").contains("Welcome, {name}.") }
 
 test "a player is asked for a name until they give a free one" with scenarios {
   with_server(() => {
@@ -178,40 +164,6 @@ fn listing(numbers: [Int]) -> Text {
   "Tables with a free seat:\n{numbers.map(i => "  t{i}: p{i}\n").join("")}"
 }
 
-// Seats ann and bob at one table, and waits until ann is to cut.
-fn start_game() {
-  seat_at("den", ["ann", "bob"])
-  expect send("bob", "start\n").contains("  ann  100 chips  1-25, 51-75\n")
-  wait(1s)
-  expect receive("ann").contains("> Your cut, for bob.")
-  expect receive("bob").ends_with("ann is cutting for bob.\n")
-}
-
-// Answers a prompt by typing its example.
-fn example_move(heard: Str) -> Text {
-  (_, prompt) = heard.cut('>')
-  move = prompt?.split('\'').get(1) else return ""
-  "{move}\n"
-}
-
-// Has each player follow the prompts until they've read `marker`, and returns all that each was
-// sent.
-fn play_until(marker: Str, names: [Str]) -> List<Text> {
-  var transcripts = names.map(_ => Text("")), moves = names.map(_ => Text("look\n"))
-  while not transcripts.all(transcript => transcript.contains(marker)) {
-    for i, name in names {
-      if transcripts[i].contains(marker) { continue }
-      heard = send(name, moves[i])
-      transcripts[i].add(heard)
-      moves[i] = example_move(heard)
-    }
-  }
-
-  transcripts
-}
-
-fn play_to_the_end(names: [Str]) -> List<Text> { play_until("play again", names) }
-
 test "one player cuts, the other chooses, and nobody can move for another" with scenarios {
   with_server(() => {
     start_game()
@@ -356,8 +308,11 @@ test "a waiting player may be silent for half an hour, and a client that gives n
 }
 
 shared port Jam = Switch { set, is_on }
+
 type Switch { on: Bool = false }
+
 fn Switch.set(edit self, on: Bool) { @on = on }
+
 fn Switch.is_on(self) -> Bool { @on }
 
 // Stands in for a bug in a game: while the jam is on, rolling a die panics.
@@ -549,19 +504,6 @@ test "of those who open a table at once with different words, only one sits at i
   })
 }
 
-// When the reply that `send` has just returned arrived. It listens for another 100 ms after that.
-fn time_of_last_reply() -> Int { checkpoint().at - 100 }
-
-// Waits until this long after a checkpoint's time.
-fn wait_until(start: Int, elapsed: Duration) {
-  wait(elapsed - Duration.from_ms(checkpoint().at - start))
-}
-
-fn expect_closed(connection: Str, last_words: Str) {
-  reply = write_bytes(connection, "", 200ms)
-  expect reply.bytes().utf8_lossy().ends_with(last_words) and reply.is_closed()
-}
-
 test "a silent player is disconnected, whatever news they get" with scenarios {
   with_flags("--pause 0s --idle-time 2s", () => {
     start = checkpoint().at
@@ -634,8 +576,6 @@ test "a start that races a silent player's time either keeps them or begins with
   })
 }
 
-const name_has_seat = "! That name is taken. If it's your seat, type 'back' and your code.\n"
-
 test "a game waits once for a dropped player, and keeps their name until it ends" with scenarios {
   with_flags("--pause 0s --turn-time 3s", () => {
     seat_ann_and_ed()
@@ -686,24 +626,6 @@ test "leaving at the last moment doesn't make a move wait longer" with scenarios
     wait_until(start, 3200ms)
     expect receive("ann").contains("bob takes ")
   })
-}
-
-const no_such_code = "! No seat has that code. What's your name?\n"
-
-// The line that takes back the seat whose code is in this text.
-fn back_line(heard: Str) -> Text {
-  (_, rest) = heard.cut_text("If you lose your connection, reconnect and type '")
-  "{rest?.cut('\'').0 else panic("no code was sent")}\n"
-}
-
-// Starts a game with no pause, and has ann cut for ed. Returns the line that takes his seat back.
-fn offer_to_ed() -> Text {
-  seat_ann_and_ed()
-  anns = back_line(send("ann", "start\n"))
-  eds = back_line(receive("ed"))
-  expect anns != eds
-  expect send("ann", "cut 60\n").ends_with("ed is choosing.\n")
-  eds
 }
 
 test "a dropped player takes their seat back with their code" with scenarios {
@@ -891,9 +813,6 @@ test "a seat can be taken back three times in ten seconds" with scenarios {
   })
 }
 
-// Plays one game of a match, and says `ready` for nobody.
-fn play_to_standings(names: [Str]) -> List<Text> { play_until("STANDINGS", names) }
-
 // The first table of standings in this text, with its title.
 fn standings_in(heard: Str) -> Text {
   lines = (heard.cut_text("STANDINGS").1 else panic("there are no standings")).lines()
@@ -1018,12 +937,6 @@ test "a panic ends a match with no titles, and the table is in the order of join
     expect send("ann", "tables\n").ends_with("  den: ann, ada-bot, blaise-bot\n")
     expect send("new", back).ends_with(no_such_code)
   })
-}
-
-// Has ann and ed start a match. Returns the line that takes his seat back.
-fn match_with_ed(games: Int) -> Text {
-  seat_ann_and_ed()
-  back_line(send("ed", "match {games}\n"))
 }
 
 test "a break ends when everyone is ready, and the table stays closed until then" with scenarios {
@@ -1185,24 +1098,6 @@ test "readies that race a quit and the clock begin just one game" with scenarios
     expect in_break.count("ann is ready.") <= 1 and in_break.count("ed is ready.") <= 1
     expect in_game?.contains("is ready.") == false and heard.count("\nGame ") == 1
   })
-}
-
-// Signs each player in, on a connection of their own name, and has them join a table.
-fn seat_at(table_name: Str, names: [Str]) {
-  for name in names { _ = send(name, "{name}\njoin {table_name}\n") }
-}
-
-// Seats ann and then ed at den, with nothing left unread.
-fn seat_ann_and_ed() {
-  seat_at("den", ["ann", "ed"])
-  _ = receive("ann")
-}
-
-// Has ann or ed say something, and checks that both read just that.
-fn say_to_both(speaker: Str, remark: Str) {
-  line = "{speaker} says: {remark}\n"
-  expect send(speaker, "say {remark}\n") == line
-  expect receive(if speaker == "ann" { "ed" } else { "ann" }) == line
 }
 
 test "talk only reaches those who are at the table at the time" with scenarios {
@@ -1492,12 +1387,6 @@ fn watch_to_the_end(connection: Str) -> Text {
   var heard = ""
   while not heard.contains("play again") { heard.add(receive(connection)) }
   heard
-}
-
-// What a code should show of the game or match whose end is in this text.
-fn ending_in(heard: Str) -> Text {
-  last = heard.split_text("THE RECKONING").last() else panic("there's no reckoning")
-  "That game is over.\nTHE RECKONING{last.cut_text("\nType 'start'").0}What's your name?\n"
 }
 
 test "a code shows how its game ended, as often as it's asked, and takes nothing" with scenarios {

@@ -5,8 +5,8 @@
 import random { Rng }
 import unicode
 import server/scenarios { close, write_bytes }
-import ./main
 import ./plays { plain_rents }
+import ./scenes/clients { with_flags }
 
 // `unread` is what has reached this player and hasn't been accounted for.
 type Sitter {
@@ -533,7 +533,7 @@ fn Referee.take_break(edit self) {
 }
 
 fn referee_a_table(players: Int, people: Int, games: Int) {
-  scenarios.run(main.main, settings: ["--listen", "127.0.0.1:8090", "--turn-time", "10s"], () => {
+  with_flags("--turn-time 10s", () => {
     var referee = Referee { rng: random.new(10 * players + people), games }
     referee.start(players, people)
     loop {
