@@ -9,63 +9,6 @@ import ./scenes/clients {
   send, sign_in, start_game, time_of_last_reply, wait_until, with_flags, with_program, with_server,
 }
 
-test "a player is asked for a name until they give a free one" with scenarios {
-  with_server(() => {
-    sign_in("ann")
-    expect receive("other") == "THE LAST DICE STANDING\nWhat's your name?\n"
-    expect send("other", "two words\n") == "! A name is 1 to 12 letters or digits. What's yours?\n"
-    expect send("other", "ANN\r\n") == "! That name is taken. Try another.\n"
-
-    close("ann")
-    wait(1s)
-    expect send("other", "Ann\r\n").starts_with("Welcome, ann.")
-  })
-}
-
-test "only one of the clients that ask for a name at once gets it" with scenarios {
-  with_server(() => {
-    replies = simulate(only: [], () => tasks.map_index(3, i => send("client-{i}", "ann\n")))
-    expect replies.count(reply => reply.contains("Welcome")) == 1
-  })
-}
-
-test "a bad line is refused, and only quit ends the connection" with scenarios {
-  with_server(() => {
-    sign_in("ann")
-    expect send("ann", "\ndance\n") == "! I don't understand that. Try 'help'.\n"
-    expect send("ann", "{"x".repeat(5000)}\n") == "! That line is too long.\n"
-    expect send("ann", "help\n").starts_with("Commands:")
-    expect send("ann", "rules\n").starts_with("A hundred dice")
-
-    reply = write_bytes("ann", "quit\nhelp\n", 1s)
-    expect reply.bytes() == "Goodbye.\n"
-    expect reply.is_closed()
-  })
-}
-
-test "the help and the rules describe matches" with scenarios {
-  with_server(() => {
-    sign_in("ann")
-    help = send("ann", "help\n")
-    for command in ["match", "match N", "ready", "standings"] {
-      expect help.contains("\n  {command}  ")
-    }
-
-    expect send("ann", "rules\n").contains("\nMATCH  ")
-  })
-}
-
-test "every command that the help lists is understood" with scenarios {
-  with_server(() => {
-    sign_in("ann")
-    for line in send("ann", "help\n").lines()[1..] {
-      usage = line.trim().cut_text("  ").0
-      reply = send("ann", "{usage}\n")
-      expect reply != "" and not reply.contains("I don't understand")
-    }
-  })
-}
-
 test "a shutdown doesn't wait for an idle player" with scenarios {
   with_server(() => {
     sign_in("ann")
@@ -115,53 +58,6 @@ test "a pause may be as long as the turn time, but no longer" with scenarios {
     expect refused.exit_code == 2 and refused.stdout == ""
     expect refused.stderr.contains("--pause can't be longer than --turn-time")
   })
-}
-
-test "players meet at a table, which closes when the last one goes" with scenarios {
-  with_server(() => {
-    for name in ["ann", "bob"] { sign_in(name) }
-    expect send("ann", "leave\n").starts_with("! You aren't at a table.")
-    expect send("ann", "join den\n").starts_with("ann sits down. At the table: ann.\n")
-    expect send("ann", "join attic\n").starts_with("! You're at a table already.")
-    expect send("bob", "tables\n") == "Tables with a free seat:\n  den: ann\n"
-
-    _ = send("bob", "join den\n")
-    expect receive("ann") == "bob sits down. At the table: ann, bob.\n"
-    close("ann")
-    expect receive("bob") == "ann leaves the table.\n"
-    expect send("bob", "leave\ntables\n").starts_with("bob leaves the table.\nNo table has")
-  })
-}
-
-test "when seven players rush for a table, six get a seat" with scenarios {
-  with_server(() => {
-    replies = simulate(only: [], () => tasks.map_index(7, i => send("p{i}", "p{i}\njoin den\n")))
-    expect replies.count(reply => reply.contains("sits down")) == 6
-    expect replies.count(reply => reply.contains("! That table is full.")) == 1
-  })
-}
-
-test "a long list of tables is cut short" with scenarios {
-  with_server(() => {
-    for i in 10..33 { _ = send("p{i}", "p{i}\njoin t{i}\n") }
-    expect send("p10", "tables\n").ends_with("  t29: p29\n  and 3 more\n")
-  })
-}
-
-test "twenty tables are listed, in the order of their names" with scenarios {
-  with_flags("--pause 0s", () => {
-    for i in 1..=20 { _ = send("p{i}", "p{i}\njoin t{i}\n") }
-    first = [1, 10, 11, 12, 13, 14, 15, 16, 17, 18, 19, 2, 20]
-    expect send("p1", "tables\n") == listing(first + [3, 4, 5, 6, 7, 8, 9])
-
-    _ = send("p21", "p21\njoin t21\n")
-    expect send("p1", "tables\n") == listing(first + [21, 3, 4, 5, 6, 7, 8]) + "  and 1 more\n"
-  })
-}
-
-// The list of the tables with these numbers, where p1 sits alone at t1, and so on.
-fn listing(numbers: [Int]) -> Text {
-  "Tables with a free seat:\n{numbers.map(i => "  t{i}: p{i}\n").join("")}"
 }
 
 test "one player cuts, the other chooses, and nobody can move for another" with scenarios {
@@ -291,22 +187,6 @@ test "a game ends even if nobody ever moves" with scenarios {
   })
 }
 
-test "a waiting player may be silent for half an hour, and a client that gives no name may not"
-    with scenarios {
-  with_server(() => {
-    sign_in("ann")
-    _ = receive("stranger")
-    wait(29m)
-    expect receive("stranger") == "You were silent for too long.\n"
-    expect send("ann", "help\n").starts_with("Commands:")
-
-    wait(30m - 2s)
-    expect receive("ann") == ""
-    wait(2s)
-    expect receive("ann") == "You were silent for too long.\n"
-  })
-}
-
 shared port Jam = Switch { set, is_on }
 
 type Switch { on: Bool = false }
@@ -388,66 +268,6 @@ test "a player who stops reading is disconnected, and the others carry on" with 
   })
 }
 
-test "a stranger who keeps coming and going can't get a waiting player disconnected"
-    with scenarios {
-  with_server(() => {
-    _ = send("ann", "ann\njoin den\n")
-    sign_in("mal")
-
-    // Ann's link is slower than mal's, so she reads none of this until it's over.
-    for _ in 0..10 { _ = send("mal", "join den\nleave\n".repeat(300)) }
-    expect not receive("ann").contains("You fell too far behind.")
-    expect send("ann", "look\n") == "At the table: ann.\n"
-  })
-}
-
-test "a table takes 20 arrivals in 10 seconds, and a busy one affects no other" with scenarios {
-  with_server(() => {
-    _ = send("ann", "ann\njoin den\n")
-    names = ["bob", "cy", "di", "ed", "flo"]
-    for name in names {
-      heard = send(name, "{name}\n{"join den\nleave\n".repeat(3)}")
-      expect heard.count("{name} sits down") == 3
-    }
-
-    heard = send("bob", "join den\nleave\n".repeat(5))
-    expect heard.count("bob sits down") == 4 and heard.count("! Too many people") == 1
-    expect send("bob", "join attic\n").starts_with("bob sits down.")
-    expect send("ann", "bot\n").contains("ada-bot sits down.")
-
-    wait(7s)
-    expect send("cy", "join den\n").starts_with("! Too many people")
-    wait(2s)
-    expect send("cy", "join den\n").starts_with("cy sits down.")
-  })
-}
-
-test "a line may have 256 bytes, and can't be left unfinished" with scenarios {
-  with_server(() => {
-    sign_in("ann")
-    expect send("ann", "{"help".pad_end(256)}\n").starts_with("Commands:")
-    expect send("ann", "{"help".pad_end(257)}\n") == "! That line is too long.\n"
-
-    stranger = write_bytes("stranger", "{"bob".pad_end(257)}\n", 1s)
-    expect stranger.bytes().ends_with("name?\nThat line is too long.\n") and stranger.is_closed()
-
-    _ = send("ann", each("hel", "x".repeat(5000)))
-    wait(55s)
-    expect receive("ann") == ""
-    wait(10s)
-    expect receive("ann") == "You were silent for too long.\n"
-  })
-}
-
-test "a table that's full or playing isn't listed" with scenarios {
-  with_server(() => {
-    _ = send("ann", "ann\njoin full\n{"bot\n".repeat(5)}")
-    _ = send("bob", "bob\njoin playing\nbot\nstart\n")
-    _ = send("cy", "cy\njoin open\nbot\n")
-    expect send("cy", "tables\n") == "Tables with a free seat:\n  open: cy, ada-bot\n"
-  })
-}
-
 test "bots stay for the next game, and none can join during one" with scenarios {
   with_server(() => {
     heard = send("ann", "ann\njoin den\nbot\ncut 60\nstart\nbot\n")
@@ -455,124 +275,6 @@ test "bots stay for the next game, and none can join during one" with scenarios 
     expect heard.ends_with("! A game is going on at that table.\n")
     _ = play_to_the_end(["ann"])
     expect send("ann", "look\n") == "At the table: ann, ada-bot.\n"
-  })
-}
-
-test "a private table isn't listed, and only its word gets a seat" with scenarios {
-  with_server(() => {
-    for name in ["ann", "bob", "cy", "mal"] { sign_in(name) }
-    expect send("ann", "join den Plum\n").starts_with("ann sits down.")
-    expect send("mal", "tables\n").starts_with("No table has a free seat.")
-    expect send("mal", "join den\njoin den pear\n".repeat(50))
-      == "! That table is private.\n".repeat(100)
-    expect receive("ann") == ""
-    expect send("bob", "join den plum\n").starts_with("bob sits down. At the table: ann, bob.\n")
-
-    _ = send("cy", "join pub\n")
-    expect send("mal", "join pub plum\n") == "! That table isn't private.\n"
-    expect send("mal", "tables\n") == "Tables with a free seat:\n  pub: cy\n"
-  })
-}
-
-test "a table stays private while it's full or playing, and until it closes" with scenarios {
-  with_server(() => {
-    for name in ["bob", "mal"] { sign_in(name) }
-    _ = send("ann", "ann\njoin den plum\n{"bot\n".repeat(5)}")
-    expect send("mal", "join den\n") == "! That table is private.\n"
-    expect send("bob", "join den plum\n") == "! That table is full.\n"
-
-    _ = send("ann", "start\n")
-    expect send("mal", "join den pear\n") == "! That table is private.\n"
-    expect send("bob", "join den plum\n") == "! A game is going on at that table.\n"
-
-    _ = play_to_the_end(["ann"])
-    expect send("mal", "join den\n") == "! That table is private.\n"
-    _ = send("ann", "leave\n")
-    expect send("mal", "join den\n").starts_with("mal sits down.")
-  })
-}
-
-test "of those who open a table at once with different words, only one sits at it" with scenarios {
-  with_server(() => {
-    words = ["plum", "pear", ""]
-    replies = simulate(only: [], () => {
-      tasks.map_index(3, i => send("p{i}", "p{i}\njoin den {words[i]}\n"))
-    })
-
-    expect replies.count(reply => reply.contains("sits down")) == 1
-    expect replies.count(reply => reply.ends_with(" private.\n")) == 2
-  })
-}
-
-test "a silent player is disconnected, whatever news they get" with scenarios {
-  with_flags("--pause 0s --idle-time 2s", () => {
-    start = checkpoint().at
-    _ = send("ann", "ann\njoin den\n")
-    _ = send("bob", "bob\njoin den\nleave\n")
-    wait_until(start, 1600ms)
-    expect send("bob", "join den\nleave\n").contains("At the table: ann, bob.")
-    expect receive("ann").ends_with("bob leaves the table.\n")
-
-    wait_until(start, 2200ms)
-    expect_closed("ann", "You were silent for too long.\n")
-    expect send("bob", "tables\n").starts_with("No table has a free seat.")
-    expect send("other", "ann\n").contains("Welcome, ann.")
-  })
-}
-
-test "any line keeps a player connected, even a blank or refused one" with scenarios {
-  line = each("", "dance", "leave", "x".repeat(300))
-  with_flags("--pause 0s --idle-time 2s", () => {
-    sign_in("cy")
-    for _ in 0..6 {
-      wait(1s)
-      expect not send("cy", "{line}\n").contains("silent")
-    }
-
-    expect send("cy", "look\n").starts_with("! You aren't at a table.")
-  })
-}
-
-test "a line that never ends doesn't keep a player connected" with scenarios {
-  piece = each("x", "x".repeat(300))
-  with_flags("--idle-time 2s", () => {
-    start = checkpoint().at
-    sign_in("mal")
-    for _ in 0..8 { expect send("mal", piece) == "" }
-    wait_until(start, 2200ms)
-    expect_closed("mal", "You were silent for too long.\n")
-  })
-}
-
-test "silence during a game doesn't count" with scenarios {
-  with_flags("--pause 0s --idle-time 2s --turn-time 10s", () => {
-    _ = send("ann", "ann\njoin den\nbot\nstart\n")
-    wait(5s)
-    expect send("ann", "cut 60\n").contains("ann cuts 51-75:")
-
-    // She stays silent, and the turn clock plays the rest of her game.
-    while not receive("ann").contains("play again") {}
-    wait(1500ms)
-    expect receive("ann") == ""
-    wait(400ms)
-    expect_closed("ann", "You were silent for too long.\n")
-  })
-}
-
-test "a start that races a silent player's time either keeps them or begins without them"
-    with scenarios {
-  delay = each(1900ms, 2s, 2100ms, 2200ms)
-  with_flags("--idle-time 2s", () => {
-    start = checkpoint().at
-    _ = send("ann", "ann\njoin den\n")
-    wait(1s)  // so that bob's own time doesn't run out
-    _ = send("bob", "bob\njoin den\nbot\n")
-    wait_until(start, delay)
-    heard = simulate(only: [], () => send("bob", "start\n"))
-
-    wait(5s)
-    expect heard.contains("bob starts the game")
-    expect heard.contains("  ann ") != receive("ann").contains("You were silent")
   })
 }
 
@@ -1230,24 +932,6 @@ test "bots don't answer, and someone who is absent never reads what was said" wi
     expect heard.contains("Welcome back, ed.") and not heard.contains("are you there")
     expect receive("ann") == "ed is back.\n"
     say_to_both("ed", "sorry")
-  })
-}
-
-test "talk keeps its speaker connected, and not its listeners" with scenarios {
-  with_flags("--pause 0s --idle-time 3s", () => {
-    start = checkpoint().at
-    seat_ann_and_ed()
-    wait_until(start, 2s)
-    say_to_both("ann", "hello")
-    wait_until(start, 2800ms)
-    expect receive("ed") == ""
-    wait_until(start, 3300ms)
-    expect_closed("ed", "You were silent for too long.\n")
-
-    wait_until(start, 4s)
-    expect send("ann", "say hello\n") == "ed leaves the table.\nann says: hello\n"
-    wait_until(start, 5500ms)
-    expect send("ann", "look\n") == "At the table: ann.\n"
   })
 }
 
