@@ -1,37 +1,6 @@
-// These tests run the real main on a simulated network and clock, so a wait takes no time and a
-// race can be repeated.
-import sim
-import server/scenarios { checkpoint, close, run_command, send_sigterm, wait, write_bytes }
-import ./scenes/clients {
-  back_line, no_such_code, offer_to_ed, play_to_standings, play_to_the_end, receive, seat_at, send,
-  sign_in, start_game, with_flags, with_program, with_server,
-}
-
-test "a shutdown doesn't wait for an idle player" with scenarios {
-  with_server(() => {
-    sign_in("ann")
-    since = checkpoint()
-    send_sigterm()
-    expect since.exit_codes() == [0]
-    expect checkpoint().at - since.at < 1000
-    expect receive("ann") == "The server is shutting down.\n"
-  })
-}
-
-test "a shutdown doesn't wait for a move, and tells the players nothing else" with scenarios {
-  with_flags("--pause 0s", () => {
-    _ = offer_to_ed()
-    _ = receive("ed")
-    since = checkpoint()
-    send_sigterm()
-    expect since.exit_codes() == [0]
-    expect checkpoint().at - since.at < 1000
-    for name in ["ann", "ed"] {
-      reply = write_bytes(name, "", 200ms)
-      expect reply.bytes() == "The server is shutting down.\n" and reply.is_closed()
-    }
-  })
-}
+// Starting and stopping the server. What clients see in between is tested in scenes/.
+import server/scenarios { checkpoint, run_command, send_sigterm, write_bytes }
+import ./scenes/clients { offer_to_ed, receive, sign_in, with_flags, with_server }
 
 test "a missing or bad option is named, and the server doesn't start" with scenarios {
   (flags, option) = each(
@@ -58,72 +27,28 @@ test "a pause may be as long as the turn time, but no longer" with scenarios {
   })
 }
 
-shared port Jam = Switch { set, is_on }
-
-type Switch { on: Bool = false }
-
-fn Switch.set(edit self, on: Bool) { @on = on }
-
-fn Switch.is_on(self) -> Bool { @on }
-
-// Stands in for a bug in a game: while the jam is on, rolling a die panics.
-type JammingDice {}
-
-JammingDice is Random {
-  fn below(self, n: Int) -> Int {
-    if Jam.is_on() and n == 6 { panic("the dice are jammed") }
-    Random.below(n)
-  }
-
-  forward bytes
-}
-
-fn main_with_jamming_dice() -> u8 {
-  with Random = JammingDice {} { main() }
-}
-
-test "a panic ends only the game that it's in" with scenarios, Jam = Switch {} {
-  sim.allow_panics(1)
-  with_program(main_with_jamming_dice, "", () => {
-    start_game()
-    seat_at("attic", ["cy", "di", "ed", "flo"])
-    _ = send("cy", "start\n")
-    _ = send("ed", "leave\n")
-    close("flo")
-    for name in ["cy", "di"] { _ = receive(name) }
-
+test "a shutdown doesn't wait for an idle player" with scenarios {
+  with_server(() => {
+    sign_in("ann")
     since = checkpoint()
-    Jam.set(true)
-    wait(5s)
-    Jam.set(false)
-    for name in ["cy", "di"] {
-      expect receive(name) == "The game can't go on.\n\nType 'start' to play again, or 'leave'.\n"
-    }
-
-    expect since.was_logged("was abandoned") and since.exit_codes() == []
-    expect receive("ann") == ""
-    expect send("di", "tables\n") == "Tables with a free seat:\n  attic: cy, di\n"
-    expect send("di", "look\n") == "At the table: cy, di.\n"
-    sign_in("flo")
-    expect send("di", "start\n").contains("di starts the game")
-    for transcript in play_to_the_end(["ann", "bob", "cy", "di"]) {
-      expect transcript.contains("Winner: ")
-    }
+    send_sigterm()
+    expect since.exit_codes() == [0]
+    expect checkpoint().at - since.at < 1000
+    expect receive("ann") == "The server is shutting down.\n"
   })
 }
 
-test "a panic ends a match with no titles, and the table is in the order of joining again"
-    with scenarios, Jam = Switch {} {
-  sim.allow_panics(1)
-  with_program(main_with_jamming_dice, "", () => {
-    back = back_line(send("ann", "ann\njoin den\nbot\nbot\nmatch\n"))
-    _ = play_to_standings(["ann"])
-    expect send("ann", "ready\n").contains("Game 2 of 3.")
-    Jam.set(true)
-    wait(5s)
-    expect receive("ann") == "The game can't go on.\n\nType 'start' to play again, or 'leave'.\n"
-    expect send("ann", "standings\n").starts_with("! No match is going on.")
-    expect send("ann", "tables\n").ends_with("  den: ann, ada-bot, blaise-bot\n")
-    expect send("new", back).ends_with(no_such_code)
+test "a shutdown doesn't wait for a move, and tells the players nothing else" with scenarios {
+  with_flags("--pause 0s", () => {
+    _ = offer_to_ed()
+    _ = receive("ed")
+    since = checkpoint()
+    send_sigterm()
+    expect since.exit_codes() == [0]
+    expect checkpoint().at - since.at < 1000
+    for name in ["ann", "ed"] {
+      reply = write_bytes(name, "", 200ms)
+      expect reply.bytes() == "The server is shutting down.\n" and reply.is_closed()
+    }
   })
 }
