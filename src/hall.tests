@@ -64,18 +64,28 @@ fn news_for(name: Str) -> Text {
   news
 }
 
+// Disconnects a player once they've read their news, so that they know their code.
+fn drop(name: Str) {
+  _ = news_for(name)
+  disconnect(name)
+}
+
+// Types `back CODE` on a new connection. If the code is live, that takes its seat.
 fn use_code(code: Str) -> Comeback? {
   shared_state.change(Shared, (hall, tx) => hall.take_back(edit tx, code)) catch _ { none }
 }
 
-fn take_back(code: Str) -> Login? {
-  if use_code(code) is some(:seated(login)) { login } else { none }
+// Uses a code, and returns the name whose seat it took.
+fn use_code_for_seat(code: Str) -> Text? {
+  if use_code(code) is some(:seated(login)) { login.name } else { none }
 }
 
-fn ending_for(code: Str) -> Text? {
+// Uses a code, and returns the ending that it showed.
+fn use_code_for_ending(code: Str) -> Text? {
   if use_code(code) is some(:game_over(ending)) { ending } else { none }
 }
 
+// Only the tricks that join a table use `room_name`.
 fn perform(name: Str, trick: Trick, room_name: Str) {
   match trick {
     :join => attempt(name, :join(room_name, none))
@@ -98,16 +108,13 @@ fn perform(name: Str, trick: Trick, room_name: Str) {
       attempt(name, :quit)
       disconnect(name)
     }
-    :drop => {
-      _ = news_for(name)
-      disconnect(name)
-    }
+    :drop => drop(name)
     :take_back => {
       _ = news_for(name)
-      _ = take_back(Notebook.code_of(name) else "")
+      _ = use_code(Notebook.code_of(name) else "")
     }
     :reconnect => {
-      perform(name, :drop, room_name)
+      drop(name)
       _ = shared_state.change(Shared, (hall, tx) => hall.sign_in(edit tx, name)) catch _ {}
     }
   }
@@ -238,7 +245,7 @@ test "dropping and returning as fast as possible sends the table six lines in te
 
   wait(1s)
   _ = news_for("ann")
-  perform("mal", :drop, "den")
+  drop("mal")
   _ = news_for("ann")
   for _ in 0..3 {
     for _ in 0..100 {
@@ -309,12 +316,12 @@ fn is_in_break(room_name: Str) -> Bool {
 }
 
 test "a thousand tables play on with everyone absent, and one more closes the first" {
-  start = each(Trick.start, :start_match)
+  start = each(Play.start, :start_match(2))
   open_a_table_each(1002)
   connect("bob")
   attempt("bob", :join("t1000", none))
   for i in 0..1002 {
-    for trick in [Trick.add_bot, start] { perform("p{i}", trick, "") }
+    for play in [Play.add_bot, start] { attempt("p{i}", :play(play)) }
   }
 
   for i in 0..=1000 { disconnect("p{i}") }
@@ -350,12 +357,13 @@ fn play_a_bot(name: Str, start: Play) {
 
 fn cut_and_drop(name: Str, after: Place) {
   attempt(name, :play(:cut(Cut { after })))
-  perform(name, :drop, name)
+  drop(name)
 }
 
 fn code_of(name: Str) -> Text { Notebook.code_of(name) else panic("{name} was sent no code") }
 
-fn gets_seat_back(name: Str) -> Bool { take_back(code_of(name))?.name == name }
+// Has a player use their latest code, and returns whether it took their seat back.
+fn try_to_return(name: Str) -> Bool { use_code_for_seat(code_of(name)) == name }
 
 test "a thousand unplayed matches don't take away anyone's kept seat" {
   play_a_bot("ed", :start_match(4))
@@ -363,12 +371,12 @@ test "a thousand unplayed matches don't take away anyone's kept seat" {
   cut_and_drop("ed", 60)
   for i in 1..=1000 {
     play_a_bot("t{i}", :start_match(12))
-    perform("t{i}", :drop, "")
+    drop("t{i}")
   }
 
   play_a_bot("ann", :start_match(4))
-  perform("ann", :drop, "")
-  expect ["t1", "t2", "ed", "ann", "t3"].filter(name => gets_seat_back(name)) == ["ed", "ann", "t3"]
+  drop("ann")
+  expect ["t1", "t2", "ed", "ann", "t3"].filter(name => try_to_return(name)) == ["ed", "ann", "t3"]
 }
 
 test "a refused cut doesn't keep a table, and of those with one cut, the longest unattended closes" {
@@ -379,9 +387,9 @@ test "a refused cut doesn't keep a table, and of those with one cut, the longest
   for i in 1..=1000 { cut_and_drop("t{i}", 60) }
 
   cut_and_drop("ann", 100)
-  expect not gets_seat_back("ann") and is_playing("t1")
+  expect not try_to_return("ann") and is_playing("t1")
   cut_and_drop("cy", 60)
-  expect ["cy", "t2", "t1"].filter(name => gets_seat_back(name)) == ["cy", "t2"]
+  expect ["cy", "t2", "t1"].filter(name => try_to_return(name)) == ["cy", "t2"]
 }
 
 type Guest = ann | bob | cy
@@ -493,10 +501,10 @@ fn check_codes_through(events: [Event]) {
 
         // Whoever has just read an ending can read it again. Whoever saw a game fail has none.
         if news.contains("The game can't go on.") and not endings.has(code) {
-          expect ending_for(code) is none
+          expect use_code_for_ending(code) is none
         } else if news.contains("THE RECKONING") and not is_live(code, guest.name) {
           last = news.split_text("THE RECKONING").last()?.cut_text("\n\nType 'start'").0
-          expect ending_for(code) == "THE RECKONING{last else ""}"
+          expect use_code_for_ending(code) == "THE RECKONING{last else ""}"
         }
       }
     }
@@ -504,7 +512,7 @@ fn check_codes_through(events: [Event]) {
     // What a code shows once it's spent never changes, and is of a game that its holder was in.
     for code, holder in holders {
       if is_live(code, holder) { continue }
-      ending = ending_for(code)
+      ending = use_code_for_ending(code)
       expect endings.get_or_insert(code, ending) == ending
       expect ending?.contains("\n  {holder} ") != false
     }
@@ -513,12 +521,12 @@ fn check_codes_through(events: [Event]) {
   _ = tasks.sleep(11s)
   for code, holder in holders {
     expected = if is_live(code, holder) { some(holder) } else { none }
-    expect take_back(code)?.name == expected
+    expect use_code_for_seat(code) == expected
   }
 
   for guest in Guest.all { disconnect(guest.name) }
   for _ in 0..2 { happen(:play_out) }  // once for each game of a match
-  for code, _ in holders { expect take_back(code) is none }
+  for code, _ in holders { expect use_code_for_seat(code) is none }
   expect shared_state.read(Shared, hall => {
     [
       hall.rooms.size(),
@@ -572,7 +580,7 @@ test "the table that closes to make room has the fewest typed moves, and then th
     name = "p{stay.player}"
     start: Play = if stay.is_match { :start_match(2) } else { :start }
     if kept.has(name) {
-      expect gets_seat_back(name)
+      expect try_to_return(name)
       kept.retain(other => other != name)
     } else {
       play_a_bot(name, start)
@@ -587,7 +595,7 @@ test "the table that closes to make room has the fewest typed moves, and then th
       }
     }
 
-    perform(name, :drop, name)
+    drop(name)
     kept.push(name)
     if kept.size > 2 {
       fewest = kept.map(other => typed_moves[other]).min()
@@ -609,10 +617,11 @@ test "a move in a match's first game still counts in the next, and being ready i
   wait(1s)
   if has_cut { attempt("ann", :play(:cut(Cut { after: 60 }))) }
   while not is_in_break("ann") { wait(2m) }
-  for trick in [Trick.ready, :drop] { perform("ann", trick, "") }
+  attempt("ann", :play(:ready))
+  drop("ann")
 
   play_a_bot("bob", :start)
-  perform("bob", :drop, "")
+  drop("bob")
   expect is_playing("ann") == has_cut and is_playing("bob") != has_cut
 }
 
@@ -624,8 +633,8 @@ fn finish_games(prefix: Str, count: Int) {
       attempt(name, :join("{prefix}{i}", none))
     }
 
-    perform("{prefix}{i}", :start, "")
-    for name in ["{prefix}{i}", "{prefix}{i}x"] { perform(name, :drop, "") }
+    attempt("{prefix}{i}", :play(:start))
+    for name in ["{prefix}{i}", "{prefix}{i}x"] { drop(name) }
   }
 
   while shared_state.read(Shared, hall => not hall.rooms.is_empty()) { wait(2m) }
@@ -633,17 +642,17 @@ fn finish_games(prefix: Str, count: Int) {
 
 test "an ending is kept until a thousand more games have ended" {
   finish_games("a", 1)
-  ending = ending_for(code_of("a0")) else panic("no ending was kept")
+  ending = use_code_for_ending(code_of("a0")) else panic("no ending was kept")
   finish_games("b", 999)
-  for name in ["a0", "a0x"] { expect ending_for(code_of(name)) == ending }
+  for name in ["a0", "a0x"] { expect use_code_for_ending(code_of(name)) == ending }
 
   finish_games("c", 1)
   for name in ["a0", "a0x"] { expect use_code(code_of(name)) is none }
   for i in 0..999 {
-    expect ending_for(code_of("b{i}"))?.contains("\n  b{i}x ") == true
+    expect use_code_for_ending(code_of("b{i}"))?.contains("\n  b{i}x ") == true
   }
 
-  expect ending_for(code_of("c0"))?.contains("\n  c0x ") == true
+  expect use_code_for_ending(code_of("c0"))?.contains("\n  c0x ") == true
 }
 
 test "a match that's closed early keeps no ending, even of a game that was finished" {
@@ -651,7 +660,7 @@ test "a match that's closed early keeps no ending, even of a game that was finis
   play_a_bot("ann", :start_match(2))
   while not is_in_break("ann") { wait(2m) }
   expect news_for("ann").contains("THE RECKONING")
-  perform("ann", each(Trick.drop, :leave), "")
+  if each(true, false) { drop("ann") } else { attempt("ann", :leave) }
   expect not is_playing("ann") and use_code(code_of("ann")) is none
 }
 
@@ -663,7 +672,7 @@ test "whatever others do, a break ends on time, and they can't flood it" (routin
     attempt(name, :join("den", none))
   }
 
-  perform("ann", :start_match, "den")
+  attempt("ann", :play(:start_match(2)))
   happen(:play_until_break(:den))
   expect news_for("ann").ends_with("> Type 'ready' for game 2 of 2.\n")
   var all_spoken = 0
