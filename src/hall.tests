@@ -10,12 +10,15 @@ import ./game { Cut }
 import ./session
 
 // What each player's client remembers: the last code that it was sent.
-shared port Notebook = Codebook { write, code_of }
-type Codebook { codes: Map<Text, Text> = Map() }
+pub shared port Notebook = Codebook { write, code_of }
+pub data Codebook { codes: Map<Text, Text> = Map() }
 fn Codebook.write(edit self, name: Str, code: Str) { @codes[name] = code }
 fn Codebook.code_of(self, name: Str) -> Text? { @codes.get(name) }
 
-with Shared = new(Pace { pause: 1s, turn_time: 2m }, 30m), Notebook = Codebook {}
+// A hall with the default options.
+pub fn new_hall() -> SharedState<Hall> { new(Pace { pause: 1s, turn_time: 2m }, 30m) }
+
+with Shared = new_hall(), Notebook = Codebook {}
 
 type Stranger = mal | max
 
@@ -43,12 +46,20 @@ type Trick =
 
 fn login_of(name: Str) -> Login? { shared_state.read(Shared, hall => hall.mail.login_of(name)) }
 
-fn attempt(name: Str, command: Command) {
-  login = login_of(name) else return
-  shared_state.change(Shared, (hall, tx) => hall.obey(edit tx, login, command)) catch _ {}
+// Fails if the command is refused.
+pub fn obey(name: Str, command: Command) {
+  login = login_of(name) else panic("{name} isn't connected")
+  shared_state.change(Shared, (hall, tx) => hall.obey(edit tx, login, command))
 }
 
-fn connect(name: Str) {
+// Does nothing if the command is refused, or the player isn't connected.
+fn attempt(name: Str, command: Command) {
+  if login_of(name) is not none {
+    obey(name, command) catch _ {}
+  }
+}
+
+pub fn connect(name: Str) {
   expect shared_state.change(Shared, (hall, tx) => hall.sign_in(edit tx, name)) succeeds
 }
 
@@ -57,7 +68,7 @@ fn disconnect(name: Str) {
   shared_state.change(Shared, (hall, tx) => hall.sign_out(edit tx, login))
 }
 
-fn news_for(name: Str) -> Text {
+pub fn news_for(name: Str) -> Text {
   login = login_of(name) else return ""
   news = shared_state.change(Shared, (hall, _) => hall.mail.collect(login)).text
   for rest in news.split_text("type 'back ").list()[1..] { Notebook.write(name, rest.cut('\'').0) }
@@ -160,13 +171,8 @@ test "whatever others do, they send a seated player no more than a modem could c
 
 // Has a player say one thing after another, until they're refused.
 fn talk_flat_out(name: Str) {
-  login = login_of(name) else panic("{name} isn't connected")
   for _ in 0..1000 {
-    shared_state.change(Shared, (hall, tx) => {
-      hall.obey(edit tx, login, :say("x".repeat(100)))
-    }) catch _ {
-      return
-    }
+    obey(name, :say("x".repeat(100))) catch _ { return }
   }
 
   panic("{name} was never refused")
@@ -690,7 +696,7 @@ test "whatever others do, a break ends on time, and they can't flood it" (routin
 
 // Stands in for a bug in a command: the list names a table that isn't there, so `tables` panics.
 fn serve_with_a_missing_table() -> u8 {
-  with Shared = new(Pace { pause: 1s, turn_time: 2m }, 30m) {
+  with Shared = new_hall() {
     shared_state.change(Shared, (hall, _) => hall.open_rooms.add("missing"))
     _ = listener.serve(
       "127.0.0.1",
