@@ -15,8 +15,154 @@ pub data Codebook { codes: Map<Text, Text> = Map() }
 fn Codebook.write(edit self, name: Str, code: Str) { @codes[name] = code }
 fn Codebook.code_of(self, name: Str) -> Text? { @codes.get(name) }
 
+// A test with parameters would otherwise get generated draws, with which a die may never leave.
+pub shared type FairRandom { pub rng: Rng = random.new(1) }
+
+pub FairRandom is Random {
+  fn below(edit self, n: Int) -> Int { @rng.below(n) }
+  fn bytes(edit self, n: Int) -> List<u8> { List.filled_by(n, _ => u8(@rng.below(256))) }
+}
+
 // A hall with the default options.
 pub fn new_hall() -> SharedState<Hall> { new(Pace { pause: 1s, turn_time: 2m }, 30m) }
+
+pub fn login_of(name: Str) -> Login? { shared_state.read(Shared, hall => hall.mail.login_of(name)) }
+
+pub fn connect(name: Str) {
+  expect shared_state.change(Shared, (hall, tx) => hall.sign_in(edit tx, name)) succeeds
+}
+
+pub fn disconnect(name: Str) {
+  login = login_of(name) else return
+  shared_state.change(Shared, (hall, tx) => hall.sign_out(edit tx, login))
+}
+
+// Disconnects a player once they've read their news, so that they know their code.
+pub fn drop(name: Str) {
+  _ = news_for(name)
+  disconnect(name)
+}
+
+// Fails if the command is refused.
+pub fn obey(name: Str, command: Command) {
+  login = login_of(name) else panic("{name} isn't connected")
+  shared_state.change(Shared, (hall, tx) => hall.obey(edit tx, login, command))
+}
+
+// Does nothing if the command is refused, or the player isn't connected.
+pub fn attempt(name: Str, command: Command) {
+  if login_of(name) is not none {
+    obey(name, command) catch _ {}
+  }
+}
+
+pub fn news_for(name: Str) -> Text {
+  login = login_of(name) else return ""
+  news = shared_state.change(Shared, (hall, _) => hall.mail.collect(login)).text
+  for rest in news.split_text("type 'back ").list()[1..] { Notebook.write(name, rest.cut('\'').0) }
+  news
+}
+
+pub fn code_of(name: Str) -> Text { Notebook.code_of(name) else panic("{name} was sent no code") }
+
+// Types `back CODE` on a new connection. If the code is live, that takes its seat.
+pub fn use_code(code: Str) -> Comeback? {
+  shared_state.change(Shared, (hall, tx) => hall.take_back(edit tx, code)) catch _ { none }
+}
+
+// Uses a code, and returns the name whose seat it took.
+pub fn use_code_for_seat(code: Str) -> Text? {
+  if use_code(code) is some(:seated(login)) { login.name } else { none }
+}
+
+// Uses a code, and returns the ending that it showed.
+pub fn use_code_for_ending(code: Str) -> Text? {
+  if use_code(code) is some(:game_over(ending)) { ending } else { none }
+}
+
+// Has a player use their latest code, and returns whether it took their seat back.
+pub fn try_to_return(name: Str) -> Bool { use_code_for_seat(code_of(name)) == name }
+
+// Has someone start a game or a match with a bot, at a table of their own name.
+pub fn play_a_bot(name: Str, start: Play) {
+  connect(name)
+  for command in [Command.join(name, none), :play(:add_bot), :play(start)] {
+    attempt(name, command)
+  }
+}
+
+pub fn open_a_table_each(players: Int) {
+  for i in 0..players {
+    connect("p{i}")
+    attempt("p{i}", :join("t{i}", none))
+  }
+}
+
+// The bytes of talk in some news, and the bytes of all the rest.
+pub fn talk_and_rest(news: Str) -> (Int, Int) {
+  spoken = news.lines().filter(line => line.contains(" says: ")).sum(line => line.size + 1)
+  (spoken, news.size - spoken)
+}
+
+// Lets some time pass, and takes the steps that fall due.
+pub fn wait(time: Duration) {
+  _ = tasks.sleep(time)
+  now = Clock.monotonic()
+  for room_name in shared_state.read(Shared, hall => hall.rooms_due(now)) { advance(room_name) }
+}
+
+pub fn advance(room_name: Str) {
+  shared_state.change(Shared, (hall, tx) => hall.advance(edit tx, room_name))
+}
+
+// Stops a game as a panic would. The clockwork would `settle` its room next.
+pub fn abandon_game(room_name: Str) {
+  shared_state.change(Shared, (hall, tx) => hall.abandon_game(edit tx, room_name))
+}
+
+pub fn settle(room_name: Str) {
+  shared_state.change(Shared, (hall, tx) => hall.settle(edit tx, room_name))
+}
+
+pub fn set_max_unattended(count: Size) {
+  shared_state.change(Shared, (hall, _) => { hall.max_unattended = count })
+}
+
+// Stands in for a bug in a command: the list names a table that isn't there, so `tables` panics.
+pub fn list_missing_table() {
+  shared_state.change(Shared, (hall, _) => hall.open_rooms.add("missing"))
+}
+
+pub fn is_playing(room_name: Str) -> Bool {
+  shared_state.read(Shared, hall => hall.rooms.get(room_name)?.is_playing() == true)
+}
+
+pub fn is_in_break(room_name: Str) -> Bool {
+  shared_state.read(Shared, hall => hall.rooms.get(room_name)?.is_in_break() == true)
+}
+
+pub fn rooms_with_a_free_seat() -> List<Text> {
+  shared_state.read(Shared, hall => hall.rooms.keys_where((_, room) => room.is_open()).sorted())
+}
+
+pub fn room_of(name: Str) -> Text? {
+  shared_state.read(Shared, hall => copy hall.room_names.get(name))
+}
+
+pub fn has_rooms() -> Bool { shared_state.read(Shared, hall => not hall.rooms.is_empty()) }
+
+// The sizes of the hall's collections that should be empty once everyone has gone.
+pub fn row_counts() -> [Size; 5] {
+  shared_state.read(Shared, hall => {
+    [
+      hall.rooms.size(),
+      hall.room_names.size(),
+      hall.unattended.size(),
+      hall.last_lines.size(),
+      hall.open_rooms.size(),
+    ]
+  })
+}
 
 with Shared = new_hall(), Notebook = Codebook {}
 
@@ -43,58 +189,6 @@ type Trick =
   | tables
   | help
   | rules
-
-fn login_of(name: Str) -> Login? { shared_state.read(Shared, hall => hall.mail.login_of(name)) }
-
-// Fails if the command is refused.
-pub fn obey(name: Str, command: Command) {
-  login = login_of(name) else panic("{name} isn't connected")
-  shared_state.change(Shared, (hall, tx) => hall.obey(edit tx, login, command))
-}
-
-// Does nothing if the command is refused, or the player isn't connected.
-fn attempt(name: Str, command: Command) {
-  if login_of(name) is not none {
-    obey(name, command) catch _ {}
-  }
-}
-
-pub fn connect(name: Str) {
-  expect shared_state.change(Shared, (hall, tx) => hall.sign_in(edit tx, name)) succeeds
-}
-
-fn disconnect(name: Str) {
-  login = login_of(name) else return
-  shared_state.change(Shared, (hall, tx) => hall.sign_out(edit tx, login))
-}
-
-pub fn news_for(name: Str) -> Text {
-  login = login_of(name) else return ""
-  news = shared_state.change(Shared, (hall, _) => hall.mail.collect(login)).text
-  for rest in news.split_text("type 'back ").list()[1..] { Notebook.write(name, rest.cut('\'').0) }
-  news
-}
-
-// Disconnects a player once they've read their news, so that they know their code.
-fn drop(name: Str) {
-  _ = news_for(name)
-  disconnect(name)
-}
-
-// Types `back CODE` on a new connection. If the code is live, that takes its seat.
-fn use_code(code: Str) -> Comeback? {
-  shared_state.change(Shared, (hall, tx) => hall.take_back(edit tx, code)) catch _ { none }
-}
-
-// Uses a code, and returns the name whose seat it took.
-fn use_code_for_seat(code: Str) -> Text? {
-  if use_code(code) is some(:seated(login)) { login.name } else { none }
-}
-
-// Uses a code, and returns the ending that it showed.
-fn use_code_for_ending(code: Str) -> Text? {
-  if use_code(code) is some(:game_over(ending)) { ending } else { none }
-}
 
 // Only the tricks that join a table use `room_name`.
 fn perform(name: Str, trick: Trick, room_name: Str) {
@@ -129,21 +223,6 @@ fn perform(name: Str, trick: Trick, room_name: Str) {
       _ = shared_state.change(Shared, (hall, tx) => hall.sign_in(edit tx, name)) catch _ {}
     }
   }
-}
-
-// Lets some time pass, and takes the steps that fall due.
-fn wait(time: Duration) {
-  _ = tasks.sleep(time)
-  now = Clock.monotonic()
-  for room_name in shared_state.read(Shared, hall => hall.rooms_due(now)) {
-    shared_state.change(Shared, (hall, tx) => hall.advance(edit tx, room_name))
-  }
-}
-
-// The bytes of talk in some news, and the bytes of all the rest.
-fn talk_and_rest(news: Str) -> (Int, Int) {
-  spoken = news.lines().filter(line => line.contains(" says: ")).sum(line => line.size + 1)
-  (spoken, news.size - spoken)
 }
 
 type Routine = List<(Stranger, Trick)> where it.size <= 6
@@ -278,13 +357,6 @@ test "whatever others do without its word, a private table hears nothing" (routi
   expect news_for("ann") == "bob sits down. At the table: ann, bob.\n"
 }
 
-fn open_a_table_each(players: Int) {
-  for i in 0..players {
-    connect("p{i}")
-    attempt("p{i}", :join("t{i}", none))
-  }
-}
-
 // All games share one core, so they all wait while a command runs. A test counts CPU time in steps,
 // so these limits don't depend on the machine.
 test "listing the tables is quick, however many there are" {
@@ -313,14 +385,6 @@ test "no command takes longer because there are many tables" {
   }
 }
 
-fn is_playing(room_name: Str) -> Bool {
-  shared_state.read(Shared, hall => hall.rooms.get(room_name)?.is_playing() == true)
-}
-
-fn is_in_break(room_name: Str) -> Bool {
-  shared_state.read(Shared, hall => hall.rooms.get(room_name)?.is_in_break() == true)
-}
-
 test "a thousand tables play on with everyone absent, and one more closes the first" {
   start = each(Play.start, :start_match(2))
   open_a_table_each(1002)
@@ -341,8 +405,8 @@ test "a thousand tables play on with everyone absent, and one more closes the fi
   connect("p0")
 
   // A game that ends makes room for another.
-  shared_state.change(Shared, (hall, tx) => hall.abandon_game(edit tx, "t1000"))
-  shared_state.change(Shared, (hall, tx) => hall.settle(edit tx, "t1000"))
+  abandon_game("t1000")
+  settle("t1000")
   for name in ["p1000", "bob"] { connect(name) }
   disconnect("p1001")
   expect is_playing("t1001") and is_playing("t1")
@@ -353,23 +417,10 @@ test "a thousand tables play on with everyone absent, and one more closes the fi
   expect is_playing("t1")
 }
 
-// Has someone start a game or a match with a bot, at a table of their own name.
-fn play_a_bot(name: Str, start: Play) {
-  connect(name)
-  for command in [Command.join(name, none), :play(:add_bot), :play(start)] {
-    attempt(name, command)
-  }
-}
-
 fn cut_and_drop(name: Str, after: Place) {
   attempt(name, :play(:cut(Cut { after })))
   drop(name)
 }
-
-fn code_of(name: Str) -> Text { Notebook.code_of(name) else panic("{name} was sent no code") }
-
-// Has a player use their latest code, and returns whether it took their seat back.
-fn try_to_return(name: Str) -> Bool { use_code_for_seat(code_of(name)) == name }
 
 test "a thousand unplayed matches don't take away anyone's kept seat" {
   play_a_bot("ed", :start_match(4))
@@ -427,14 +478,8 @@ fn happen(event: Event) {
     }
     :fill(guest) => for _ in 0..5 { attempt(guest.name, :play(:add_bot)) }
     :play_out => for _ in 0..150 { wait(2m) }
-    :abandon(venue) => {
-      shared_state.change(Shared, (hall, tx) => hall.abandon_game(edit tx, venue.name))
-    }
+    :abandon(venue) => { abandon_game(venue.name) }
   }
-}
-
-fn rooms_with_a_free_seat() -> List<Text> {
-  shared_state.read(Shared, hall => hall.rooms.keys_where((_, room) => room.is_open()).sorted())
 }
 
 test "the tables that are listed are always those with a free seat" (events: Events) {
@@ -462,21 +507,13 @@ test "a code is refused as soon as its game is abandoned" {
   expect login_of("bob") == before
 
   // It keeps no ending, either.
-  shared_state.change(Shared, (hall, tx) => hall.settle(edit tx, "den"))
+  settle("den")
   expect use_code(code) is none
-}
-
-// A test with parameters would otherwise get generated draws, with which a die may never leave.
-shared type FairRandom { rng: Rng }
-
-FairRandom is Random {
-  fn below(edit self, n: Int) -> Int { @rng.below(n) }
-  fn bytes(edit self, n: Int) -> List<u8> { List.filled_by(n, _ => u8(@rng.below(256))) }
 }
 
 // Whether this is its holder's latest code, and they still have a seat in a running game.
 fn is_live(code: Str, holder: Str) -> Bool {
-  room_name = shared_state.read(Shared, hall => copy hall.room_names.get(holder))
+  room_name = room_of(holder)
   Notebook.code_of(holder) == code and is_playing(room_name else "")
 }
 
@@ -485,9 +522,7 @@ fn check_codes_through(events: [Event]) {
   var holders = Map<Text, Text>(), endings = Map<Text, Text?>()
   for event in events {
     happen(event)
-    if event is :abandon(venue) {
-      shared_state.change(Shared, (hall, tx) => hall.settle(edit tx, venue.name))
-    }
+    if event is :abandon(venue) { settle(venue.name) }
 
     for guest in Guest.all {
       news = news_for(guest.name)
@@ -533,25 +568,16 @@ fn check_codes_through(events: [Event]) {
   for guest in Guest.all { disconnect(guest.name) }
   for _ in 0..2 { happen(:play_out) }  // once for each game of a match
   for code, _ in holders { expect use_code_for_seat(code) is none }
-  expect shared_state.read(Shared, hall => {
-    [
-      hall.rooms.size(),
-      hall.room_names.size(),
-      hall.unattended.size(),
-      hall.last_lines.size(),
-      hall.open_rooms.size(),
-    ]
-  }) == [0, 0, 0, 0, 0]
+  expect row_counts() == [0, 0, 0, 0, 0]
 }
 
 test "a code only takes its own seat or shows its own ending, and nothing else outlasts a game" (
   events: Events,
-) with Random = FairRandom { rng: random.new(1) } {
+) with Random = FairRandom {} {
   check_codes_through(events)
 }
 
-test "a code that's said only reaches the table once it's spent"
-    with Random = FairRandom { rng: random.new(1) } {
+test "a code that's said only reaches the table once it's spent" with Random = FairRandom {} {
   say_code = Event.act(:ann, :say_code, :d)
   check_codes_through([:begin(:ann, :d), :play_out, :begin(:cy, :d), say_code, :play_out, say_code])
 }
@@ -567,7 +593,7 @@ fn step_at_own_table(name: Str, follows_prompt: Bool) -> Bool {
   }
 
   _ = tasks.sleep(2m)
-  shared_state.change(Shared, (hall, tx) => hall.advance(edit tx, name))
+  advance(name)
   false
 }
 
@@ -579,8 +605,8 @@ type Stays = List<Stay> where it.size <= 16
 // In each stay, a player returns to their game or starts one, plays for a while and drops.
 test "the table that closes to make room has the fewest typed moves, and then the longest wait" (
   stays: Stays,
-) with Random = FairRandom { rng: random.new(1) } {
-  shared_state.change(Shared, (hall, _) => { hall.max_unattended = 2 })
+) with Random = FairRandom {} {
+  set_max_unattended(2)
   var kept = List<Text>(), typed_moves = Map<Text, Int>()
   for stay in stays {
     name = "p{stay.player}"
@@ -617,7 +643,7 @@ test "the table that closes to make room has the fewest typed moves, and then th
 }
 
 test "a move in a match's first game still counts in the next, and being ready isn't a move" {
-  shared_state.change(Shared, (hall, _) => { hall.max_unattended = 1 })
+  set_max_unattended(1)
   has_cut = each(true, false)
   play_a_bot("ann", :start_match(2))
   wait(1s)
@@ -643,7 +669,7 @@ fn finish_games(prefix: Str, count: Int) {
     for name in ["{prefix}{i}", "{prefix}{i}x"] { drop(name) }
   }
 
-  while shared_state.read(Shared, hall => not hall.rooms.is_empty()) { wait(2m) }
+  while has_rooms() { wait(2m) }
 }
 
 test "an ending is kept until a thousand more games have ended" {
@@ -662,7 +688,7 @@ test "an ending is kept until a thousand more games have ended" {
 }
 
 test "a match that's closed early keeps no ending, even of a game that was finished" {
-  shared_state.change(Shared, (hall, _) => { hall.max_unattended = 0 })
+  set_max_unattended(0)
   play_a_bot("ann", :start_match(2))
   while not is_in_break("ann") { wait(2m) }
   expect news_for("ann").contains("THE RECKONING")
@@ -672,7 +698,7 @@ test "a match that's closed early keeps no ending, even of a game that was finis
 
 // Ann is never ready, so only the clock can end this break. The routine is repeated every second.
 test "whatever others do, a break ends on time, and they can't flood it" (routine: Routine)
-    with Random = FairRandom { rng: random.new(1) } {
+    with Random = FairRandom {} {
   for name in ["ann", "mal", "max"] {
     connect(name)
     attempt(name, :join("den", none))
@@ -694,10 +720,9 @@ test "whatever others do, a break ends on time, and they can't flood it" (routin
   expect news_for("ann").starts_with("\nGame 2 of 2.\n")
 }
 
-// Stands in for a bug in a command: the list names a table that isn't there, so `tables` panics.
 fn serve_with_a_missing_table() -> u8 {
   with Shared = new_hall() {
-    shared_state.change(Shared, (hall, _) => hall.open_rooms.add("missing"))
+    list_missing_table()
     _ = listener.serve(
       "127.0.0.1",
       8090,
