@@ -8,6 +8,7 @@ import ./command
 import ./deeds { Place }
 import ./game { Cut }
 import ./session
+import ./hall/tricks { Event, Events, Guest, happen }
 
 // What each player's client remembers: the last code that it was sent.
 pub shared port Notebook = Codebook { write, code_of }
@@ -166,197 +167,6 @@ pub fn row_counts() -> [Size; 5] {
 
 with Shared = new_hall(), Notebook = Codebook {}
 
-type Stranger = mal | max
-
-type Trick =
-  | join
-  | join_with_word
-  | leave
-  | reconnect
-  | drop
-  | take_back
-  | quit
-  | add_bot
-  | start
-  | start_match
-  | ready
-  | standings
-  | cut
-  | choose
-  | say
-  | say_code
-  | look
-  | tables
-  | help
-  | rules
-
-// Only the tricks that join a table use `room_name`.
-fn perform(name: Str, trick: Trick, room_name: Str) {
-  match trick {
-    :join => attempt(name, :join(room_name, none))
-    :join_with_word => attempt(name, :join(room_name, "plum"))
-    :leave => attempt(name, :leave)
-    :add_bot => attempt(name, :play(:add_bot))
-    :start => attempt(name, :play(:start))
-    :start_match => attempt(name, :play(:start_match(2)))
-    :ready => attempt(name, :play(:ready))
-    :standings => attempt(name, :play(:standings))
-    :cut => attempt(name, :play(:cut(Cut { after: 90 })))
-    :choose => attempt(name, :play(:choose(:late)))
-    :say => attempt(name, :say("x".repeat(252)))
-    :say_code => attempt(name, :say("back {Notebook.code_of(name) else ""}"))
-    :look => attempt(name, :play(:look))
-    :tables => attempt(name, :tables)
-    :help => attempt(name, :help)
-    :rules => attempt(name, :rules)
-    :quit => {
-      attempt(name, :quit)
-      disconnect(name)
-    }
-    :drop => drop(name)
-    :take_back => {
-      _ = news_for(name)
-      _ = use_code(Notebook.code_of(name) else "")
-    }
-    :reconnect => {
-      drop(name)
-      _ = shared_state.change(Shared, (hall, tx) => hall.sign_in(edit tx, name)) catch _ {}
-    }
-  }
-}
-
-type Routine = List<(Stranger, Trick)> where it.size <= 6
-
-// Each routine is repeated 100 times a second, for three seconds. Talk may also come in one burst
-// from each stranger.
-test "whatever others do, they send a seated player no more than a modem could carry" (
-  routine: Routine,
-) {
-  for name in ["ann", "mal", "max"] { connect(name) }
-  attempt("ann", :join("den", none))
-
-  var all_spoken = 0
-  for second in 1..=3 {
-    for _ in 0..100 {
-      for (stranger, trick) in routine { perform(stranger.name, trick, "den") }
-      wait(10ms)
-    }
-
-    (spoken, rest) = talk_and_rest(news_for("ann"))
-    all_spoken += spoken
-    expect rest < 4000 and all_spoken <= 2 * (4096 + 100 * second)
-  }
-}
-
-// Has a player say one thing after another, until they're refused.
-fn talk_flat_out(name: Str) {
-  for _ in 0..1000 {
-    obey(name, :say("x".repeat(100))) catch _ { return }
-  }
-
-  panic("{name} was never refused")
-}
-
-test "talkers who keep changing their names get five allowances, and never a sitter's" {
-  connect("ann")
-  attempt("ann", :join("den", none))
-  attempt("ann", :say("hello"))
-  for i in 0..100 {
-    connect("m{i}")
-    attempt("m{i}", :join("den", none))
-    talk_flat_out("m{i}")
-    if i >= 4 { disconnect("m{i - 4}") }
-    wait(600ms)
-  }
-
-  // After a whole minute unread, that hasn't filled her outbox.
-  attempt("ann", :say("x".repeat(252)))
-  news = news_for("ann")
-  expect news.ends_with("\nann says: {"x".repeat(252)}\n")
-  spoken = talk_and_rest(news).0 - "ann says: hello\n".size - 263
-  expect 48_000 < spoken <= 5 * (4096 + 100 * 60)
-}
-
-type Passer = Int where 0 <= it < 8
-type Visit = sit(Passer) | flood(Passer) | leave(Passer) | flood_and_leave(Passer) | pause
-type Visits = List<Visit> where it.size <= 30
-
-fn pay_visit(visit: Visit) {
-  match visit {
-    :sit(i) => attempt("m{i}", :join("den", none))
-    :flood(i) => talk_flat_out("m{i}")
-    :leave(i) => attempt("m{i}", :leave)
-    :flood_and_leave(i) => for step in [Visit.sit(i), :flood(i), :leave(i)] { pay_visit(step) }
-    :pause => wait(1s)
-  }
-}
-
-test "whatever others do, a seated player's allowance only goes on her own talk" (
-  visits: Visits,
-  has_spoken: Bool,
-) {
-  for i in 0..8 { connect("m{i}") }
-  connect("ann")
-  attempt("ann", :join("den", none))
-  if has_spoken { attempt("ann", :say("x")) }
-  for visit in visits { pay_visit(visit) }
-
-  _ = news_for("ann")
-  for _ in 0..15 { attempt("ann", :say("x".repeat(252))) }
-  expect news_for("ann").count("ann says: ") == 15
-}
-
-test "a newcomer takes over the fullest spare allowance" {
-  flooder = each(0..6)
-  for i in 0..6 {
-    connect("p{i}")
-    attempt("p{i}", :join("den", none))
-    attempt("p{i}", :say("hello"))
-  }
-
-  talk_flat_out("p{flooder}")
-  for i in [flooder, (flooder + 3) % 6] { disconnect("p{i}") }
-  connect("ann")
-  attempt("ann", :join("den", none))
-  for _ in 0..15 { attempt("ann", :say("x".repeat(252))) }
-  expect news_for("ann").count("ann says: ") == 15
-}
-
-test "dropping and returning as fast as possible sends the table six lines in ten seconds" {
-  for name in ["ann", "mal"] {
-    connect(name)
-    for trick in [Trick.join, :start] { perform(name, trick, "den") }
-  }
-
-  wait(1s)
-  _ = news_for("ann")
-  drop("mal")
-  _ = news_for("ann")
-  for _ in 0..3 {
-    for _ in 0..100 {
-      for trick in [Trick.take_back, :drop] { perform("mal", trick, "den") }
-      wait(100ms)
-    }
-
-    expect news_for("ann") == "mal is back.\nmal has lost the connection.\n".repeat(3)
-    wait(1s)
-  }
-}
-
-test "whatever others do without its word, a private table hears nothing" (routine: Routine) {
-  for name in ["ann", "bob", "mal", "max"] { connect(name) }
-  attempt("ann", :join("den", "pear"))
-  _ = news_for("ann")
-
-  for _ in 0..30 {
-    for (stranger, trick) in routine { perform(stranger.name, trick, "den") }
-  }
-
-  expect news_for("ann") == ""
-  attempt("bob", :join("den", "pear"))
-  expect news_for("ann") == "bob sits down. At the table: ann, bob.\n"
-}
-
 // All games share one core, so they all wait while a command runs. A test counts CPU time in steps,
 // so these limits don't depend on the machine.
 test "listing the tables is quick, however many there are" {
@@ -366,23 +176,6 @@ test "listing the tables is quick, however many there are" {
   })
 
   expect news_for("p9999").ends_with("and 9980 more\n")
-}
-
-// The commands need about a fifth of this limit, and merely counting the tables would exceed it.
-test "no command takes longer because there are many tables" {
-  open_a_table_each(10_000)
-  connect("mal")
-  for trick in Trick.all {
-    tasks.isolated(limits: tasks.Limits { cpu: :total(20ms) }, () => {
-      for _ in 0..100 {
-        for step in [trick, :join, trick, :add_bot, trick, :start, trick, :leave] {
-          perform("mal", step, "t")
-        }
-
-        for step in [Trick.take_back, :leave, :reconnect] { perform("mal", step, "t") }
-      }
-    })
-  }
 }
 
 test "a thousand tables play on with everyone absent, and one more closes the first" {
@@ -447,39 +240,6 @@ test "a refused cut doesn't keep a table, and of those with one cut, the longest
   expect not try_to_return("ann") and is_playing("t1")
   cut_and_drop("cy", 60)
   expect ["cy", "t2", "t1"].filter(name => try_to_return(name)) == ["cy", "t2"]
-}
-
-type Guest = ann | bob | cy
-type Venue = d | den | dens
-
-type Event =
-  | act(Guest, Trick, Venue)
-  | begin(Guest, Venue)
-  | begin_match(Guest, Venue)
-  | fill(Guest)
-  | play_until_break(Venue)
-  | play_out
-  | abandon(Venue)
-
-type Events = List<Event> where it.size <= 30
-
-fn happen(event: Event) {
-  match event {
-    :act(guest, trick, venue) => perform(guest.name, trick, venue.name)
-    :begin(guest, venue) => for trick in [Trick.join, :add_bot, :start] {
-      perform(guest.name, trick, venue.name)
-    }
-    :begin_match(guest, venue) => for trick in [Trick.join, :add_bot, :start_match] {
-      perform(guest.name, trick, venue.name)
-    }
-    :play_until_break(venue) => for _ in 0..150 {
-      if not is_playing(venue.name) or is_in_break(venue.name) { return }
-      wait(2m)
-    }
-    :fill(guest) => for _ in 0..5 { attempt(guest.name, :play(:add_bot)) }
-    :play_out => for _ in 0..150 { wait(2m) }
-    :abandon(venue) => { abandon_game(venue.name) }
-  }
 }
 
 test "the tables that are listed are always those with a free seat" (events: Events) {
@@ -694,30 +454,6 @@ test "a match that's closed early keeps no ending, even of a game that was finis
   expect news_for("ann").contains("THE RECKONING")
   if each(true, false) { drop("ann") } else { attempt("ann", :leave) }
   expect not is_playing("ann") and use_code(code_of("ann")) is none
-}
-
-// Ann is never ready, so only the clock can end this break. The routine is repeated every second.
-test "whatever others do, a break ends on time, and they can't flood it" (routine: Routine)
-    with Random = FairRandom {} {
-  for name in ["ann", "mal", "max"] {
-    connect(name)
-    attempt(name, :join("den", none))
-  }
-
-  attempt("ann", :play(:start_match(2)))
-  happen(:play_until_break(:den))
-  expect news_for("ann").ends_with("> Type 'ready' for game 2 of 2.\n")
-  var all_spoken = 0
-  for second in 0..120 {
-    expect is_in_break("den")
-    for (stranger, trick) in routine { perform(stranger.name, trick, "den") }
-    (spoken, rest) = talk_and_rest(news_for("ann"))
-    all_spoken += spoken
-    expect rest < 400 and all_spoken <= 2 * (4096 + 100 * second)
-    wait(1s)
-  }
-
-  expect news_for("ann").starts_with("\nGame 2 of 2.\n")
 }
 
 fn serve_with_a_missing_table() -> u8 {
