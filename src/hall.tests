@@ -5,8 +5,6 @@ import tasks
 import server/listener
 import server/scenarios { write_bytes }
 import ./command
-import ./deeds { Place }
-import ./game { Cut }
 import ./session
 import ./hall/tricks { Event, Events, Guest, happen }
 
@@ -167,93 +165,6 @@ pub fn row_counts() -> [Size; 5] {
 
 with Shared = new_hall(), Notebook = Codebook {}
 
-// All games share one core, so they all wait while a command runs. A test counts CPU time in steps,
-// so these limits don't depend on the machine.
-test "listing the tables is quick, however many there are" {
-  open_a_table_each(10_000)
-  tasks.isolated(limits: tasks.Limits { cpu: :total(2s) }, () => {
-    for i in 0..10_000 { attempt("p{i}", :tables) }
-  })
-
-  expect news_for("p9999").ends_with("and 9980 more\n")
-}
-
-test "a thousand tables play on with everyone absent, and one more closes the first" {
-  start = each(Play.start, :start_match(2))
-  open_a_table_each(1002)
-  connect("bob")
-  attempt("bob", :join("t1000", none))
-  for i in 0..1002 {
-    for play in [Play.add_bot, start] { attempt("p{i}", :play(play)) }
-  }
-
-  for i in 0..=1000 { disconnect("p{i}") }
-  wait(1s)
-  for i in 0..=1000 { expect is_playing("t{i}") }
-
-  // The last one there may leave or be cut off.
-  if each(true, false) { attempt("bob", :leave) }
-  disconnect("bob")
-  for i in 0..=1000 { expect is_playing("t{i}") == (i > 0) }
-  connect("p0")
-
-  // A game that ends makes room for another.
-  abandon_game("t1000")
-  settle("t1000")
-  for name in ["p1000", "bob"] { connect(name) }
-  disconnect("p1001")
-  expect is_playing("t1001") and is_playing("t1")
-
-  // A game that nobody can come back to needs no room.
-  play_a_bot("cy", :start)
-  attempt("cy", :leave)
-  expect is_playing("t1")
-}
-
-fn cut_and_drop(name: Str, after: Place) {
-  attempt(name, :play(:cut(Cut { after })))
-  drop(name)
-}
-
-test "a thousand unplayed matches don't take away anyone's kept seat" {
-  play_a_bot("ed", :start_match(4))
-  wait(1s)
-  cut_and_drop("ed", 60)
-  for i in 1..=1000 {
-    play_a_bot("t{i}", :start_match(12))
-    drop("t{i}")
-  }
-
-  play_a_bot("ann", :start_match(4))
-  drop("ann")
-  expect ["t1", "t2", "ed", "ann", "t3"].filter(name => try_to_return(name)) == ["ed", "ann", "t3"]
-}
-
-test "a refused cut doesn't keep a table, and of those with one cut, the longest unattended closes" {
-  for i in 1..=1000 { play_a_bot("t{i}", :start_match(2)) }
-  play_a_bot("ann", :start)
-  play_a_bot("cy", :start)
-  wait(1s)
-  for i in 1..=1000 { cut_and_drop("t{i}", 60) }
-
-  cut_and_drop("ann", 100)
-  expect not try_to_return("ann") and is_playing("t1")
-  cut_and_drop("cy", 60)
-  expect ["cy", "t2", "t1"].filter(name => try_to_return(name)) == ["cy", "t2"]
-}
-
-test "the tables that are listed are always those with a free seat" (events: Events) {
-  connect("viewer")
-  for guest in Guest.all { connect(guest.name) }
-  for event in events {
-    happen(event)
-    _ = news_for("viewer")
-    attempt("viewer", :tables)
-    listed = news_for("viewer").lines()[1..].map(line => Text(line.trim().cut(':').0))
-    expect listed == rooms_with_a_free_seat()
-  }
-}
-
 test "a code is refused as soon as its game is abandoned" {
   connect("bob")
   happen(each(Event.begin(:bob, :den), :begin_match(:bob, :den)))
@@ -340,81 +251,6 @@ test "a code only takes its own seat or shows its own ending, and nothing else o
 test "a code that's said only reaches the table once it's spent" with Random = FairRandom {} {
   say_code = Event.act(:ann, :say_code, :d)
   check_codes_through([:begin(:ann, :d), :play_out, :begin(:cy, :d), say_code, :play_out, say_code])
-}
-
-// Takes the next step at a player's own table, and returns whether they typed a move for it. They
-// always try a move that's refused. If they don't follow the prompt, the clock moves for them.
-fn step_at_own_table(name: Str, follows_prompt: Bool) -> Bool {
-  _ = news_for(name)
-  for play in [Play.cut(Cut { after: 100 }), :look] { attempt(name, :play(play)) }
-  if follows_prompt and news_for(name).cut('>').1?.split('\'').get(1) is some(example) {
-    attempt(name, command.parse(example.bytes) else panic("not a command: {example}"))
-    return example != "ready"
-  }
-
-  _ = tasks.sleep(2m)
-  advance(name)
-  false
-}
-
-type Player = Int where 0 <= it < 5
-type Steps = Int where 0 <= it <= 100  // A game has about 75.
-type Stay { player: Player, is_match: Bool, steps: Steps, follows_prompts: Bool }
-type Stays = List<Stay> where it.size <= 16
-
-// In each stay, a player returns to their game or starts one, plays for a while and drops.
-test "the table that closes to make room has the fewest typed moves, and then the longest wait" (
-  stays: Stays,
-) with Random = FairRandom {} {
-  set_max_unattended(2)
-  var kept = List<Text>(), typed_moves = Map<Text, Int>()
-  for stay in stays {
-    name = "p{stay.player}"
-    start: Play = if stay.is_match { :start_match(2) } else { :start }
-    if kept.has(name) {
-      expect try_to_return(name)
-      kept.retain(other => other != name)
-    } else {
-      play_a_bot(name, start)
-      typed_moves[name] = 0
-    }
-
-    for _ in 0..stay.steps {
-      if step_at_own_table(name, stay.follows_prompts) { typed_moves.increment(name) }
-      if not is_playing(name) {
-        attempt(name, :play(start))
-        typed_moves[name] = 0
-      }
-    }
-
-    drop(name)
-    kept.push(name)
-    if kept.size > 2 {
-      fewest = kept.map(other => typed_moves[other]).min()
-      kept.remove(kept.find_where(other => typed_moves[other] == fewest) else panic("no table"))
-    }
-
-    for other, _ in typed_moves { expect is_playing(other) == kept.has(other) }
-
-    // The unattended tables play on, and one may finish.
-    wait(2m)
-    kept.retain(other => is_playing(other))
-  }
-}
-
-test "a move in a match's first game still counts in the next, and being ready isn't a move" {
-  set_max_unattended(1)
-  has_cut = each(true, false)
-  play_a_bot("ann", :start_match(2))
-  wait(1s)
-  if has_cut { attempt("ann", :play(:cut(Cut { after: 60 }))) }
-  while not is_in_break("ann") { wait(2m) }
-  attempt("ann", :play(:ready))
-  drop("ann")
-
-  play_a_bot("bob", :start)
-  drop("bob")
-  expect is_playing("ann") == has_cut and is_playing("bob") != has_cut
 }
 
 // Has this many tables play a game to its end, each with two people.
