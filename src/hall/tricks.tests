@@ -94,6 +94,6 @@ pub fn happen(event: Event) {
     }
     :fill(guest) => for _ in 0..5 { attempt(guest.name, :play(:add_bot)) }
     :play_out => for _ in 0..150 { wait(2m) }
-    :abandon(venue) => { abandon_game(venue.name) }
+    :abandon(venue) => abandon_game(venue.name)
   }
 }

@@ -1,7 +1,10 @@
 // That a bug ends as little as it can. Each scene plants one.
 import sim
-import server/scenarios { checkpoint, close, wait }
+import server/listener
+import server/scenarios { checkpoint, close, wait, write_bytes }
+import /src/hall { Shared, list_missing_table, new_hall }
 import /src/main
+import /src/session
 import ./clients {
   back_line, no_such_code, play_to_standings, play_to_the_end, receive, seat_at, send, sign_in,
   start_game, with_program,
@@ -26,6 +29,22 @@ JammingDice is Random {
 
 fn main_with_jamming_dice() -> u8 {
   with Random = JammingDice {} { main.main() }
+}
+
+fn serve_with_a_missing_table() -> u8 {
+  with Shared = new_hall() {
+    list_missing_table()
+    _ = listener.serve(
+      "127.0.0.1",
+      8090,
+      session.options,
+      _ => {},
+      connection => session.handle_connection(edit connection),
+      session.send_goodbye,
+    )
+  }
+
+  0
 }
 
 test "a panic ends only the game that it's in" with scenarios, Jam = Switch {} {
@@ -71,5 +90,19 @@ test "a panic ends a match with no titles, and the table is in the order of join
     expect send("ann", "standings\n").starts_with("! No match is going on.")
     expect send("ann", "tables\n").ends_with("  den: ann, ada-bot, blaise-bot\n")
     expect send("new", back).ends_with(no_such_code)
+  })
+}
+
+test "a panic in a command ends only that connection, and the seat is kept" with scenarios {
+  run_as_written()  // Any damage that left another `tables` would only meet the planted bug again.
+  sim.allow_panics(1)
+  with_program(serve_with_a_missing_table, "", () => {
+    _ = write_bytes("ann", "ann\njoin den\n", 1s)
+    _ = write_bytes("bob", "bob\njoin den\nstart\n", 1s)
+    _ = write_bytes("ann", "tables\n", 1s)
+
+    expect write_bytes("bob", "", 1s).bytes() == "ann has lost the connection.\n"
+    expect write_bytes("bob", "look\n", 1s).bytes().starts_with("100 dice left.")
+    expect write_bytes("again", "ann\n", 1s).bytes().contains("! That name is taken.")
   })
 }
