@@ -192,7 +192,7 @@ Talk:
   open.
 - That a panic in a roll, or in sending its news, ends only that game and its match, and that one in
   a player's command ends only their connection.
-- Load: test/run.stet plays a game and a match at a hundred full tables at once, and checks the
+- Load: test/full_tables.stet plays a game and a match at a hundred full tables at once, and checks the
   printed results. slow/longest_match.sh, which `stet test` doesn't run, makes that match 12 games.
   test/absent.stet leaves 1,002 tables unattended, and returns to each. test/flood.stet has
   everyone at a hundred full tables send the longest remarks as fast as they can. test/endings.stet

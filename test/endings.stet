@@ -1,23 +1,13 @@
-// Has the built server finish one more game than it keeps endings for, and reads each of them. It
-// runs in an empty folder, with the program's path in PROGRAM and a free port in PORT.
-import exec
+// Has the built server finish one more game than it keeps endings for, and reads each of them.
 import net
-import settings
 import tasks
+import ./support/built { start_and_drop, visit, with_server }
 
 const endings_kept = 1000
 
-fn main() {
-  program = Env.get("PROGRAM") else panic("PROGRAM isn't set")
-  port = settings.port("PORT") else panic("PORT isn't set")
-  flags: List<Text> = ["--listen", "127.0.0.1:{port}", "--pause", "0s", "--turn-time", "1ms"]
-  :started(server) = exec.start(exec.any_program(program, flags), exec.Start {
-    output: :pipe,
-    error: :inherit,
-  }) else panic("the server didn't start")
+fn main() { with_server("--pause 0s --turn-time 1ms", check_endings) }
 
-  if Exec.stream(server, :output)?.next() is none { panic("the server didn't start") }
-
+fn check_endings(port: net.Port) {
   var back_lines = finish_games(port, 0, 1)
   back_lines.append(finish_games(port, 1, endings_kept))
   for player, line in back_lines {
@@ -35,8 +25,6 @@ fn main() {
   if visit(port, "{back_lines[1]}\n".repeat(1000)).count("That game is over.") != 1000 {
     panic("an ending couldn't be read again and again")
   }
-
-  if exec.stop(server, :term, 10s) is not :exited(0) { panic("the server didn't stop cleanly") }
 }
 
 // Each of these players starts a game with five bots, and drops. Once all of the games are over,
@@ -44,11 +32,7 @@ fn main() {
 fn finish_games(port: net.Port, first: Int, end: Int) -> List<Text> {
   var back_lines = List<Text>()
   for player in first..end {
-    heard = visit(port, "p{player}\njoin t{player}\n{"bot\n".repeat(5)}start\n")
-    back_lines.push(
-      heard.split('\'').first_where(piece => piece.starts_with("back "))
-        else panic("p{player} was sent no code")
-    )
+    back_lines.push(start_and_drop(port, player, "{"bot\n".repeat(5)}start\n"))
   }
 
   for player in first..end {
@@ -56,14 +40,4 @@ fn finish_games(port: net.Port, first: Int, end: Int) -> List<Text> {
   }
 
   back_lines
-}
-
-// Sends some lines and hangs up. Returns all that the server sent before it hung up too.
-fn visit(port: net.Port, lines: Str) -> Text {
-  client = net.connect("127.0.0.1", port)
-  client.add(lines.bytes)
-  _ = Net.shutdown(client)
-  var heard = ""
-  while client.next() is some(bytes) { heard.add(bytes.utf8_lossy()) }
-  heard
 }

@@ -1,23 +1,16 @@
 // Has everyone at a hundred full tables send the longest remarks as fast as they can, against the
-// built server. It runs in an empty folder, with the program's path in PROGRAM and a free port in
-// PORT.
-import exec
+// built server.
 import net
-import settings
 import tasks
+import ./support/built { with_server }
 
 const tables = 100
 const seats = 6
 const tries = 100
 
-fn main() {
-  program = Env.get("PROGRAM") else panic("PROGRAM isn't set")
-  port = settings.port("PORT") else panic("PORT isn't set")
-  command = exec.any_program(program, ["--listen", "127.0.0.1:{port}"])
-  :started(server) = exec.start(command, exec.Start { output: :pipe, error: :inherit })
-    else panic("the server didn't start")
-  if Exec.stream(server, :output)?.next() is none { panic("the server didn't start") }
+fn main() { with_server("", check_flood) }
 
+fn check_flood(port: net.Port) {
   start = Clock.monotonic()
   transcripts =
     tasks.map_index(tables * seats, player => { flood(net.connect("127.0.0.1", port), player) })
@@ -41,8 +34,6 @@ fn main() {
       panic("p{player} read something that nobody at the table said")
     }
   }
-
-  if exec.stop(server, :term, 10s) is not :exited(0) { panic("the server didn't stop cleanly") }
 }
 
 fn remark(player: Int) -> Text { "I'm p{player}".pad_end(252, '!') }

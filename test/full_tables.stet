@@ -1,24 +1,17 @@
 // Plays a hundred full tables at once against the built server, over real sockets: first a game,
-// and then a match. It runs in an empty folder, with the program's path in PROGRAM and a free port
-// in PORT. The match has a game for each seat, unless GAMES asks for more.
-import exec
+// and then a match. The match has a game for each seat, unless GAMES asks for more.
 import net
-import settings
 import tasks
+import ./support/built { with_server }
 
 const tables = 100
 const seats = 6
 
 type Chips = Decimal(2)
 
-fn main() {
-  program = Env.get("PROGRAM") else panic("PROGRAM isn't set")
-  port = settings.port("PORT") else panic("PORT isn't set")
-  command = exec.any_program(program, ["--listen", "127.0.0.1:{port}", "--pause", "0s"])
-  :started(server) = exec.start(command, exec.Start { output: :pipe, error: :inherit })
-    else panic("the server didn't start")
-  if Exec.stream(server, :output)?.next() is none { panic("the server didn't start") }
+fn main() { with_server("--pause 0s", check_full_tables) }
 
+fn check_full_tables(port: net.Port) {
   transcripts = tasks.map_index(tables * seats, player => {
     play(net.connect("127.0.0.1", port), "p{player}", "t{player / seats}", "start")
   })
@@ -31,8 +24,6 @@ fn main() {
   })
 
   for player, transcript in matches { check_match(transcript, "q{player}", games) }
-
-  if exec.stop(server, :term, 10s) is not :exited(0) { panic("the server didn't stop cleanly") }
 }
 
 // Types the example in each prompt, and returns all that the server sent.
