@@ -1,6 +1,7 @@
 # The Last Dice Standing
 
-A cut-and-choose wagering game for two to six players, served over TCP a line at a time.
+This is a server for a cut-and-choose wagering game. Two to six players, who may be people or bots,
+play it by typing lines over TCP.
 
 A hundred dice are rolled again and again, and each six leaves the table. You hold deeds to places
 in the leaving order, and after each roll every place that's still unfilled pays you a chip. Between
@@ -12,69 +13,73 @@ worth, and splits your result into judgment and luck:
       ada-bot    362  256.77   +5.23       +35.18     -29.95
       ann        290  243.23  -53.23       -35.18     -18.05
 
-## Running it
+## Your first game
+
+Build the server and start it:
 
     stet build
     tmp/main --listen 127.0.0.1:6666
 
-`--turn-time 2m` is how long a player has for a move, and `--pause 1s` is the wait before each roll
-and each move by a bot. The pause can't be longer than the turn time. `--idle-time 30m` is how long
-a player who isn't in a game may go without sending a line before they're disconnected. A client
-that keeps typing keeps its place, even with blank lines, so such clients can still fill the server.
-Nothing is saved, and there are no accounts or encryption.
-
-Connect with any line client, such as `nc 127.0.0.1 6666`. To play a bot, type:
+In another terminal, connect with any line client, such as `nc 127.0.0.1 6666`. These four lines
+give your name, sit you at a table called den, add a bot and start the game:
 
     ann
-    rules
     join den
     bot
     start
 
-Friends join the same table before `start`. To keep strangers out, open it with a word, as in
-`join den plum`. It's then left out of `tables`, and joining it takes the same word. A short word
-can be guessed, since tries aren't limited.
+A second later the dice are rolled, and a line that begins with `>` tells you that it's your move.
+Your dice and chips will differ from these:
 
-A line that begins with `>` means that it's your move:
+      ann      137 chips  14-25, 51-75
+      ada-bot  150 chips  26-50, 76-100
+    > Your cut, for ada-bot. Type e.g. 'cut 63', or 'cut 63 early 5' to add chips.
+
+Type `cut 60`. That divides your deed to places 51-75 into 51-60 and 61-75, and the bot takes one of
+the parts. After the next roll the bot cuts, and you type `take early` or `take late`. Every prompt
+has an example that you can type, so follow them until the last die has left. The best result wins.
+
+## Commands
 
 | Type | To |
 |-|-|
+| `rules` | read the rules of the game |
+| `help` | list these commands |
+| `tables` | list the public tables that have a free seat |
+| `join den` | sit at the table called den, or open it |
+| `join den WORD` | do the same for a private table |
+| `bot` | add a computer player to your table |
+| `start` | begin a game |
+| `match`, `match 4` | begin a match with a game for each player, or with 2 to 12 games |
 | `cut 60` | divide your deed, so that its early part ends at place 60 |
 | `cut 60 early 15` | do the same, and add 15 chips to the early (or `late`) part |
 | `take early` | choose the early (or `late`) part |
+| `ready` | say that you're ready for a match's next game |
+| `standings` | show a match's totals so far |
+| `say Good luck!` | talk to the people at your table |
+| `look` | show the table again |
+| `back CODE` | return to your seat, if you type it in place of your name |
+| `leave` | give up your seat, after which a bot plays out your hand |
+| `quit` | do the same, and disconnect |
 
-When a game starts, you alone are told a code. If you lose your connection, reconnect and type
-`back CODE` in place of your name. If you type your name instead, you're reminded of that. The game
-waits one turn time for you, and then a bot plays until you're back. A seat can be taken back three
-times in ten seconds. `leave` and `quit` give it up for good.
+## Playing with friends
 
-If your game or match has been played to its end, `back CODE` shows you how it ended, and then asks
-for your name. The latest 1,000 endings are kept.
+Friends join the same table before anyone types `start`, since nobody can join during a game.
 
-At most 1,000 tables play on with all of their people absent. When there's one more, the one where
-people have typed the fewest moves closes, and among equals, the one that has been unattended
-longest. So someone who plays at 1,000 tables can still crowd others out.
-
-The other commands are `tables`, `look`, `leave`, `help` and `quit`.
-
-## Talking
+To keep strangers out, open the table with a word, as in `join den k7vq2mxw9rtb`. It's then left out
+of `tables`, and joining it takes the same word. Make up a long one of your own, with all 12 of the
+letters and digits that a word may have. Tries aren't limited, so a word such as `plum` can be
+guessed in two seconds.
 
 `say Good luck, Ed!` sends `ann says: Good luck, Ed!` to everyone who's connected at your table,
-including you. It works before a game, during one and in a break. The text may be any UTF-8 that
-fits in a line of 256 bytes, with no control characters such as tabs, and none of Unicode's
-characters that break a line or override its direction. Padding can still make a wrapped line look
-like a new one, from someone else. Talk isn't kept, so someone who is absent or joins later never
-reads it.
-
-So that nobody can flood a table, you can say 4,096 bytes at once, and after that 100 a second. A
-`say` beyond that is refused, and so is one that has a seat's code in it.
+including you. It works before a game, during one and in a break. Talk isn't kept, so someone who is
+absent or joins later never reads it. You can say 4,096 bytes at once, and after that 100 a second.
 
 ## Matches
 
-One game says little about skill, and the seats aren't equal. In place of `start`, `match` plays as
-many games as there are players, bots included, and `match N` plays 2 to 12. Each game has fresh
-chips and deeds, and after each the first player moves to the end. The totals follow each reckoning,
-and `standings` shows them at any time:
+One game says little about skill, and the seats aren't equal, so you can type `match` in place of
+`start`. Each game of a match has fresh chips and deeds, and after each the first player moves to
+the end. The totals follow each reckoning:
 
     STANDINGS after 2 of 4 games
                wins  result  =  judgment  +    luck
@@ -83,11 +88,48 @@ and `standings` shows them at any time:
 
 Between games, type `ready`. The next game begins when everyone who's connected has, or after one
 turn time, and `look` shows who's awaited. After the last game, the best totals take the titles of
-match winner, match judgment and match luck.
-
-A match counts as one running game, breaks included. Nobody can join it or is disconnected for
-idling, and your code lasts until it ends. If you `leave` or `quit`, a bot plays your remaining
+match winner, match judgment and match luck. If you `leave` or `quit`, a bot plays your remaining
 games, your row reads `ed (left)`, and you can take no title.
+
+## If you lose your connection
+
+When a game or a match starts, you alone are told a code. Reconnect, and type `back CODE` in place
+of your name. The game waits one turn time for you, and then a bot plays until you're back. You
+can't get a seat back after `leave` or `quit`.
+
+If your game or match has been played to its end, `back CODE` shows you how it ended, and then asks
+for your name.
+
+## Running a server
+
+| Option | Default | What it sets |
+|-|-|-|
+| `--listen` | none | the address that players connect to, which has to be given |
+| `--turn-time` | `2m` | how long a player has for a move |
+| `--pause` | `1s` | the wait before each roll and each bot's move, up to the turn time |
+| `--idle-time` | `30m` | how long a player who isn't in a game may go without sending a line |
+
+Give the server at least 64 MB of memory. With much less, a flood can end other people's games, and
+leave names and tables taken until a restart. The server may use what its container or machine has,
+unless you set a limit such as `STET_MEMORY=64M` in its environment.
+
+Nothing is saved, and there are no accounts or encryption.
+
+## Limits
+
+- A line may have 256 bytes.
+- A seat can be taken back three times in any ten seconds.
+- The endings of the latest 1,000 games and matches are kept.
+- At most 1,000 tables play on with all of their people absent. When there's one more, the one where
+  people have typed the fewest moves closes, and among equals, the one that has been unattended
+  longest. So someone who plays at 1,000 tables can still crowd others out.
+- A client that keeps typing stays connected, even with blank lines, so such clients can fill the
+  server. A full server can refuse `back CODE` too, from the address whose clients filled it. That
+  matters if players share an address.
+- A stranger can spoil a public table. A table takes 20 arrivals in any ten seconds, so one who
+  keeps joining and leaving can keep your friends out. One who types `match 12` and leaves puts you
+  in a match that you can only play or leave. Use a private table to avoid both.
+- A remark that's padded with spaces can wrap so that it looks like a new line, from someone else.
 
 ## What's proved
 
