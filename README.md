@@ -133,116 +133,61 @@ Nothing is saved, and there are no accounts or encryption.
 
 ## What's proved
 
-These rules are proved of the game, the table and the match themselves. What lies between them and
-you is only tested: reading a command, knowing whose connection it came from, passing it to your
-table, keeping the game that results, and printing and delivering what you're told.
+These rules are proved of the code that keeps a game, a table and a match.
 
-The rules of play:
+**Play**
+- Every unfilled place belongs to exactly one deed, and a filled place to none.
+- A cut is accepted exactly when it's your turn, it divides a deed of yours, and you have the chips.
+  Only the chooser can choose, and just the chosen part and its chips change hands.
+- Each die is one of the system's random draws from six. A roll fills a place for each six, and then
+  pays a chip for each unfilled place.
+- The cut goes round those who can divide a deed, and each offers to the others in turn.
+- Your command makes only the move that it names, for your own seat. The server's own moves are
+  legal, and are never made before they're due. A move that waits for a person is due after the
+  whole turn time.
 
-- Every unfilled place belongs to exactly one deed, held by someone in the game, and a filled place
-  to none.
-- A cut is accepted exactly when it's your turn, it divides a deed of yours in two, and you have the
-  chips. Only the chooser can choose. A refused move leaves the game as it was.
-- A choice moves the chosen part and its chips to the chooser. No other place changes hands, no chip
-  is made or lost, and only the cutter can lose any.
-- A roll fills one place for each six, and pays a chip for each place that's still unfilled, so a
-  place pays nothing on the roll that fills it.
-- After a roll, the cut goes to the next player who has a deed to divide, if anyone has. Their
-  chooser is another seat in the game, and they offer to the others in turn.
+**The reckoning**
+- A trade is judged only by its parts and the dice that remained when it was made. Taking the part
+  that's valued higher never counts against you.
+- Your result is exactly your judgment plus your luck.
+- The sealed prices are only looked up once the game is over.
 
-The reckoning, whatever the expected values are:
+**Seats**
+- A `join` without a private table's word is refused, and changes nothing there.
+- While you have a seat, a new connection can only take your name with your code. A code that has an
+  ending shows it, and changes nothing.
+- Leaving, dropping or returning during a game changes no deed, chip or turn at a table that stays
+  open, and gains nobody more than the turn time.
+- The idle time never disconnects someone in a running game or match.
+- Abandoning a game after a bug can't itself panic.
 
-- A trade is judged by its two parts and the number of dice that remained when it was made, and no
-  roll changes that. Taking the part that's valued higher never counts against you.
-- Your result is the chips that you gained less your bill, and your luck is your rent less what was
-  expected. The result is exactly judgment plus luck. What you're billed for the deeds that you were
-  dealt is only tested.
+**Matches**
+- Your totals are the sum of your own figures in the finished games, each counted once.
+- In as many successive games as there are players, each has every seat once.
+- A break is due to end after one turn time, and nothing in it moves that time. A `ready`, a drop or
+  a `leave` ends it exactly when every connected person is ready.
 
-At a table:
-
-- Each die is one draw from six equal chances, and the coin for a late chooser is one from two. That
-  trusts the system's random numbers.
-- Your `cut` or `take` makes only the move that it names, and only for your own seat.
-- The server doesn't move for you until you've had the whole turn time. That holds even if you're
-  absent, until a bot has taken over. That it does move then, so that every game ends, is only
-  tested.
-- A bot's seat gets just the move that the bot picked. If you run out of time, you get a cut with no
-  chips, or a coin chooses. Those moves are always legal, and picking one never panics.
-- A private table's word never changes. A `join` without it is refused, changes nothing there, and
-  is told to nobody there. That the table is given the word that you opened it with, that the word
-  lets you in, and that `tables` leaves the table out are only tested.
-- While you have a seat, a new connection can only take your name with your code, and the message
-  that gives you the code is addressed to you alone. That codes are random, work, and are spent when
-  they should be, and that no other message has one in it, is only tested.
-- A code that has an ending kept for it gets just that ending. It takes no seat or name, and changes
-  nothing. That the ending is its own game's, and how long it's kept, are only tested.
-- Once your seat is taken back, the old connection gets none of your news, and its commands and its
-  closing change nothing. Knowing which connection is the latest is only tested.
-- Leaving, dropping or returning changes nothing in the game, nor anyone else's seat or time, though
-  leaving or dropping can end a break. Leaving makes no move later, and a return gives you at most
-  what's left of your turn time.
-- Closing a table is outside that rule, and is only tested. When the last connected person goes, the
-  game ends at once if nobody could come back. If 1,000 other tables have everyone absent, one of
-  the 1,001 closes, and which one is only tested too.
-- The idle time never disconnects someone who sits in a running game or match, though a minute's
-  silence partway through a line still does. When it disconnects the others is only tested.
-- The sealed prices are only looked up for the reckoning, once the game is over. That wouldn't stop
-  new code from publishing them as a constant, or working them out by a second formula, so it's only
-  tested that no expected value is sent early.
-- If a bug stops a game, abandoning it can't itself panic, and a public table with a free seat goes
-  back on the list for `tables`. That the game's codes and its absent players' names are then freed
-  is only tested.
-
-In a match:
-
-- Your totals begin at nothing. Each finished game is counted once, and adds the result, judgment
-  and luck that its reckoning has for your seat, and a win if nobody's result was higher. Nothing
-  else changes them. The order of the standings, and who takes the titles, are only tested.
-- After each game the first player moves to the end, so in as many successive games as there are
-  players, each has every seat once. That the table returns to the order of joining is only tested.
-- A break is set to end one turn time after the reckoning, and nothing that anyone does in it moves
-  that time. That the server does begin the next game then is only tested.
-- Nobody is ready when a break begins, and your `ready` counts for nobody else. A `ready`, a drop or
-  a `leave` ends the break exactly when no connected person is still unready. A refused `ready`
-  changes nothing and sends no news. That `ready` is accepted when it should be is only tested.
-
-Talk:
-
-- What you say is addressed to just the connected people at your table, after your own name, and a
-  refused `say` sends them nothing. That a `say` is accepted when it should be, and refused if it
-  has a code in it, is only tested. That the text has no control character, line separator or
-  direction override is checked on every call.
-- A `say` changes nothing at any table but how much more may be said there. So it changes no deed,
-  chip, turn or readiness, nor the time for a move or a break.
-- A table has at most six allowances for talk, however many people come and go. You have one from
-  when you sit down, and nobody else's `join` or `say` changes it while you're there. That each is
-  4,096 bytes and then 100 a second, and that a newcomer gets the fullest spare one, is only tested.
+**Talk**
+- What you say is addressed to just the connected people at your table, under your own name.
+- A `say` changes nothing at any table but an allowance for talk. A table has at most six of those,
+  and nobody else's `join` or `say` changes yours while you sit there.
 
 ## What's only tested
 
-- The expected values themselves. They match a second formula to a hundredth of a chip, for every
-  deed and every number of dice.
-- That luck is just what the rolls did to your chips and deeds, and averages out.
-- The deal, and the text that's sent. src/referee.tests plays a game for each mix of people and
-  bots beside a plain model, which has to account for every byte before the reckoning from just the
-  dice and the moves, while people talk, drop and return. It then checks the printed figures against
-  the second formula. It does the same for matches, with their breaks, standings and titles, and
-  for the ending that each code shows afterward.
-- How well the bots play, and which deed the turn clock halves, and where.
-- Names, tables, slow and silent clients, and commands that race with each other or the clock.
-- That nobody can flood another player with news or talk, and that no command slows down as tables
-  open.
-- That a panic in a roll, or in sending its news, ends only that game and its match, and that one in
-  a player's command ends only their connection.
-- Load: test/full_tables.stet plays a game and a match at a hundred full tables at once, and checks the
-  printed results. slow/longest_match.sh, which `stet test` doesn't run, makes that match 12 games.
-  test/absent.stet leaves 1,002 tables unattended, and returns to each. test/flood.stet has
-  everyone at a hundred full tables send the longest remarks as fast as they can. test/endings.stet
-  finishes 1,001 games, and reads their endings.
-
-Apart from picking the server's own moves and abandoning a game, it isn't proved that the code never
-panics. Ranges and lookups are checked at run time. If one failed while a player was being signed
-out, their name and seat would stay taken until a restart.
+- Everything between those rules and you is only tested: reading a command, knowing whose connection
+  sent it, passing it to your table, keeping the result, and printing and delivering the news. A
+  plain model accounts for every byte before a reckoning, so no expected value is sent early.
+- The expected values match a second formula to a hundredth of a chip. The deal and its price, the
+  order of the standings, the titles and the bots' skill are tested too.
+- Tests show that the server acts when a move, a break or the idle time falls due.
+- Tests show that codes work, stay secret, are spent in time and show their own game's ending.
+- Tests cover names, the list of tables, a private table getting its word, and which table closes.
+- Tests cover the size of an allowance and who gets which, floods, slow clients and races. A
+  remark's characters are checked on every call.
+- Tests show that a panic ends only its own game or connection. Most of the code isn't proved never
+  to panic, and a panic while signing a player out would keep their name and seat taken.
+- Scripts load the built server with a hundred full tables, floods of talk, 1,002 unattended tables
+  and 1,001 endings.
 
 ## The code
 
@@ -253,8 +198,22 @@ out, their name and seat would stay taken until a restart.
 | matches | a match's totals, and who sits where in each game |
 | bot | the moves that the server makes for a seat |
 | command, refusal, guide, screen, report | what players type and read |
-| room, hall, mail | one table, all the tables, and each player's outbox |
-| airtime | how much may be said at a table |
+| room | one table's state, and the rules that always hold of it |
+| room/ | the room's parts: seating, presence, talk, play, own_moves, match_play and game_end |
+| turn_clock, airtime | when play at a table moves on, and how much may be said there |
+| hall, mail | all the tables, and each player's outbox |
 | codes | the secret codes that take a seat back, and the endings that they show afterward |
 | sorted_names | the index that `tables` reads |
-| talk, clockwork, main | one connection, the timers, and startup |
+| session, clockwork, main | one connection, the timers, and startup |
+
+`stet prove --thorough` proves the claims, and `stet test --thorough --scripts` runs the tests. A
+module's own tests are beside it, and the others are here:
+
+| Where | What it has |
+|-|-|
+| src/scenes/ | what clients see on a simulated network, by subject, with helpers in clients.tests |
+| src/hall/ | tests that drive the hall directly, by subject, with helpers in src/hall.tests |
+| src/referee.tests | the plain model of games and matches |
+| src/plays.tests | helpers that play a game, and the second formula for expected values |
+| test/ | scripts that load the built server, with helpers in support/built.stet |
+| slow/longest_match.sh | a hundred matches of 12 games, which `stet test` doesn't run |
