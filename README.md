@@ -143,8 +143,8 @@ These rules are proved of the code that keeps a game, a table and a match.
   pays a chip for each unfilled place.
 - The cut goes round those who can divide a deed, and each offers to the others in turn.
 - Your command makes only the move that it names, for your own seat. The server's own moves are
-  legal, and are never made before they're due. A move that waits for a person is due after the
-  whole turn time.
+  legal, and are never made before they're due. Until a bot takes over for you, each of your moves
+  is set to be due after the whole turn time.
 
 **The reckoning**
 - A trade is judged only by its parts and the dice that remained when it was made. Taking the part
@@ -156,8 +156,8 @@ These rules are proved of the code that keeps a game, a table and a match.
 - A `join` without a private table's word is refused, and changes nothing there.
 - While you have a seat, a new connection can only take your name with your code. A code that has an
   ending shows it, and changes nothing.
-- Leaving, dropping or returning during a game changes no deed, chip or turn at a table that stays
-  open, and gains nobody more than the turn time.
+- As long as the table doesn't close, leaving, dropping or returning during a game changes no deed,
+  chip or turn, and gives nobody more than what's left of their turn time.
 - The idle time never disconnects someone in a running game or match.
 - Abandoning a game after a bug can't itself panic.
 
