@@ -228,11 +228,10 @@ fn Hall.room_name_of(self, name: Str) -> Text { @room_names.get(name) else fail 
 
 // Brings the hall's codes, names and lists up to date with a room, and closes it if it's deserted.
 pub fn Hall.settle(edit self, edit tx: Tx, room_name: Str) {
-  if not @rooms.has(room_name) { return }
-  if @rooms.at(room_name).is_deserted() { return @close_room(edit tx, room_name) }
-
   @act_on_notices(edit tx, room_name)
-  room = @rooms.at(room_name)
+  room = @rooms.get(room_name) else return
+  if room.is_deserted() { return @close_room(edit tx, room_name) }
+
   if room.is_open() { @open_rooms.add(room_name) } else { @open_rooms.remove(room_name) }
   if room.is_unattended() {
     @unattended.push_back(room_name)  // If it's there already, it keeps its place.
@@ -246,7 +245,8 @@ pub fn Hall.settle(edit self, edit tx: Tx, room_name: Str) {
 // Issues codes for a game that has begun. For one that has ended, it spends them, and frees the
 // names of the absent.
 fn Hall.act_on_notices(edit self, edit tx: Tx, room_name: Str) {
-  for notice in take @rooms.at_to_edit(room_name).collect_notices() {
+  edit room = @rooms.get_to_edit(room_name) else return
+  for notice in take room.collect_notices() {
     match take notice {
       :began(people) => for name in people { @codes.issue(edit @mail, edit tx, name) }
       :ended(GameEnd { people, absent, ending }) => {
@@ -266,7 +266,7 @@ fn Hall.least_played(self) -> Text {
 
 // Removes a room where nobody is connected. A game that's still running there keeps no ending.
 fn Hall.close_room(edit self, edit tx: Tx, room_name: Str) {
-  @act_on_notices(edit tx, room_name)
+  @act_on_notices(edit tx, room_name)  // It may have an abandoned game that isn't settled yet.
   for name in @rooms.at(room_name).people() { @forget_seat(name) }
   @rooms.remove(room_name)
   @unattended.remove(room_name)

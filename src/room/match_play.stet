@@ -5,7 +5,7 @@ part of room
 pub fn Room.start_match(edit self, edit mail: Mail, edit tx: Tx, name: Str, length: Length?) {
   @require_can_start()
   @contest = Match(@sitters.map(sitter => sitter.name), length else @sitters.size)
-  @begin(edit mail, edit tx, "{name} starts a match")
+  @begin(edit mail, edit tx, name, "a match")
 }
 
 pub fn Room.standings(self) -> Text {

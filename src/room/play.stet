@@ -3,7 +3,7 @@ part of room
 
 pub fn Room.start(edit self, edit mail: Mail, edit tx: Tx, name: Str) {
   @require_can_start()
-  @begin(edit mail, edit tx, "{name} starts the game")
+  @begin(edit mail, edit tx, name, "the game")
 }
 
 fn Room.require_can_start(self) {
@@ -11,11 +11,15 @@ fn Room.require_can_start(self) {
   if @sitters.size < 2 { fail Refusal.too_few_players }
 }
 
-fn Room.begin(edit self, edit mail: Mail, edit tx: Tx, headline: Str) {
+fn Room.begin(edit self, edit mail: Mail, edit tx: Tx, name: Str, what: Str) {
   proved require @game is none
 
   @notices.push(:began(@people()))
-  @announce(edit mail, edit tx, "\n{headline}, with {@clock.pace.turn_time} for each move.")
+  @announce(
+    edit mail,
+    edit tx,
+    "\n{name} starts {what}, with {@clock.pace.turn_time} for each move.",
+  )
   @deal(edit mail, edit tx)
 }
 
